@@ -42,4 +42,12 @@ typedef void replay_visitor(replay_run run, void *context);
 bool replay_decode(const uint8_t *message, size_t size, uint32_t slots, replay_visitor *visit,
                    void *context, size_t *bad_offset);
 
+/* Writes a request to `message` and returns its size. It has one range for each gap, lowest slot
+ * first, until the message would pass `max_bytes` or the replay reaches `capacity` blocks.
+ *
+ * Sorts `gaps` in place. They mustn't overlap, and one may cross the recorder's end. `max_bytes` is
+ * from REPLAY_HEADER_BYTES to REPLAY_MAX_BYTES. */
+size_t replay_encode(replay_run *gaps, size_t gap_count, size_t max_bytes, uint64_t capacity,
+                     uint8_t *message);
+
 #endif

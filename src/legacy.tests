@@ -53,3 +53,35 @@ test "a damaged message is refused, or stays inside the recorder" (position: u8,
   runs = Legacy.decode(message, 1000) catch _ { return }
   expect runs.all(run => run.slot + run.count <= 1000)
 }
+
+const three_gaps = [
+  Run { slot: 998, count: 5 },
+  Run { slot: 300, count: 1 },
+  Run { slot: 20, count: 10 },
+]
+
+test "the encoder writes a range for each gap, lowest slot first" {
+  expect Legacy.encode(three_gaps, 23, 16)
+    == from_hex("5217 01 000014 00000a 01 00012c 000001 01 0003e6 000005")
+  expect Legacy.encode([], 255, 100) == from_hex("5202")
+}
+
+test "the encoder stops when the message is full" {
+  expect Legacy.encode(three_gaps, 15, 100) == from_hex("5209 01 000014 00000a")
+  expect Legacy.encode(three_gaps, 2, 100) == from_hex("5202")
+}
+
+test "the encoder cuts its last range to the capacity" {
+  expect Legacy.encode(three_gaps, 255, 4) == from_hex("5209 01 000014 000004")
+  expect Legacy.encode(three_gaps, 255, 0) == from_hex("5202")
+}
+
+test "what the encoder writes can be decoded, and keeps to both limits" (
+  gaps: List<Run>,
+  max_bytes: MessageSize,
+  capacity: Size,
+) {
+  message = Legacy.encode(gaps, max_bytes, capacity)
+  expect message.size <= max_bytes
+  expect Legacy.decode(message, max_slots).sum(run => Int(run.count)) <= capacity
+}
