@@ -73,6 +73,13 @@ pub fn BlockSet.is_empty(self) -> Bool {
   @spans.is_empty()
 }
 
+pub fn BlockSet.contains(self, block: Int) -> Bool {
+  claim result == @has(block)
+
+  at = @spans.partition_point(span => span.end <= block)
+  at < @spans.size and @spans[at].first <= block
+}
+
 pub fn BlockSet.intersection(self, other: BlockSet) -> BlockSet {
   claim every block: Int { result.has(block) == (@has(block) and other.has(block)) }
 

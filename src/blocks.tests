@@ -22,6 +22,7 @@ test "sets agree with plain lists" (left: List<Small>, right: List<Small>) {
   b = set_of(right.map(block => Int(block)))
   in_left = numbers(0, 24).filter(block => left.has(block))
   expect numbers_in(a) == in_left and a.size() == in_left.size
+  expect numbers(-1, 25).filter(block => a.contains(block)) == in_left
   expect numbers_in(a.intersection(b)) == in_left.filter(block => right.has(block))
   expect numbers_in(a.without(b)) == in_left.filter(block => not right.has(block))
 }

@@ -1,0 +1,106 @@
+// Writes a replay request in the format that legacy/replay.h describes.
+import ./blocks { BlockSet, Span }
+import ./legacy { header_bytes, max_message_bytes }
+import ./recorder { Recorder }
+
+const opcode: u8 = 'R'
+pub const entry_bytes = 7  // A bitmap's bits come after these.
+
+pub table Kind | tag: u8 {
+  range        | 1
+  bitmap       | 2
+}
+
+// A range replays all of its span, and a bitmap only the blocks in it that are missing.
+pub data Entry { kind: Kind, span: Span }
+
+pub spec fn Entry.replays(self, missing: BlockSet, block: Int) -> Bool {
+  @span.has(block) and (@kind is :range or missing.has(block))
+}
+
+// Whether the satellite replays a slot when it's sent these entries. This is read off the format's
+// description, and shares nothing with the code that writes them.
+pub spec fn asks_for(entries: [u8], slots: Int, slot: Int) -> Bool {
+  if entries.size < 7 or slots < 1 { return false }
+  first = big_endian(entries[1..4])
+  count = big_endian(entries[4..7])
+  size = if entries[0] == 2 { 7 + (count + 7) / 8 } else { 7 }
+  if entries.size < size { return false }
+
+  offset = if slot >= first { slot - first } else { slots - first + slot }
+  is_chosen = entries[0] == 1 or (entries[0] == 2 and is_set(entries[7..size], offset))
+  (offset < count and is_chosen) or asks_for(entries[size..], slots, slot)
+}
+
+spec fn is_set(bits: [u8], index: Int) -> Bool {
+  0 <= index < 8 * bits.size and ((bits[index / 8] >> (7 - index % 8)) & 1) == 1
+}
+
+pub spec fn lie_within(entries: [Entry], recorder: Recorder) -> Bool {
+  every entry in entries {
+    recorder.holds(entry.span.first) and recorder.holds(entry.span.end - 1)
+  }
+}
+
+// Returns none if the entries don't fit in the largest message.
+pub fn encode(entries: [Entry], missing: BlockSet, recorder: Recorder) -> List<u8>? {
+  proved require lie_within(entries, recorder)
+  claim if result is some(message) {
+    message.size >= 2 and message[0] == 'R' and message[1] == message.size
+  }
+
+  // Exactly the intended blocks are asked for, wherever the recorder's end falls.
+  claim if result is some(message) {
+    every block: Int {
+      if recorder.holds(block) {
+        asks_for(message[2..], recorder.slots, block % recorder.slots)
+          == any entry in entries { entry.replays(missing, block) }
+      }
+    }
+  }
+
+  body = encode_entries(entries, missing, recorder)
+  size = header_bytes + body.size
+  if size > max_message_bytes { return none }
+  concat([[opcode, u8(size)], body])
+}
+
+fn encode_entries(entries: [Entry], missing: BlockSet, recorder: Recorder) -> List<u8> {
+  proved require lie_within(entries, recorder)
+  claim every block: Int {
+    if recorder.holds(block) {
+      asks_for(result, recorder.slots, block % recorder.slots)
+        == any entry in entries { entry.replays(missing, block) }
+    }
+  }
+
+  entry = entries.first() else return []
+  rest = encode_entries(entries[1..], missing, recorder)
+  slot = be24(recorder.slot_of(entry.span.first))
+  count = be24(entry.span.size())
+  bits = if entry.kind is :bitmap { bitmap_of(entry.span, missing) } else { [] }
+  concat([[entry.kind.tag], slot, count, bits, rest])
+}
+
+fn be24(number: Int) -> [u8; 3] {
+  require 0 <= number < 1 << 24
+  claim big_endian(result) == number
+
+  [u8(number / 65_536), u8(number / 256 % 256), u8(number % 256)]
+}
+
+fn bitmap_of(span: Span, missing: BlockSet) -> List<u8> {
+  claim result.size == (span.size() + 7) / 8
+  claim every index in 0..span.size() { is_set(result, index) == missing.has(span.first + index) }
+
+  var bits = List.filled(span.size().ceil_div(8), u8(0))
+  for index in 0..span.size() {
+    invariant every other in 0..8 * bits.size {
+      is_set(bits, other) == (other < index and missing.has(span.first + other))
+    }
+
+    if missing.contains(span.first + index) { bits[index / 8] |= 0x80 >> (index % 8) }
+  }
+
+  bits
+}
