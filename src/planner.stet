@@ -1,0 +1,120 @@
+// Chooses a request's entries. It's a knapsack with two limits, message space and replay capacity.
+//
+// The search goes through the gaps from the oldest, and keeps a list of drafts. Each draft may
+// leave a gap out, or request it in a new entry. After each gap, a draft is dropped if another does
+// as well in no more space, or if it can no longer beat the best so far.
+import ./blocks { BlockSet, Span }
+import ./legacy { MessageSize, header_bytes }
+import ./message { Entry, Kind, entry_bytes }
+import ./recorder { Recorder }
+
+pub data Limits {
+  message_bytes: MessageSize,
+  capacity: Size,  // the most blocks that the pass can replay
+}
+
+// A count of missing blocks, and of how many of those are at risk.
+data Tally { at_risk: Int = 0, missing: Int = 0 }
+
+// Entries from the last to the first. Drafts share the ones that they have in common.
+data Chain { entry: Entry, earlier: Frozen<Chain>? }
+
+data Draft {
+  last: Entry? = none,
+  earlier: Frozen<Chain>? = none,
+  bits: Int = 8 * header_bytes,  // the message space that it takes
+  requested: Tally = Tally {},
+}
+
+// A gap, and how many of its blocks are at risk. Those are always its first.
+data Gap { span: Span, at_risk: Int }
+
+pub fn plan(missing: BlockSet, recorder: Recorder, limits: Limits) -> List<Entry> {
+  at_risk = recorder.at_risk()
+  gaps = missing.intersection(recorder.held()).spans.map(span => {
+    Gap { span, at_risk: at_risk.intersection(BlockSet.of([span])).size() }
+  })
+
+  var ahead = Tally {
+    at_risk: gaps.sum(gap => gap.at_risk),
+    missing: gaps.sum(gap => gap.span.size()),
+  }
+
+  var best = Draft {}, drafts: List<Draft> = [Draft {}]
+  for gap in gaps {
+    ahead = Tally { at_risk: ahead.at_risk - gap.at_risk, missing: ahead.missing - gap.span.size() }
+    drafts = successors(drafts, gap, limits)
+    for draft in drafts {
+      if draft.rank() > best.rank() { best = draft }
+    }
+
+    drafts.retain(draft => draft.best_case(ahead, limits) > best.score())
+    drafts = undominated(drafts)
+  }
+
+  best.entries()
+}
+
+// More is better, and one block that's at risk outweighs any number that can wait.
+fn Draft.score(self) -> (Int, Int) { (@requested.at_risk, @requested.missing) }
+
+// A tie goes to the draft that ends on the older block, and then to the shorter one.
+fn Draft.rank(self) -> ((Int, Int), Int, Int) { (@score(), -(@last?.span.end else 0), -@bits) }
+
+// Returns the score that it would reach if the gaps ahead took no message space.
+fn Draft.best_case(self, ahead: Tally, limits: Limits) -> (Int, Int) {
+  spare = @spare_capacity(limits)
+  (@requested.at_risk + min(ahead.at_risk, spare), @requested.missing + min(ahead.missing, spare))
+}
+
+fn Draft.spare_capacity(self, limits: Limits) -> Int { limits.capacity - @requested.missing }
+
+// The drafts that leave the gap out come first, so that older blocks win a tie in `undominated`.
+fn successors(drafts: [Draft], gap: Gap, limits: Limits) -> List<Draft> {
+  drafts + drafts.filter_map(draft => draft.with_entry(:range, gap, limits))
+}
+
+// Adds an entry for as much of the gap as fits, or returns none if nothing does.
+fn Draft.with_entry(self, kind: Kind, gap: Gap, limits: Limits) -> Draft? {
+  bits = @bits + 8 * entry_bytes
+  count = min(gap.span.size(), @spare_capacity(limits))
+  if bits > 8 * limits.message_bytes or count <= 0 { return none }
+
+  Draft {
+    last: Entry { kind, span: Span { first: gap.span.first, end: gap.span.first + count } },
+    earlier: @chain(),
+    bits,
+    requested: Tally {
+      at_risk: @requested.at_risk + min(count, gap.at_risk),
+      missing: @requested.missing + count,
+    },
+  }
+}
+
+// Keeps the drafts that score more than every other that takes no more space.
+fn undominated(take drafts: List<Draft>) -> List<Draft> {
+  drafts.sort_by_int(draft => draft.bits)
+  var kept = List<Draft>()
+  for draft in take drafts {
+    if kept.last() is some(rival) {
+      if rival.score() >= draft.score() { continue }
+      if rival.bits == draft.bits { _ = kept.pop() }
+    }
+
+    kept.push(draft)
+  }
+
+  kept
+}
+
+fn Draft.chain(self) -> Frozen<Chain>? { Frozen.of(Chain { entry: try @last, earlier: @earlier }) }
+
+fn Draft.entries(self) -> List<Entry> {
+  var entries = List<Entry>(), rest = @chain()
+  while rest is some(link) {
+    entries.push(link.entry)
+    rest = link.earlier
+  }
+
+  entries.reversed()
+}
