@@ -1,10 +1,10 @@
 // Chooses a request's entries. It's a knapsack with two limits, message space and replay capacity.
 //
 // The search goes through the gaps from the oldest, and keeps a list of drafts. Each draft may
-// leave a gap out, or request it in a new entry. After each gap, a draft is dropped if another does
-// as well in no more space, or if it can no longer beat the best so far.
+// leave a gap out, request it in a new entry, or stretch its last entry over it. After each gap, a
+// draft is dropped if another does as well in no more space, or if it can no longer beat the best.
 import ./blocks { BlockSet, Span }
-import ./legacy { MessageSize, header_bytes }
+import ./legacy { MessageSize, header_bytes, max_message_bytes }
 import ./message { Entry, Kind, entry_bytes }
 import ./recorder { Recorder }
 
@@ -21,8 +21,9 @@ data Chain { entry: Entry, earlier: Frozen<Chain>? }
 
 data Draft {
   last: Entry? = none,
+  is_open: Bool = false,  // whether the next gap has to join the last entry
   earlier: Frozen<Chain>? = none,
-  bits: Int = 8 * header_bytes,  // the message space that it takes
+  bits: Int = 8 * header_bytes,  // the message space that it takes, in whole bytes unless it's open
   requested: Tally = Tally {},
 }
 
@@ -59,7 +60,9 @@ pub fn plan(missing: BlockSet, recorder: Recorder, limits: Limits) -> List<Entry
 fn Draft.score(self) -> (Int, Int) { (@requested.at_risk, @requested.missing) }
 
 // A tie goes to the draft that ends on the older block, and then to the shorter one.
-fn Draft.rank(self) -> ((Int, Int), Int, Int) { (@score(), -(@last?.span.end else 0), -@bits) }
+fn Draft.rank(self) -> ((Int, Int), Int, Int) { (@score(), -(@last?.span.end else 0), -@bytes()) }
+
+fn Draft.bytes(self) -> Int { @bits.ceil_div(8) }
 
 // Returns the score that it would reach if the gaps ahead took no message space.
 fn Draft.best_case(self, ahead: Tally, limits: Limits) -> (Int, Int) {
@@ -71,18 +74,39 @@ fn Draft.spare_capacity(self, limits: Limits) -> Int { limits.capacity - @reques
 
 // The drafts that leave the gap out come first, so that older blocks win a tie in `undominated`.
 fn successors(drafts: [Draft], gap: Gap, limits: Limits) -> List<Draft> {
-  drafts + drafts.filter_map(draft => draft.with_entry(:range, gap, limits))
+  var next = drafts.filter(draft => not draft.is_open)
+  for draft in drafts {
+    for kind in Kind.all {
+      grown = draft.with_gap(gap, kind, limits) else continue
+      next.push(Draft { ..grown, is_open: false, bits: 8 * grown.bytes() })
+      if kind is :bitmap { next.push(grown) }
+    }
+  }
+
+  next
 }
 
-// Adds an entry for as much of the gap as fits, or returns none if nothing does.
-fn Draft.with_entry(self, kind: Kind, gap: Gap, limits: Limits) -> Draft? {
-  bits = @bits + 8 * entry_bytes
-  count = min(gap.span.size(), @spare_capacity(limits))
-  if bits > 8 * limits.message_bytes or count <= 0 { return none }
+// Requests as much of the gap as fits, in the open entry or else a new one. Returns none if nothing
+// fits, or if the open entry is of another kind. A gap is only cut short by a limit, so nothing can
+// follow it, and the hole before a gap never has a missing block in it.
+fn Draft.with_gap(self, gap: Gap, kind: Kind, limits: Limits) -> Draft? {
+  open = if @is_open { @last } else { none }
+  if open is some(entry) and entry.kind != kind { return none }
 
+  hole = gap.span.first - (open?.span.end else gap.span.first)
+  var bits = @bits + if @is_open { 0 } else { 8 * entry_bytes }
+  var count = min(gap.span.size(), @spare_capacity(limits))
+  if kind is :bitmap {
+    count = min(count, 8 * limits.message_bytes - bits - hole)
+    bits += hole + count
+  }
+
+  if count <= 0 or bits > 8 * limits.message_bytes { return none }
+  span = Span { first: open?.span.first else gap.span.first, end: gap.span.first + count }
   Draft {
-    last: Entry { kind, span: Span { first: gap.span.first, end: gap.span.first + count } },
-    earlier: @chain(),
+    last: Entry { kind, span },
+    is_open: true,
+    earlier: if @is_open { @earlier } else { @chain() },
     bits,
     requested: Tally {
       at_risk: @requested.at_risk + min(count, gap.at_risk),
@@ -91,12 +115,17 @@ fn Draft.with_entry(self, kind: Kind, gap: Gap, limits: Limits) -> Draft? {
   }
 }
 
-// Keeps the drafts that score more than every other that takes no more space.
+// Drafts only compete within a group, since an open entry has a use that no score shows.
+fn Draft.group(self) -> Int {
+  if @is_open { 1 } else { 0 }
+}
+
+// Keeps the drafts that score more than every other in their group that takes no more space.
 fn undominated(take drafts: List<Draft>) -> List<Draft> {
-  drafts.sort_by_int(draft => draft.bits)
+  drafts.sort_by_int(draft => draft.group() * (8 * max_message_bytes + 1) + draft.bits)
   var kept = List<Draft>()
   for draft in take drafts {
-    if kept.last() is some(rival) {
+    if kept.last() is some(rival) and rival.group() == draft.group() {
       if rival.score() >= draft.score() { continue }
       if rival.bits == draft.bits { _ = kept.pop() }
     }

@@ -1,3 +1,5 @@
+import ./helpers { numbers, set_of }
+
 // Plans for gaps given as (first, end), on a recorder that holds blocks 1,000 to 1,999. Those below
 // 1,100 are at risk.
 fn planned(gaps: [(Int, Int)], limits: Limits) -> List<(Kind, Int, Int)> {
@@ -31,4 +33,98 @@ test "when only capacity is short, the oldest blocks go first" {
   gaps = [(1200, 1202), (1400, 1600), (1700, 1900)]
   expect planned(gaps, Limits { message_bytes: 255, capacity: 50 })
     == [(:range, 1200, 1202), (:range, 1400, 1448)]
+}
+
+test "scattered blocks share a bitmap, and a long gap gets a range" {
+  gaps = [(1200, 1201), (1203, 1204), (1207, 1209), (1215, 1216), (1500, 1600)]
+  expect planned(gaps, Limits { message_bytes: 18, capacity: 500 })
+    == [(:bitmap, 1200, 1216), (:range, 1500, 1600)]
+}
+
+test "a bitmap stops where the message ends" {
+  gaps = [(1200, 1203), (1205, 1210)]
+  expect planned(gaps, Limits { message_bytes: 10, capacity: 500 }) == [(:bitmap, 1200, 1208)]
+}
+
+// The rest of this file compares the search with trying every plan.
+
+type Length = Int where 1 <= it <= 12
+type Distance = Int where 1 <= it <= 40
+type Layout = List<(Distance, Length)> where it.size <= 5
+type ShortMessage = Int where 2 <= it <= 30
+type Capacity = Int where 0 <= it <= 70
+type Incoming = Int where 0 <= it <= 150
+
+fn gaps_of(layout: Layout) -> List<Span> {
+  var gaps = List<Span>(), end = 0
+  for (distance, length) in layout {
+    gaps.push(Span { first: end + distance, end: end + distance + length })
+    end += distance + length
+  }
+
+  gaps
+}
+
+// Returns each way to leave gaps out, start entries at them and join them to the entry before.
+fn whole_plans(gaps: [Span]) -> List<List<Entry>> {
+  var plans: List<List<Entry>> = [[]]
+  for at, gap in gaps {
+    for entries in copy plans {
+      for kind in Kind.all { plans.push(entries + [Entry { kind, span: gap }]) }
+      if entries.last() is some(last) and last.span.end == gaps[at - 1].end {
+        joined = Entry { ..last, span: Span { first: last.span.first, end: gap.end } }
+        plans.push(entries[..entries.size - 1] + [joined])
+      }
+    }
+  }
+
+  plans
+}
+
+// Adds the plans that stop partway through their last gap.
+fn every_plan(gaps: [Span]) -> List<List<Entry>> {
+  whole_plans(gaps).flat_map(entries => {
+    last = entries.last() else return [entries]
+    gap = gaps.first_where(each => each.end == last.span.end) else panic("an entry ends with a gap")
+    numbers(gap.first + 1, gap.end + 1).map(end => {
+      entries[..entries.size - 1] + [Entry { ..last, span: Span { first: last.span.first, end } }]
+    })
+  })
+}
+
+// Counts what a plan requests, block by block, or returns none if it breaks a limit.
+fn model_score(entries: [Entry], missing: Set<Int>, incoming: Int, limits: Limits) -> (Int, Int)? {
+  var bytes = 2, at_risk = 0, requested = 0
+  for entry in entries {
+    bytes += if entry.kind is :range { 7 } else { 7 + (entry.span.end - entry.span.first + 7) / 8 }
+    for block in entry.span.first..entry.span.end {
+      if missing.has(block) {
+        requested += 1
+        if block < incoming { at_risk += 1 }
+      } else if entry.kind is :range {
+        return none
+      }
+    }
+  }
+
+  if bytes <= limits.message_bytes and requested <= limits.capacity {
+    (at_risk, requested)
+  } else {
+    none
+  }
+}
+
+test "no plan does better than the one that's found" (
+  layout: Layout,
+  message_bytes: ShortMessage,
+  capacity: Capacity,
+  incoming: Incoming,
+) {
+  gaps = gaps_of(layout)
+  missing = gaps.flat_map(gap => numbers(gap.first, gap.end))
+  limits = Limits { message_bytes, capacity }
+  found = plan(set_of(missing), Recorder { slots: 300, next_block: 300, incoming }, limits)
+  lookup = Set.of(missing)
+  expect model_score(found, lookup, incoming, limits)
+    == every_plan(gaps).filter_map(entries => model_score(entries, lookup, incoming, limits)).max()
 }
