@@ -3,14 +3,22 @@
 // The search goes through the gaps from the oldest, and keeps a list of drafts. Each draft may
 // leave a gap out, request it in a new entry, or stretch its last entry over it. After each gap, a
 // draft is dropped if another does as well in no more space, or if it can no longer beat the best.
+//
+// A range that's stretched resends good blocks, which saves space and spends capacity. Whether that
+// pays depends on the gaps still to come, so drafts are sorted into bands by how much they resend,
+// and each band keeps its own best. With a band for every count the search would be exact, but
+// slow.
 import ./blocks { BlockSet, Span }
 import ./legacy { MessageSize, header_bytes, max_message_bytes }
 import ./message { Entry, Kind, entry_bytes }
 import ./recorder { Recorder }
 
+const default_bands = 16
+
 pub data Limits {
   message_bytes: MessageSize,
-  capacity: Size,  // the most blocks that the pass can replay
+  capacity: Size,    // the most blocks that the pass can replay
+  bridge: Size = 0,  // the most good blocks in a row that a range may resend
 }
 
 // A count of missing blocks, and of how many of those are at risk.
@@ -25,12 +33,18 @@ data Draft {
   earlier: Frozen<Chain>? = none,
   bits: Int = 8 * header_bytes,  // the message space that it takes, in whole bytes unless it's open
   requested: Tally = Tally {},
+  resent: Int = 0,
 }
 
 // A gap, and how many of its blocks are at risk. Those are always its first.
 data Gap { span: Span, at_risk: Int }
 
-pub fn plan(missing: BlockSet, recorder: Recorder, limits: Limits) -> List<Entry> {
+pub fn plan(
+  missing: BlockSet,
+  recorder: Recorder,
+  limits: Limits,
+  bands: Int = default_bands,
+) -> List<Entry> {
   at_risk = recorder.at_risk()
   gaps = missing.intersection(recorder.held()).spans.map(span => {
     Gap { span, at_risk: at_risk.intersection(BlockSet.of([span])).size() }
@@ -41,6 +55,7 @@ pub fn plan(missing: BlockSet, recorder: Recorder, limits: Limits) -> List<Entry
     missing: gaps.sum(gap => gap.span.size()),
   }
 
+  band_width = max(limits.capacity.ceil_div(bands), 1)
   var best = Draft {}, drafts: List<Draft> = [Draft {}]
   for gap in gaps {
     ahead = Tally { at_risk: ahead.at_risk - gap.at_risk, missing: ahead.missing - gap.span.size() }
@@ -50,27 +65,36 @@ pub fn plan(missing: BlockSet, recorder: Recorder, limits: Limits) -> List<Entry
     }
 
     drafts.retain(draft => draft.best_case(ahead, limits) > best.score())
-    drafts = undominated(drafts)
+    drafts = undominated(drafts, band_width)
   }
 
   best.entries()
 }
 
-// More is better, and one block that's at risk outweighs any number that can wait.
-fn Draft.score(self) -> (Int, Int) { (@requested.at_risk, @requested.missing) }
+// More is better, and each part outweighs all that follow it. So one block at risk is worth any
+// number that can wait, and a good block is only resent if that gets more missing ones requested.
+type Score = (Int, Int, Int)
+
+fn Draft.score(self) -> Score { (@requested.at_risk, @requested.missing, -@resent) }
 
 // A tie goes to the draft that ends on the older block, and then to the shorter one.
-fn Draft.rank(self) -> ((Int, Int), Int, Int) { (@score(), -(@last?.span.end else 0), -@bytes()) }
+fn Draft.rank(self) -> (Score, Int, Int) { (@score(), -(@last?.span.end else 0), -@bytes()) }
 
 fn Draft.bytes(self) -> Int { @bits.ceil_div(8) }
 
 // Returns the score that it would reach if the gaps ahead took no message space.
-fn Draft.best_case(self, ahead: Tally, limits: Limits) -> (Int, Int) {
+fn Draft.best_case(self, ahead: Tally, limits: Limits) -> Score {
   spare = @spare_capacity(limits)
-  (@requested.at_risk + min(ahead.at_risk, spare), @requested.missing + min(ahead.missing, spare))
+  (
+    @requested.at_risk + min(ahead.at_risk, spare),
+    @requested.missing + min(ahead.missing, spare),
+    -@resent,
+  )
 }
 
-fn Draft.spare_capacity(self, limits: Limits) -> Int { limits.capacity - @requested.missing }
+fn Draft.spare_capacity(self, limits: Limits) -> Int {
+  limits.capacity - @requested.missing - @resent
+}
 
 // The drafts that leave the gap out come first, so that older blocks win a tie in `undominated`.
 fn successors(drafts: [Draft], gap: Gap, limits: Limits) -> List<Draft> {
@@ -79,7 +103,7 @@ fn successors(drafts: [Draft], gap: Gap, limits: Limits) -> List<Draft> {
     for kind in Kind.all {
       grown = draft.with_gap(gap, kind, limits) else continue
       next.push(Draft { ..grown, is_open: false, bits: 8 * grown.bytes() })
-      if kind is :bitmap { next.push(grown) }
+      next.push(grown)
     }
   }
 
@@ -94,8 +118,11 @@ fn Draft.with_gap(self, gap: Gap, kind: Kind, limits: Limits) -> Draft? {
   if open is some(entry) and entry.kind != kind { return none }
 
   hole = gap.span.first - (open?.span.end else gap.span.first)
+  resent = if kind is :range { hole } else { 0 }
+  if resent > limits.bridge { return none }
+
   var bits = @bits + if @is_open { 0 } else { 8 * entry_bytes }
-  var count = min(gap.span.size(), @spare_capacity(limits))
+  var count = min(gap.span.size(), @spare_capacity(limits) - resent)
   if kind is :bitmap {
     count = min(count, 8 * limits.message_bytes - bits - hole)
     bits += hole + count
@@ -112,20 +139,24 @@ fn Draft.with_gap(self, gap: Gap, kind: Kind, limits: Limits) -> Draft? {
       at_risk: @requested.at_risk + min(count, gap.at_risk),
       missing: @requested.missing + count,
     },
+    resent: @resent + resent,
   }
 }
 
-// Drafts only compete within a group, since an open entry has a use that no score shows.
-fn Draft.group(self) -> Int {
-  if @is_open { 1 } else { 0 }
+// Drafts only compete with others in the same band, and with the same kind of open entry, if any.
+// Those that resend nothing have a band to themselves, so the best plan of that sort is never lost.
+// That's why the result can't be worse than the old encoder's.
+fn Draft.group(self, band_width: Int) -> Int {
+  ending = if @is_open and @last is some(entry) { Int(entry.kind) } else { Kind.all.size }
+  @resent.ceil_div(band_width) * (Kind.all.size + 1) + ending
 }
 
 // Keeps the drafts that score more than every other in their group that takes no more space.
-fn undominated(take drafts: List<Draft>) -> List<Draft> {
-  drafts.sort_by_int(draft => draft.group() * (8 * max_message_bytes + 1) + draft.bits)
+fn undominated(take drafts: List<Draft>, band_width: Int) -> List<Draft> {
+  drafts.sort_by_int(draft => draft.group(band_width) * (8 * max_message_bytes + 1) + draft.bits)
   var kept = List<Draft>()
   for draft in take drafts {
-    if kept.last() is some(rival) and rival.group() == draft.group() {
+    if kept.last() is some(rival) and rival.group(band_width) == draft.group(band_width) {
       if rival.score() >= draft.score() { continue }
       if rival.bits == draft.bits { _ = kept.pop() }
     }

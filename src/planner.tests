@@ -46,6 +46,28 @@ test "a bitmap stops where the message ends" {
   expect planned(gaps, Limits { message_bytes: 10, capacity: 500 }) == [(:bitmap, 1200, 1208)]
 }
 
+const two_long_gaps = [(1200, 1300), (1303, 1400)]
+
+test "a few good blocks are resent when that makes room for more missing ones" {
+  expect planned(two_long_gaps, Limits { message_bytes: 9, capacity: 500, bridge: 3 })
+    == [(:range, 1200, 1400)]
+}
+
+test "good blocks aren't resent if there are too many, or if nothing is gained" {
+  expect planned(two_long_gaps, Limits { message_bytes: 9, capacity: 500, bridge: 2 })
+    == [(:range, 1200, 1300)]
+  expect planned(two_long_gaps, Limits { message_bytes: 9, capacity: 103, bridge: 3 })
+    == [(:range, 1200, 1300)]
+  expect planned(two_long_gaps, Limits { message_bytes: 16, capacity: 500, bridge: 3 })
+    == [(:range, 1200, 1300), (:range, 1303, 1400)]
+}
+
+test "with capacity for only one hole, the one that pays more is bridged" {
+  gaps = [(1200, 1300), (1310, 1400), (1402, 1500), (1800, 1820)]
+  expect planned(gaps, Limits { message_bytes: 16, capacity: 295, bridge: 10 })
+    == [(:range, 1200, 1300), (:range, 1310, 1500)]
+}
+
 // The rest of this file compares the search with trying every plan.
 
 type Length = Int where 1 <= it <= 12
@@ -93,38 +115,61 @@ fn every_plan(gaps: [Span]) -> List<List<Entry>> {
 }
 
 // Counts what a plan requests, block by block, or returns none if it breaks a limit.
-fn model_score(entries: [Entry], missing: Set<Int>, incoming: Int, limits: Limits) -> (Int, Int)? {
-  var bytes = 2, at_risk = 0, requested = 0
+fn model_score(
+  entries: [Entry],
+  missing: Set<Int>,
+  incoming: Int,
+  limits: Limits,
+) -> (Int, Int, Int)? {
+  var bytes = 2, at_risk = 0, requested = 0, resent = 0, good_in_a_row = 0
   for entry in entries {
     bytes += if entry.kind is :range { 7 } else { 7 + (entry.span.end - entry.span.first + 7) / 8 }
     for block in entry.span.first..entry.span.end {
       if missing.has(block) {
         requested += 1
+        good_in_a_row = 0
         if block < incoming { at_risk += 1 }
       } else if entry.kind is :range {
-        return none
+        resent += 1
+        good_in_a_row += 1
+        if good_in_a_row > limits.bridge { return none }
       }
     }
   }
 
-  if bytes <= limits.message_bytes and requested <= limits.capacity {
-    (at_risk, requested)
-  } else {
-    none
-  }
+  if bytes > limits.message_bytes or requested + resent > limits.capacity { return none }
+  (at_risk, requested, -resent)
 }
 
-test "no plan does better than the one that's found" (
+data Case {
   layout: Layout,
   message_bytes: ShortMessage,
   capacity: Capacity,
+  bridge: Distance,
   incoming: Incoming,
-) {
-  gaps = gaps_of(layout)
-  missing = gaps.flat_map(gap => numbers(gap.first, gap.end))
-  limits = Limits { message_bytes, capacity }
-  found = plan(set_of(missing), Recorder { slots: 300, next_block: 300, incoming }, limits)
-  lookup = Set.of(missing)
-  expect model_score(found, lookup, incoming, limits)
-    == every_plan(gaps).filter_map(entries => model_score(entries, lookup, incoming, limits)).max()
+}
+
+// Returns the score of the plan that's found, and the best of any plan that bridges up to `bridge`.
+fn Case.found_and_best(self, bands: Int, bridge: Size) -> ((Int, Int, Int), (Int, Int, Int)) {
+  gaps = gaps_of(@layout)
+  missing = Set.of(gaps.flat_map(gap => numbers(gap.first, gap.end)))
+  recorder = Recorder { slots: 300, next_block: 300, incoming: @incoming }
+  limits = Limits { message_bytes: @message_bytes, capacity: @capacity, bridge: @bridge }
+  found =
+    model_score(plan(set_of(missing.keys()), recorder, limits, bands), missing, @incoming, limits)
+  scores = every_plan(gaps).filter_map(entries => {
+    model_score(entries, missing, @incoming, Limits { ..limits, bridge })
+  })
+
+  (found else panic("the plan breaks a limit"), scores.max() else panic("the empty plan fits"))
+}
+
+test "with a band for every count, no plan does better than the one that's found" (case: Case) {
+  (found, best) = case.found_and_best(bands: 70, bridge: case.bridge)
+  expect found == best
+}
+
+test "however few the bands, no plan that resends nothing does better" (case: Case) {
+  (found, best) = case.found_and_best(bands: each(1, default_bands), bridge: 0)
+  expect found >= best
 }
