@@ -1,0 +1,31 @@
+import codec
+import ./helpers { numbers, numbers_in, set_of }
+import ./legacy { Legacy, Run }
+
+fn across_the_end() -> Request {
+  Request.write(
+    BlockSet.between(1998, 2003),
+    Recorder { slots: 1000, next_block: 2500, incoming: 0 },
+    Limits { message_bytes: 64, capacity: 100 },
+  )
+}
+
+test "a gap across the recorder's end is requested by one range" {
+  request = across_the_end()
+  expect codec.hex(request.message) == "5209010003e6000005"
+  expect numbers_in(request.ledger.requested) == numbers(1998, 2003)
+}
+
+test "a request that the decoder misreads is refused" {
+  before_end = Run { slot: 998, count: 2 }
+  after_end = Run { slot: 0, count: 3 }
+  readings: List<List<Run>> = [
+    [before_end],                             // stops at the end
+    [Run { slot: 998, count: 5 }],            // runs off the end
+    [before_end, Run { slot: 1, count: 3 }],  // skips slot 0
+    [before_end, after_end, after_end],       // sends some twice
+  ]
+
+  Legacy.decode.answer_next(readings[each(0..4)])
+  expect across_the_end() fails Misread {}
+}
