@@ -1,9 +1,11 @@
 // replay --slots N --next-block N --incoming N --message-bytes N --capacity N [--bridge N] [GAPS]
 //
-// Reads the missing blocks, and prints a replay request and what becomes of each of them.
+// Reads the missing blocks, and prints a replay request, what becomes of each block, and how the
+// old encoder would have done.
 import cli
 import io
 import ./blocks { Block, BlockSet, Span }
+import ./coverage { Coverage }
 import ./gap_list
 import ./legacy { MessageSize, SlotCount }
 import ./planner { Limits }
@@ -46,8 +48,14 @@ fn answer(options: Options) -> Text {
   Options { slots, next_block, incoming, message_bytes, capacity, bridge, .. } = options
   recorder = Recorder { slots, next_block, incoming }
   missing = read_missing(options.gaps, next_block)
-  request = Request.write(missing, recorder, Limits { message_bytes, capacity, bridge })
-  report.of_request(request, recorder)
+  limits = Limits { message_bytes, capacity, bridge }
+  request = Request.write(missing, recorder, limits)
+  comparison = report.comparison(
+    new_encoder: Coverage.of(request.message, missing, recorder),
+    old_encoder: Coverage.of_old_encoder(missing, recorder, limits),
+  )
+
+  "{report.of_request(request, recorder)}\n{comparison}"
 }
 
 fn main() -> u8 {

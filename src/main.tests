@@ -38,6 +38,10 @@ test "a request mixes a bitmap with a range that bridges a hole and the recorder
     deferred 2400-2409
     overwritten 1490-1499
 
+    encoder  bytes  resent  requested  coverage  at risk  coverage
+    new         20       2    122/132     92.4%    13/13    100.0%
+    old         16       0     71/132     53.7%     0/13      0.0%
+
     """
   with_tool(() => {
     expect run_command("{ring} --message-bytes 20 --capacity 130 gaps")
@@ -53,9 +57,28 @@ test "a deferred gap is marked as far as it's at risk" with scenarios {
     deferred 1591-1599 # at risk
     deferred 1600-1610
 
+    encoder  bytes  resent  requested  coverage  at risk  coverage
+    new          9       0       1/21      4.7%     1/10     10.0%
+    old          9       0       1/21      4.7%     1/10     10.0%
+
     """
   with_tool(() => {
     expect run_command("{ring} --message-bytes 20 --capacity 1", input: "1590-1610")
+      == CommandResult { stdout: expected }
+  })
+}
+
+test "with nothing missing, the request is only a header" with scenarios {
+  expected = """
+    message 5202
+
+    encoder  bytes  resent  requested  coverage  at risk  coverage
+    new          2       0        0/0         -      0/0         -
+    old          2       0        0/0         -      0/0         -
+
+    """
+  with_tool(() => {
+    expect run_command("{ring} --message-bytes 20 --capacity 130", input: "")
       == CommandResult { stdout: expected }
   })
 }
