@@ -6,14 +6,17 @@
 //
 // A range that's stretched resends good blocks, which saves space and spends capacity. Whether that
 // pays depends on the gaps still to come, so drafts are sorted into bands by how much they resend,
-// and each band keeps its own best. With a band for every count the search would be exact, but
-// slow.
+// and each band keeps its own best. With a band for every count nothing is lost, and a small pass
+// can afford that. A large one gets wider bands.
 import ./blocks { BlockSet, Span }
 import ./legacy { MessageSize, header_bytes, max_message_bytes }
 import ./message { Entry, Kind, entry_bytes }
 import ./recorder { Recorder }
 
-const default_bands = 16
+// The search's work grows with gaps times message bytes times bands. This much takes a few seconds
+// at worst.
+const default_effort = 16_000_000
+const min_bands = 4
 
 pub data Limits {
   message_bytes: MessageSize,
@@ -43,7 +46,7 @@ pub fn plan(
   missing: BlockSet,
   recorder: Recorder,
   limits: Limits,
-  bands: Int = default_bands,
+  effort: Size = default_effort,
 ) -> List<Entry> {
   at_risk = recorder.at_risk()
   gaps = missing.intersection(recorder.held()).spans.map(span => {
@@ -55,6 +58,7 @@ pub fn plan(
     missing: gaps.sum(gap => gap.span.size()),
   }
 
+  bands = max(effort / max(gaps.size * limits.message_bytes, 1), min_bands)
   band_width = max(limits.capacity.ceil_div(bands), 1)
   var best = Draft {}, drafts: List<Draft> = [Draft {}]
   for gap in gaps {

@@ -150,13 +150,13 @@ data Case {
 }
 
 // Returns the score of the plan that's found, and the best of any plan that bridges up to `bridge`.
-fn Case.found_and_best(self, bands: Int, bridge: Size) -> ((Int, Int, Int), (Int, Int, Int)) {
+fn Case.found_and_best(self, effort: Size, bridge: Size) -> ((Int, Int, Int), (Int, Int, Int)) {
   gaps = gaps_of(@layout)
   missing = Set.of(gaps.flat_map(gap => numbers(gap.first, gap.end)))
   recorder = Recorder { slots: 300, next_block: 300, incoming: @incoming }
   limits = Limits { message_bytes: @message_bytes, capacity: @capacity, bridge: @bridge }
   found =
-    model_score(plan(set_of(missing.keys()), recorder, limits, bands), missing, @incoming, limits)
+    model_score(plan(set_of(missing.keys()), recorder, limits, effort), missing, @incoming, limits)
   scores = every_plan(gaps).filter_map(entries => {
     model_score(entries, missing, @incoming, Limits { ..limits, bridge })
   })
@@ -164,12 +164,12 @@ fn Case.found_and_best(self, bands: Int, bridge: Size) -> ((Int, Int, Int), (Int
   (found else panic("the plan breaks a limit"), scores.max() else panic("the empty plan fits"))
 }
 
-test "with a band for every count, no plan does better than the one that's found" (case: Case) {
-  (found, best) = case.found_and_best(bands: 70, bridge: case.bridge)
+test "on a small pass, no plan does better than the one that's found" (case: Case) {
+  (found, best) = case.found_and_best(effort: default_effort, bridge: case.bridge)
   expect found == best
 }
 
 test "however few the bands, no plan that resends nothing does better" (case: Case) {
-  (found, best) = case.found_and_best(bands: each(1, default_bands), bridge: 0)
+  (found, best) = case.found_and_best(effort: each(0, 1000), bridge: 0)
   expect found >= best
 }
