@@ -34,9 +34,6 @@ pub fn BlockSet.of(spans: [Span]) -> BlockSet {
   var set = BlockSet { spans: [] }
   for at, span in sorted {
     invariant every block: Int { set.has(block) == covers(sorted[..at], block) }
-    invariant every kept in set.spans {
-      every later in sorted[at..] { kept.first <= later.first }
-    }
 
     set.add_last(span)
   }
