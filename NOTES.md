@@ -2,17 +2,38 @@
 
 ## Open questions
 - **What is the satellite's real message format?** SPEC.md calls it private and doesn't give it, so
-  it's made up here. Its fields limit a message to 255 bytes and a recorder to 16,777,215 slots.
+  it's made up here, in legacy/replay.h. Its fields limit a message to 255 bytes and a recorder to
+  16,777,215 slots.
 - **Does the old decoder read bitmaps?** Both encoders are compared through it, so it's taken to
   read the whole format. Only the old encoder is limited to ranges.
 - **Which blocks are "about to be overwritten"?** Those that the recorder will overwrite before the
   next pass. They're called *at risk*, and the operator says how much will be recorded by then.
+- **Does the recorder keep writing during the replay?** It's taken to, so `--next-block` is its
+  position when the replay ends. A block that's overwritten by then isn't requested, even if it might
+  have been sent in time.
 
 ## Rules that must always hold
 1. Every missing block is requested, deferred or reported as overwritten, and only one of those.
 2. A request is never longer than the message size.
 3. A request never replays more than the pass can carry, counting the good blocks that it resends.
 4. The satellite replays exactly the intended blocks, even when a range crosses the recorder's end.
-5. A block that's about to be overwritten never loses its place to one that can wait.
+5. Blocks that are about to be overwritten come first: one of them outweighs any number that can
+   wait.
 6. Changing encoders costs no data: the new one saves at least as many at-risk blocks as the old,
    and if they tie on those, at least as many missing blocks in all.
+
+## Other rules
+- A pass gets one message. With nothing to request, it's just the two-byte header.
+- Plans are ranked by at-risk blocks requested, then by missing blocks requested, then by the fewest
+  good blocks resent, and then by ending on the oldest block. So a large gap can be chosen over a
+  small, older one, unless only the older one is at risk.
+- Only the last gap in a request is ever cut short. A gap that's partly overwritten counts from its
+  oldest block that's still held.
+- The search is exact while gaps × message bytes × capacity is at most 16 million. Above that it may
+  miss the best plan, even by some at-risk blocks, but never does worse than the best that resends
+  nothing.
+- The old encoder knows nothing of age. It takes gaps from the lowest slot up, and is given only the
+  blocks that are still held.
+- Coverage is a share of the missing blocks that are still held, and is rounded down.
+- Gaps may be in any order, and may overlap or repeat. Blank lines, and anything after `#`, are
+  ignored. A gap that reaches `--next-block` is refused, and no request is printed.
