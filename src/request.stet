@@ -35,6 +35,23 @@ pub fn Request.write(missing: BlockSet, recorder: Recorder, limits: Limits) -> R
     }
   }
 
+  // What Ledger.of and message.encode promise is true of this request and this recorder.
+  claim if succeeds {
+    every block: Int {
+      result.ledger.overwritten.has(block)
+        == (missing.has(block) and block + recorder.slots < recorder.next_block)
+    }
+  }
+
+  claim if succeeds {
+    every block: Int {
+      if recorder.holds(block) {
+        message.asks_for(result.message[2..], recorder.slots, block % recorder.slots)
+          == result.replay.blocks.has(block)
+      }
+    }
+  }
+
   entries = planner.plan(missing, recorder, limits)
   held = recorder.held()
   if not entries.all(
