@@ -1,5 +1,6 @@
 // These tests run the real main on a simulated machine.
 import server/scenarios { CommandResult, run_command, start_command }
+import ./legacy { Legacy, Run }
 
 // The recorder holds blocks 1,500 to 2,499, and those below 1,600 are at risk.
 const ring = "--slots 1000 --next-block 2500 --incoming 100"
@@ -80,6 +81,51 @@ test "with nothing missing, the request is only a header" with scenarios {
   with_tool(() => {
     expect run_command("{ring} --message-bytes 20 --capacity 130", input: "")
       == CommandResult { stdout: expected }
+  })
+}
+
+// Returns the entries and the resent blocks for two gaps with `hole` good blocks between them, when
+// the message has room for one range.
+fn across_a_hole(hole: Int, bridge_option: Str) -> List<Text> {
+  result = run_command(
+    "{ring} --message-bytes 9 --capacity 500 {bridge_option}",
+    input: "1700-1799\n{1800 + hole}-1899",
+  )
+  expect result.exit_code == 0
+  result.stdout.lines()
+    .filter(line => line.starts_with("range ") or line.starts_with("resent "))
+    .map(line => "{line}")
+}
+
+test "without --bridge, 16 good blocks in a row are resent, and 17 aren't" with scenarios {
+  with_tool(() => {
+    expect across_a_hole(16, "") == ["range 1700-1899 # slots 700 to 899", "resent 1800-1815"]
+    expect across_a_hole(17, "") == ["range 1700-1799 # slots 700 to 799"]
+  })
+}
+
+test "--bridge raises that limit, or lowers it as far as none" with scenarios {
+  with_tool(() => {
+    expect across_a_hole(40, "--bridge 40")
+      == ["range 1700-1899 # slots 700 to 899", "resent 1800-1839"]
+    expect across_a_hole(41, "--bridge 40") == ["range 1700-1799 # slots 700 to 799"]
+    expect across_a_hole(1, "--bridge 1") == ["range 1700-1899 # slots 700 to 899", "resent 1800"]
+    expect across_a_hole(1, "--bridge 0") == ["range 1700-1799 # slots 700 to 799"]
+  })
+}
+
+test "a negative --bridge is refused" with scenarios {
+  with_tool(() => {
+    result = run_command("{ring} --message-bytes 20 --capacity 130 --bridge=-1 gaps")
+    expect result.exit_code == 2 and result.stdout == "" and result.stderr.contains("--bridge")
+  })
+}
+
+test "a request that the old decoder misreads isn't printed" with scenarios {
+  with_tool(() => {
+    Legacy.decode.answer_next([Run { slot: 998, count: 2 }])  // It stops at the recorder's end.
+    expect run_command("{ring} --message-bytes 20 --capacity 130", input: "1998-2002")
+      == refusal(4, "the old decoder misread a request, so none is given")
   })
 }
 

@@ -1,6 +1,6 @@
 import codec
 import ./helpers { numbers, numbers_in, set_of }
-import ./legacy { Legacy, Run }
+import ./legacy { Legacy, Malformed, Run, SlotCount }
 
 fn across_the_end() -> Request {
   Request.write(
@@ -27,5 +27,17 @@ test "a request that the decoder misreads is refused" {
   ]
 
   Legacy.decode.answer_next(readings[each(0..4)])
+  expect across_the_end() fails Misread {}
+}
+
+type RefusingDecoder {}
+
+RefusingDecoder is Legacy {
+  forward encode
+
+  fn decode(self, _message: [u8], _slots: SlotCount) -> List<Run> { fail Malformed { offset: 2 } }
+}
+
+test "a request that the decoder can't read is refused" with Legacy = RefusingDecoder {} {
   expect across_the_end() fails Misread {}
 }
