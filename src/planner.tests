@@ -1,3 +1,4 @@
+import random
 import ./helpers { numbers, set_of }
 
 // Plans for gaps given as (first, end), on a recorder that holds blocks 1,000 to 1,999. Those below
@@ -35,6 +36,11 @@ test "when only capacity is short, the oldest blocks go first" {
     == [(:range, 1200, 1202), (:range, 1400, 1448)]
 }
 
+test "of plans that tie, the one that ends on the oldest block is chosen" {
+  gaps = [(1200, 1205), (1300, 1320), (1500, 1520), (1700, 1720)]
+  expect planned(gaps, Limits { message_bytes: 9, capacity: 500 }) == [(:range, 1300, 1320)]
+}
+
 test "scattered blocks share a bitmap, and a long gap gets a range" {
   gaps = [(1200, 1201), (1203, 1204), (1207, 1209), (1215, 1216), (1500, 1600)]
   expect planned(gaps, Limits { message_bytes: 18, capacity: 500 })
@@ -68,100 +74,134 @@ test "with capacity for only one hole, the one that pays more is bridged" {
     == [(:range, 1200, 1300), (:range, 1310, 1500)]
 }
 
-// The rest of this file compares the search with trying every plan.
+// These compare the search with trying every plan.
 
 type Length = Int where 1 <= it <= 12
 type Distance = Int where 1 <= it <= 40
-type Layout = List<(Distance, Length)> where it.size <= 5
+type Layout = List<(Distance, Length)> where it.size <= 10
 type ShortMessage = Int where 2 <= it <= 30
 type Capacity = Int where 0 <= it <= 70
-type Incoming = Int where 0 <= it <= 150
-
-fn gaps_of(layout: Layout) -> List<Span> {
-  var gaps = List<Span>(), end = 0
-  for (distance, length) in layout {
-    gaps.push(Span { first: end + distance, end: end + distance + length })
-    end += distance + length
-  }
-
-  gaps
-}
-
-// Returns each way to leave gaps out, start entries at them and join them to the entry before.
-fn whole_plans(gaps: [Span]) -> List<List<Entry>> {
-  var plans: List<List<Entry>> = [[]]
-  for at, gap in gaps {
-    for entries in copy plans {
-      for kind in Kind.all { plans.push(entries + [Entry { kind, span: gap }]) }
-      if entries.last() is some(last) and last.span.end == gaps[at - 1].end {
-        joined = Entry { ..last, span: Span { first: last.span.first, end: gap.end } }
-        plans.push(entries[..entries.size - 1] + [joined])
-      }
-    }
-  }
-
-  plans
-}
-
-// Adds the plans that stop partway through their last gap.
-fn every_plan(gaps: [Span]) -> List<List<Entry>> {
-  whole_plans(gaps).flat_map(entries => {
-    last = entries.last() else return [entries]
-    gap = gaps.first_where(each => each.end == last.span.end) else panic("an entry ends with a gap")
-    numbers(gap.first + 1, gap.end + 1).map(end => {
-      entries[..entries.size - 1] + [Entry { ..last, span: Span { first: last.span.first, end } }]
-    })
-  })
-}
-
-// Counts what a plan requests, block by block, or returns none if it breaks a limit.
-fn model_score(
-  entries: [Entry],
-  missing: Set<Int>,
-  incoming: Int,
-  limits: Limits,
-) -> (Int, Int, Int)? {
-  var bytes = 2, at_risk = 0, requested = 0, resent = 0, good_in_a_row = 0
-  for entry in entries {
-    bytes += if entry.kind is :range { 7 } else { 7 + (entry.span.end - entry.span.first + 7) / 8 }
-    for block in entry.span.first..entry.span.end {
-      if missing.has(block) {
-        requested += 1
-        good_in_a_row = 0
-        if block < incoming { at_risk += 1 }
-      } else if entry.kind is :range {
-        resent += 1
-        good_in_a_row += 1
-        if good_in_a_row > limits.bridge { return none }
-      }
-    }
-  }
-
-  if bytes > limits.message_bytes or requested + resent > limits.capacity { return none }
-  (at_risk, requested, -resent)
-}
+type Bridge = Int where 0 <= it <= 40
+type Few = Int where 0 <= it <= 150
+type Oldest = Int where -50 <= it <= 150
 
 data Case {
   layout: Layout,
+  start: Few,      // the block that the layout begins at
+  oldest: Oldest,  // the oldest block that's held, or below 0 if the recorder isn't full yet
+  incoming: Few,
   message_bytes: ShortMessage,
   capacity: Capacity,
-  bridge: Distance,
-  incoming: Incoming,
+  bridge: Bridge,
 }
 
-// Returns the score of the plan that's found, and the best of any plan that bridges up to `bridge`.
-fn Case.found_and_best(self, effort: Size, bridge: Size) -> ((Int, Int, Int), (Int, Int, Int)) {
-  gaps = gaps_of(@layout)
-  missing = Set.of(gaps.flat_map(gap => numbers(gap.first, gap.end)))
-  recorder = Recorder { slots: 300, next_block: 300, incoming: @incoming }
-  limits = Limits { message_bytes: @message_bytes, capacity: @capacity, bridge: @bridge }
-  found =
-    model_score(plan(set_of(missing.keys()), recorder, limits, effort), missing, @incoming, limits)
-  scores = every_plan(gaps).filter_map(entries => {
-    model_score(entries, missing, @incoming, Limits { ..limits, bridge })
-  })
+// A case spelled out block by block, which shares no code with the planner or the recorder.
+data Model { recoverable: Set<Int>, at_risk: Set<Int>, limits: Limits }
 
-  (found else panic("the plan breaks a limit"), scores.max() else panic("the empty plan fits"))
+// The order in NOTES.md: blocks at risk, missing blocks, the fewest resent, and the oldest ending.
+type Rank = (Int, Int, Int, Int)
+
+fn Case.missing(self) -> List<Int> {
+  var missing = List<Int>(), end = Int(@start)
+  for (distance, length) in @layout {
+    missing.extend(numbers(end + distance, end + distance + length))
+    end += distance + length
+  }
+
+  missing
+}
+
+fn Case.recorder(self) -> Recorder {
+  next_block = (@missing().last() else 0) + 1
+  Recorder { slots: max(next_block - @oldest, 1), next_block, incoming: @incoming }
+}
+
+fn Model.of(missing: [Int], recorder: Recorder, limits: Limits) -> Model {
+  Recorder { slots, next_block, incoming } = recorder
+  recoverable = missing.filter(block => block + slots >= next_block)
+  at_risk = recoverable.filter(block => block + slots < next_block + incoming)
+  Model { recoverable: Set.of(recoverable), at_risk: Set.of(at_risk), limits }
+}
+
+fn Model.gaps(self) -> List<Span> {
+  blocks = @recoverable.keys()
+  firsts = blocks.filter(block => not @recoverable.has(block - 1))
+  lasts = blocks.filter(block => not @recoverable.has(block + 1))
+  List.filled_by(firsts.size, at => Span { first: firsts[at], end: lasts[at] + 1 })
+}
+
+// Counts what a plan requests, block by block, or returns none if it breaks a limit.
+fn Model.rank(self, entries: [Entry]) -> Rank? {
+  var bytes = 2, at_risk = 0, requested = 0, resent = 0, good_in_a_row = 0, end = 0
+  for entry in entries {
+    if entry.span.first < end { return none }
+    end = entry.span.end
+    bytes += if entry.kind is :range { 7 } else { 7 + (end - entry.span.first + 7) / 8 }
+    for block in entry.span.first..end {
+      if @recoverable.has(block) {
+        requested += 1
+        good_in_a_row = 0
+        if @at_risk.has(block) { at_risk += 1 }
+      } else if entry.kind is :range {
+        resent += 1
+        good_in_a_row += 1
+        if good_in_a_row > @limits.bridge { return none }
+      }
+    }
+  }
+
+  if bytes > @limits.message_bytes or requested + resent > @limits.capacity { return none }
+  (at_risk, requested, -resent, -end)
+}
+
+// Tries each way to leave gaps out, start entries at them, join them to the entry before, and stop
+// partway through the last. A plan that breaks a limit is taken no further.
+fn Model.best_rank(self) -> Rank {
+  gaps = @gaps()
+  var plans: List<List<Entry>> = [[]], best: Rank = (0, 0, 0, 0)
+  for at, gap in gaps {
+    for entries in copy plans {
+      var endings = Kind.all.map(kind => (copy entries, kind, gap.first))
+      if entries.last() is some(last) and last.span.end == gaps[at - 1].end {
+        endings.push((copy entries[..entries.size - 1], last.kind, last.span.first))
+      }
+
+      for (earlier, kind, first) in endings {
+        for end in gap.first + 1..=gap.end {
+          longer = earlier + [Entry { kind, span: Span { first, end } }]
+          rank = @rank(longer) else break
+          if rank > best { best = rank }
+          if end == gap.end { plans.push(longer) }
+        }
+      }
+    }
+  }
+
+  best
+}
+
+// Returns the rank of the plan that's found, and the best of any plan that bridges up to `bridge`.
+fn Case.found_and_best(self, effort: Size, bridge: Size) -> (Rank, Rank) {
+  limits = Limits { message_bytes: @message_bytes, capacity: @capacity, bridge: @bridge }
+  model = Model.of(@missing(), @recorder(), limits)
+  entries = plan(set_of(@missing()), @recorder(), limits, effort)
+  found = model.rank(entries) else panic("the plan breaks a limit")
+  (found, Model { ..model, limits: Limits { ..limits, bridge } }.best_rank())
+}
+
+// A generated Case tends to have few gaps. This one has ten, which are often alike, so plans tie.
+fn crowded_case(edit rng: random.Rng) -> Case {
+  longest_hole = 1 + rng.below(40)
+  longest_gap = 1 + rng.below(12)
+  Case {
+    layout: List.filled_by(10, _ => (1 + rng.below(longest_hole), 1 + rng.below(longest_gap))),
+    start: 100,
+    oldest: if rng.below(4) == 0 { -rng.below(20) } else { 90 + rng.below(40) },
+    incoming: rng.below(151),
+    message_bytes: 9 + rng.below(22),
+    capacity: rng.below(71),
+    bridge: rng.below(41),
+  }
 }
 
 test "on a small pass, no plan does better than the one that's found" (case: Case) {
@@ -172,4 +212,16 @@ test "on a small pass, no plan does better than the one that's found" (case: Cas
 test "however few the bands, no plan that resends nothing does better" (case: Case) {
   (found, best) = case.found_and_best(effort: each(0, 1000), bridge: 0)
   expect found >= best
+}
+
+test "both of those hold with ten gaps close together" (seed: u64) {
+  var rng = random.new(seed)
+  for _ in 0..5 {
+    case = crowded_case(edit rng)
+    (found, best) = case.found_and_best(effort: default_effort, bridge: case.bridge)
+    expect found == best
+
+    (hasty, unbridged) = case.found_and_best(effort: 0, bridge: 0)
+    expect hasty >= unbridged
+  }
 }
