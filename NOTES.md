@@ -18,7 +18,7 @@
 3. A request never replays more than the pass can carry, counting the good blocks that it resends.
 4. The satellite replays exactly the intended blocks, even when a range crosses the recorder's end.
 5. Blocks that are about to be overwritten come first: one of them outweighs any number that can
-   wait.
+   wait. Adding or removing blocks that can wait never changes how many at risk are requested.
 6. Changing encoders costs no data: the new one saves at least as many at-risk blocks as the old,
    and if they tie on those, at least as many missing blocks in all.
 

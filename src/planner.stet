@@ -7,7 +7,8 @@
 // A range that's stretched resends good blocks, which saves space and spends capacity. Whether that
 // pays depends on the gaps still to come, so drafts are sorted into bands by how much they resend,
 // and each band keeps its own best. With a band for every count nothing is lost, and a small pass
-// can afford that. A large one gets wider bands.
+// can afford that. A large one gets wider bands. The gaps at risk get bands that suit their own
+// number, however many others follow.
 import ./blocks { BlockSet, Span }
 import ./legacy { MessageSize, header_bytes, max_message_bytes }
 import ./message { Entry, Kind, entry_bytes }
@@ -42,6 +43,9 @@ data Draft {
 // A gap, and how many of its blocks are at risk. Those are always its first.
 data Gap { span: Span, at_risk: Int }
 
+// The drafts that are still worth extending, and the best so far.
+data Search { drafts: List<Draft>, best: Draft }
+
 pub fn plan(
   missing: BlockSet,
   recorder: Recorder,
@@ -53,26 +57,47 @@ pub fn plan(
     Gap { span, at_risk: at_risk.intersection(BlockSet.of([span])).size() }
   })
 
+  urgent = gaps.partition_point(gap => gap.at_risk > 0)
+  var search = Search.of_urgent(gaps[..urgent], limits, effort)
+  search.go_through(gaps[urgent..], limits, band_width_for(gaps.size, limits, effort), beyond: 0)
+  search.best.entries()
+}
+
+fn band_width_for(gap_count: Size, limits: Limits, effort: Size) -> Int {
+  bands = max(effort / max(gap_count * limits.message_bytes, 1), min_bands)
+  max(limits.capacity.ceil_div(bands), 1)
+}
+
+// Searches the gaps that have blocks at risk. It isn't told of those that can wait, or even how
+// many there are, so they can't cost a block at risk. It supposes that they could fill the pass.
+fn Search.of_urgent(gaps: [Gap], limits: Limits, effort: Size) -> Search {
+  var search = Search { drafts: [Draft {}], best: Draft {} }
+  search.go_through(
+    gaps,
+    limits,
+    band_width_for(gaps.size, limits, effort),
+    beyond: limits.capacity,
+  )
+  search
+}
+
+// Up to `beyond` more blocks may follow these gaps, none of them at risk.
+fn Search.go_through(edit self, gaps: [Gap], limits: Limits, band_width: Int, beyond: Size) {
   var ahead = Tally {
     at_risk: gaps.sum(gap => gap.at_risk),
-    missing: gaps.sum(gap => gap.span.size()),
+    missing: gaps.sum(gap => gap.span.size()) + beyond,
   }
 
-  bands = max(effort / max(gaps.size * limits.message_bytes, 1), min_bands)
-  band_width = max(limits.capacity.ceil_div(bands), 1)
-  var best = Draft {}, drafts: List<Draft> = [Draft {}]
   for gap in gaps {
     ahead = Tally { at_risk: ahead.at_risk - gap.at_risk, missing: ahead.missing - gap.span.size() }
-    drafts = successors(drafts, gap, limits)
+    var drafts = successors(@drafts, gap, limits)
     for draft in drafts {
-      if draft.rank() > best.rank() { best = draft }
+      if draft.rank() > @best.rank() { @best = draft }
     }
 
-    drafts.retain(draft => draft.best_case(ahead, limits) > best.score())
-    drafts = undominated(drafts, band_width)
+    drafts.retain(draft => draft.best_case(ahead, limits) > @best.score())
+    @drafts = undominated(drafts, band_width)
   }
-
-  best.entries()
 }
 
 // More is better, and each part outweighs all that follow it. So one block at risk is worth any

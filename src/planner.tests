@@ -225,3 +225,55 @@ test "both of those hold with ten gaps close together" (seed: u64) {
     expect hasty >= unbridged
   }
 }
+
+// These are about passes that are too large for the search to be exact.
+
+data Pass { missing: List<Int>, recorder: Recorder, limits: Limits }
+
+// Its gaps come in bursts, on a recorder that has wrapped, and its capacity is often short.
+fn bursty_pass(seed: u64, gap_count: Size) -> Pass {
+  var rng = random.new(seed), missing = List<Int>(), end = 4_999_980
+  longest_gap = 2 + rng.below(30)
+  longest_hole = 2 + rng.below(18)
+  for _ in 0..gap_count {
+    first = end + 1 + rng.below(if rng.below(25) == 0 { 1000 } else { longest_hole })
+    end = first + 1 + rng.below(longest_gap)
+    missing.extend(numbers(first, end))
+  }
+
+  at_risk = missing.size * (5 + rng.below(65)) / 100
+  incoming = max(missing[at_risk] - 5_000_000, 0)
+  Pass {
+    missing,
+    recorder: Recorder { slots: 4_000_000, next_block: 9_000_000, incoming },
+    limits: Limits {
+      message_bytes: 64 + rng.below(192),
+      capacity: at_risk * (20 + rng.below(130)) / 100,
+      bridge: 16,
+    },
+  }
+}
+
+// Plans for just the missing blocks that are at risk or that `keep` chooses.
+fn Pass.at_risk_requested(self, effort: Size, keep: fn(Int) -> Bool) -> Int {
+  at_risk = Model.of(@missing, @recorder, @limits).at_risk
+  missing = @missing.filter(block => at_risk.has(block) or keep(block))
+  entries = plan(set_of(missing), @recorder, @limits, effort)
+  rank = Model.of(missing, @recorder, @limits).rank(entries) else panic("the plan breaks a limit")
+  rank.0
+}
+
+test "blocks that can wait don't change how many at risk are requested" (seed: u64) {
+  pass = bursty_pass(seed, gap_count: 150)
+  effort = 100_000  // This gives about as many bands as a pass of thousands of gaps would get.
+  alone = pass.at_risk_requested(effort, _ => false)
+  expect pass.at_risk_requested(effort, _ => true) == alone
+  expect pass.at_risk_requested(effort, block => block % 50 < 20) == alone
+}
+
+test "nor do they in a pass of 3,000 gaps, at the real effort" {
+  set_time_limit(120s)
+  pass = bursty_pass(u64(each(0..2)), gap_count: 3000)
+  expect pass.at_risk_requested(default_effort, _ => true)
+    == pass.at_risk_requested(default_effort, _ => false)
+}
