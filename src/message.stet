@@ -18,6 +18,13 @@ pub spec fn Entry.replays(self, missing: BlockSet, block: Int) -> Bool {
   @span.has(block) and (@kind is :range or missing.has(block))
 }
 
+pub spec fn Entry.bytes(self) -> Int {
+  if @kind is :bitmap { 7 + (@span.size() + 7) / 8 } else { 7 }
+}
+
+// The size of the message that has these entries.
+pub spec fn size_of(entries: [Entry]) -> Int { 2 + entries.sum(entry => entry.bytes()) }
+
 // Whether the satellite replays a slot when it's sent these entries. This is read off the format's
 // description, and shares nothing with the code that writes them.
 pub spec fn asks_for(entries: [u8], slots: Int, slot: Int) -> Bool {
@@ -45,6 +52,8 @@ pub spec fn lie_within(entries: [Entry], recorder: Recorder) -> Bool {
 // Returns none if the entries don't fit in the largest message.
 pub fn encode(entries: [Entry], missing: BlockSet, recorder: Recorder) -> List<u8>? {
   proved require lie_within(entries, recorder)
+  claim (result is none) == (size_of(entries) > 255)
+  claim if result is some(message) { message.size == size_of(entries) }
   claim if result is some(message) {
     message.size >= 2 and message[0] == 'R' and message[1] == message.size
   }
@@ -67,6 +76,7 @@ pub fn encode(entries: [Entry], missing: BlockSet, recorder: Recorder) -> List<u
 
 fn encode_entries(entries: [Entry], missing: BlockSet, recorder: Recorder) -> List<u8> {
   proved require lie_within(entries, recorder)
+  claim result.size == entries.sum(entry => entry.bytes())
   claim every block: Int {
     if recorder.holds(block) {
       asks_for(result, recorder.slots, block % recorder.slots)

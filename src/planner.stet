@@ -9,6 +9,8 @@
 // and each band keeps its own best. With a band for every count nothing is lost, and a small pass
 // can afford that. A large one gets wider bands. The gaps at risk get bands that suit their own
 // number, however many others follow.
+part proofs/planner
+
 import ./blocks { BlockSet, Span }
 import ./legacy { MessageSize, header_bytes, max_message_bytes }
 import ./message { Entry, Kind, entry_bytes }
@@ -52,6 +54,8 @@ pub fn plan(
   limits: Limits,
   effort: Size = default_effort,
 ) -> List<Entry> {
+  claim message.size_of(result) <= limits.message_bytes
+
   at_risk = recorder.at_risk()
   gaps = missing.intersection(recorder.held()).spans.map(span => {
     Gap { span, at_risk: at_risk.intersection(BlockSet.of([span])).size() }
@@ -71,6 +75,8 @@ fn band_width_for(gap_count: Size, limits: Limits, effort: Size) -> Int {
 // Searches the gaps that have blocks at risk. It isn't told of those that can wait, or even how
 // many there are, so they can't cost a block at risk. It supposes that they could fill the pass.
 fn Search.of_urgent(gaps: [Gap], limits: Limits, effort: Size) -> Search {
+  claim result.fits(limits)
+
   var search = Search { drafts: [Draft {}], best: Draft {} }
   search.go_through(
     gaps,
@@ -83,12 +89,17 @@ fn Search.of_urgent(gaps: [Gap], limits: Limits, effort: Size) -> Search {
 
 // Up to `beyond` more blocks may follow these gaps, none of them at risk.
 fn Search.go_through(edit self, gaps: [Gap], limits: Limits, band_width: Int, beyond: Size) {
+  proved require @fits(limits)
+  claim @fits(limits)
+
   var ahead = Tally {
     at_risk: gaps.sum(gap => gap.at_risk),
     missing: gaps.sum(gap => gap.span.size()) + beyond,
   }
 
   for gap in gaps {
+    invariant @fits(limits)
+
     ahead = Tally { at_risk: ahead.at_risk - gap.at_risk, missing: ahead.missing - gap.span.size() }
     var drafts = successors(@drafts, gap, limits)
     for draft in drafts {
@@ -127,6 +138,9 @@ fn Draft.spare_capacity(self, limits: Limits) -> Int {
 
 // The drafts that leave the gap out come first, so that older blocks win a tie in `undominated`.
 fn successors(drafts: [Draft], gap: Gap, limits: Limits) -> List<Draft> {
+  proved require every draft in drafts { draft.fits(limits) }
+  claim every draft in result { draft.fits(limits) }
+
   var next = drafts.filter(draft => not draft.is_open)
   for draft in drafts {
     for kind in Kind.all {
@@ -143,6 +157,9 @@ fn successors(drafts: [Draft], gap: Gap, limits: Limits) -> List<Draft> {
 // fits, or if the open entry is of another kind. A gap is only cut short by a limit, so nothing can
 // follow it, and the hole before a gap never has a missing block in it.
 fn Draft.with_gap(self, gap: Gap, kind: Kind, limits: Limits) -> Draft? {
+  proved require @fits(limits)
+  claim if result is some(grown) { grown.is_open and grown.fits(limits) }
+
   open = if @is_open { @last } else { none }
   if open is some(entry) and entry.kind != kind { return none }
 
@@ -182,6 +199,8 @@ fn Draft.group(self, band_width: Int) -> Int {
 
 // Keeps the drafts that score more than every other in their group that takes no more space.
 fn undominated(take drafts: List<Draft>, band_width: Int) -> List<Draft> {
+  claim every draft in result { (old drafts).has(draft) }
+
   drafts.sort_by_int(draft => draft.group(band_width) * (8 * max_message_bytes + 1) + draft.bits)
   var kept = List<Draft>()
   for draft in take drafts {
@@ -199,8 +218,12 @@ fn undominated(take drafts: List<Draft>, band_width: Int) -> List<Draft> {
 fn Draft.chain(self) -> Frozen<Chain>? { Frozen.of(Chain { entry: try @last, earlier: @earlier }) }
 
 fn Draft.entries(self) -> List<Entry> {
+  claim result == @planned()
+
   var entries = List<Entry>(), rest = @chain()
   while rest is some(link) {
+    invariant entries_in(rest) + entries.reversed() == @planned()
+
     entries.push(link.entry)
     rest = link.earlier
   }

@@ -61,7 +61,6 @@ pub fn Request.write(missing: BlockSet, recorder: Recorder, limits: Limits) -> R
   }
 
   bytes = message.encode(entries, missing, recorder) else panic("the plan overflows the format")
-  if bytes.size > limits.message_bytes { panic("the plan overflows the message") }
 
   intended = intended_blocks(entries, missing)
   if intended.size() > limits.capacity { panic("the plan overflows the pass") }
