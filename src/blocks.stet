@@ -1,6 +1,8 @@
 // Sets of blocks. A block's number counts all that were recorded before it, so unlike a slot it
 // never wraps around.
 
+part proofs/blocks
+
 pub type Block = Int where it >= 0
 
 // The blocks from `first` up to `end`, which isn't included.
@@ -25,6 +27,10 @@ pub spec fn covers(spans: [Span], block: Int) -> Bool {
 }
 
 pub spec fn BlockSet.has(self, block: Int) -> Bool { covers(@spans, block) }
+
+pub spec fn BlockSet.count_between(self, first: Int, end: Int) -> Int {
+  range_list(first, end).count(block => @has(block))
+}
 
 // The spans may be in any order, and may overlap.
 pub fn BlockSet.of(spans: [Span]) -> BlockSet {
@@ -60,7 +66,12 @@ fn BlockSet.add_last(edit self, span: Span) {
   }
 }
 
-pub fn BlockSet.size(self) -> Int { @spans.sum(span => span.size()) }
+pub fn BlockSet.size(self) -> Int {
+  claim result == @count_between(0, Int.max_value())
+
+  proof sizes_count_blocks(@spans, Int.max_value())
+  @spans.sum(span => span.size())
+}
 
 pub fn BlockSet.is_empty(self) -> Bool {
   claim if result {

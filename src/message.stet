@@ -25,6 +25,15 @@ pub spec fn Entry.bytes(self) -> Int {
 // The size of the message that has these entries.
 pub spec fn size_of(entries: [Entry]) -> Int { 2 + entries.sum(entry => entry.bytes()) }
 
+// The capacity that it takes, which is one for each block that it replays.
+pub spec fn Entry.load(self, missing: BlockSet) -> Int {
+  if @kind is :range { @span.size() } else { missing.count_between(@span.first, @span.end) }
+}
+
+pub spec fn load_of(entries: [Entry], missing: BlockSet) -> Int {
+  entries.sum(entry => entry.load(missing))
+}
+
 // Whether the satellite replays a slot when it's sent these entries. This is read off the format's
 // description, and shares nothing with the code that writes them.
 pub spec fn asks_for(entries: [u8], slots: Int, slot: Int) -> Bool {

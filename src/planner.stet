@@ -48,6 +48,20 @@ data Gap { span: Span, at_risk: Int }
 // The drafts that are still worth extending, and the best so far.
 data Search { drafts: List<Draft>, best: Draft }
 
+// No two overlap, so no block is replayed twice.
+pub spec fn are_in_order(entries: [Entry]) -> Bool {
+  every i in 0..entries.size {
+    every j in i + 1..entries.size { entries[i].span.end <= entries[j].span.first }
+  }
+}
+
+// From any block of a range, at most `bridge` good blocks lead up to a missing one in that range.
+pub spec fn keeps_to_bridge(entry: Entry, missing: BlockSet, bridge: Int) -> Bool {
+  entry.kind is :bitmap or every block in entry.span.first..entry.span.end {
+    any next in block..entry.span.end { missing.has(next) and next - block <= bridge }
+  }
+}
+
 pub fn plan(
   missing: BlockSet,
   recorder: Recorder,
@@ -55,15 +69,23 @@ pub fn plan(
   effort: Size = default_effort,
 ) -> List<Entry> {
   claim message.size_of(result) <= limits.message_bytes
+  claim message.load_of(result, missing) <= limits.capacity
+  claim message.lie_within(result, recorder)
+  claim are_in_order(result)
+  claim every entry in result { keeps_to_bridge(entry, missing, limits.bridge) }
 
   at_risk = recorder.at_risk()
   gaps = missing.intersection(recorder.held()).spans.map(span => {
     Gap { span, at_risk: at_risk.intersection(BlockSet.of([span])).size() }
   })
 
+  spec ground = Ground { missing, recorder }
+  prove ground.has_gaps(gaps, from: 0)
+
   urgent = gaps.partition_point(gap => gap.at_risk > 0)
   var search = Search.of_urgent(gaps[..urgent], limits, effort)
   search.go_through(gaps[urgent..], limits, band_width_for(gaps.size, limits, effort), beyond: 0)
+  prove search.best.is_true(ground, limits)
   search.best.entries()
 }
 
@@ -76,6 +98,9 @@ fn band_width_for(gap_count: Size, limits: Limits, effort: Size) -> Int {
 // many there are, so they can't cost a block at risk. It supposes that they could fill the pass.
 fn Search.of_urgent(gaps: [Gap], limits: Limits, effort: Size) -> Search {
   claim result.fits(limits)
+  claim every ground: Ground {
+    if ground.has_gaps(gaps, from: 0) { result.is_true(ground, limits, end_of(gaps, from: 0)) }
+  }
 
   var search = Search { drafts: [Draft {}], best: Draft {} }
   search.go_through(
@@ -91,14 +116,28 @@ fn Search.of_urgent(gaps: [Gap], limits: Limits, effort: Size) -> Search {
 fn Search.go_through(edit self, gaps: [Gap], limits: Limits, band_width: Int, beyond: Size) {
   proved require @fits(limits)
   claim @fits(limits)
+  claim every ground: Ground {
+    every from: Int {
+      if (old self).is_true(ground, limits, from) and ground.has_gaps(gaps, from) {
+        @is_true(ground, limits, end_of(gaps, from))
+      }
+    }
+  }
 
   var ahead = Tally {
     at_risk: gaps.sum(gap => gap.at_risk),
     missing: gaps.sum(gap => gap.span.size()) + beyond,
   }
 
-  for gap in gaps {
+  for at, gap in gaps {
     invariant @fits(limits)
+    invariant every ground: Ground {
+      every from: Int {
+        if (old self).is_true(ground, limits, from) and ground.has_gaps(gaps, from) {
+          @is_true(ground, limits, end_of(gaps[..at], from))
+        }
+      }
+    }
 
     ahead = Tally { at_risk: ahead.at_risk - gap.at_risk, missing: ahead.missing - gap.span.size() }
     var drafts = successors(@drafts, gap, limits)
@@ -140,6 +179,13 @@ fn Draft.spare_capacity(self, limits: Limits) -> Int {
 fn successors(drafts: [Draft], gap: Gap, limits: Limits) -> List<Draft> {
   proved require every draft in drafts { draft.fits(limits) }
   claim every draft in result { draft.fits(limits) }
+  claim every ground: Ground {
+    every from: Int {
+      if are_ready(drafts, ground, limits, from) and ground.has_next(gap, from) {
+        are_ready(result, ground, limits, gap.span.end)
+      }
+    }
+  }
 
   var next = drafts.filter(draft => not draft.is_open)
   for draft in drafts {
@@ -159,6 +205,13 @@ fn successors(drafts: [Draft], gap: Gap, limits: Limits) -> List<Draft> {
 fn Draft.with_gap(self, gap: Gap, kind: Kind, limits: Limits) -> Draft? {
   proved require @fits(limits)
   claim if result is some(grown) { grown.is_open and grown.fits(limits) }
+  claim every ground: Ground {
+    every from: Int {
+      if result is some(grown) and @is_ready(ground, limits, from) and ground.has_next(gap, from) {
+        grown.is_ready(ground, limits, gap.span.end)
+      }
+    }
+  }
 
   open = if @is_open { @last } else { none }
   if open is some(entry) and entry.kind != kind { return none }
@@ -176,6 +229,17 @@ fn Draft.with_gap(self, gap: Gap, kind: Kind, limits: Limits) -> Draft? {
 
   if count <= 0 or bits > 8 * limits.message_bytes { return none }
   span = Span { first: open?.span.first else gap.span.first, end: gap.span.first + count }
+  spec reached = gap.span.first - hole
+  prove every missing: BlockSet {
+    if hole >= 0
+        and every block in reached..span.end { missing.has(block) == (block >= gap.span.first) } {
+      missing.count_between(span.first, span.end)
+        == missing.count_between(span.first, reached) + count
+    }
+  } by {
+    stretch_counts(missing, span.first, reached, gap.span.first, span.end)
+  }
+
   Draft {
     last: Entry { kind, span },
     is_open: true,

@@ -1,5 +1,7 @@
-// A request that's fit to send. Nothing is proved about the planner's search or the old decoder, so
-// their answers are checked here, and the claims say that no Request can skip the check.
+// A request that's fit to send. The planner is proved to keep to the limits. Nothing is proved
+// about the old decoder, so its answer is checked here, and no Request can skip that check.
+part proofs/request
+
 import ./blocks { BlockSet, Span, covers }
 import ./ledger { Ledger }
 import ./message { Entry }
@@ -53,17 +55,12 @@ pub fn Request.write(missing: BlockSet, recorder: Recorder, limits: Limits) -> R
   }
 
   entries = planner.plan(missing, recorder, limits)
-  held = recorder.held()
-  if not entries.all(
-    entry => held.contains(entry.span.first) and held.contains(entry.span.end - 1)
-  ) {
-    panic("the planner asked for a block that the recorder doesn't hold")
-  }
-
   bytes = message.encode(entries, missing, recorder) else panic("the plan overflows the format")
 
   intended = intended_blocks(entries, missing)
-  if intended.size() > limits.capacity { panic("the plan overflows the pass") }
+  prove intended.size() <= limits.capacity by {
+    load_bounds_blocks(entries, missing, Int.max_value())
+  }
 
   replay = Replay.of(bytes, recorder)
   if replay.blocks != intended or replay.count != intended.size() { fail Misread {} }

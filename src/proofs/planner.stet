@@ -25,3 +25,61 @@ spec fn Draft.fits(self, limits: Limits) -> Bool {
 spec fn Search.fits(self, limits: Limits) -> Bool {
   @best.fits(limits) and every draft in @drafts { draft.fits(limits) }
 }
+
+// What the gaps were taken from. The search never sees it, so its claims are about any that suits.
+data Ground { missing: BlockSet, recorder: Recorder }
+
+// The gap is missing and held, and is the first such at or after `from`.
+spec fn Ground.has_next(self, gap: Gap, from: Int) -> Bool {
+  Span { first, end } = gap.span
+  from <= first and @recorder.holds(first) and @recorder.holds(end - 1) and every block: Int {
+    if from <= block < end and @recorder.holds(block) { @missing.has(block) == (block >= first) }
+  }
+}
+
+spec fn Ground.has_gaps(self, gaps: [Gap], from: Int) -> Bool {
+  every at, gap in gaps { @has_next(gap, end_of(gaps[..at], from)) }
+}
+
+spec fn end_of(gaps: [Gap], from: Int) -> Int {
+  if gaps.last() is some(last) { last.span.end } else { from }
+}
+
+// Its entries are ones that a plan may have, and it has counted all the capacity that they take.
+spec fn Draft.is_true(self, ground: Ground, limits: Limits) -> Bool {
+  entries = @planned()
+  message.load_of(entries, ground.missing) == @requested.missing + @resent
+    and @requested.missing + @resent <= limits.capacity
+    and message.lie_within(entries, ground.recorder)
+    and are_in_order(entries)
+    and every entry in entries { keeps_to_bridge(entry, ground.missing, limits.bridge) }
+}
+
+// It can go on to the first gap after `from`. An open entry that stops short of there has met a
+// limit, so it's never stretched over missing blocks that it hasn't counted.
+spec fn Draft.is_ready(self, ground: Ground, limits: Limits, from: Int) -> Bool {
+  if not @is_true(ground, limits) { return false }
+  last = @last else return true
+  is_full = @requested.missing + @resent == limits.capacity
+    or (last.kind is :bitmap and @bits == 8 * limits.message_bytes)
+  last.span.end == from or (last.span.end < from and (is_full or not @is_open))
+}
+
+spec fn are_ready(drafts: [Draft], ground: Ground, limits: Limits, from: Int) -> Bool {
+  every draft in drafts { draft.is_ready(ground, limits, from) }
+}
+
+spec fn Search.is_true(self, ground: Ground, limits: Limits, from: Int) -> Bool {
+  @best.is_true(ground, limits) and are_ready(@drafts, ground, limits, from)
+}
+
+// A bitmap that's stretched over a hole and into a gap gains just the blocks of that gap.
+proof fn stretch_counts(missing: BlockSet, first: Int, hole: Int, gap: Int, end: Int) {
+  claim if first <= hole <= gap <= end
+      and every block in hole..end { missing.has(block) == (block >= gap) } {
+    missing.count_between(first, end) == missing.count_between(first, hole) + end - gap
+  } by {
+    prove missing.count_between(hole, gap) == 0
+    prove missing.count_between(gap, end) == end - gap
+  }
+}
