@@ -12,7 +12,7 @@
 part proofs/planner
 
 import ./blocks { BlockSet, Span }
-import ./legacy { MessageSize, header_bytes, max_message_bytes }
+import ./legacy { MessageSize, header_bytes, max_message_bytes, max_slots }
 import ./message { Entry, Kind, entry_bytes }
 import ./recorder { Recorder }
 
@@ -21,14 +21,19 @@ import ./recorder { Recorder }
 const default_effort = 16_000_000
 const min_bands = 4
 
+type Effort = Int where 0 <= it <= default_effort  // Tests use less, to get wide bands cheaply.
+type BandWidth = Int where it >= 1
+
 pub data Limits {
   message_bytes: MessageSize,
   capacity: Size,    // the most blocks that the pass can replay
   bridge: Size = 0,  // the most good blocks in a row that a range may resend
 }
 
+type Bits = Int where 0 <= it <= 8 * max_message_bytes
+
 // A count of missing blocks, and of how many of those are at risk.
-data Tally { at_risk: Int = 0, missing: Int = 0 }
+data Tally { at_risk: Size = 0, missing: Size = 0 }
 
 // Entries from the last to the first. Drafts share the ones that they have in common.
 data Chain { entry: Entry, earlier: Frozen<Chain>? }
@@ -37,16 +42,20 @@ data Draft {
   last: Entry? = none,
   is_open: Bool = false,  // whether the next gap has to join the last entry
   earlier: Frozen<Chain>? = none,
-  bits: Int = 8 * header_bytes,  // the message space that it takes, in whole bytes unless it's open
+  // the message space that it takes, in whole bytes unless it's open
+  bits: Bits = 8 * header_bytes,
   requested: Tally = Tally {},
-  resent: Int = 0,
+  resent: Size = 0,
 }
 
 // A gap, and how many of its blocks are at risk. Those are always its first.
-data Gap { span: Span, at_risk: Int }
+data Gap { span: Span, at_risk: Int } where 0 <= at_risk <= span.size()
 
-// The drafts that are still worth extending, and the best so far.
-data Search { drafts: List<Draft>, best: Draft }
+data Search {
+  drafts: List<Draft>,  // those that are still worth extending
+  best: Draft,
+  reached: ProofOnly<Int> = proof_only(0),  // the end of the last gap that it went through
+}
 
 // No two overlap, so no block is replayed twice.
 pub spec fn are_in_order(entries: [Entry]) -> Bool {
@@ -66,7 +75,7 @@ pub fn plan(
   missing: BlockSet,
   recorder: Recorder,
   limits: Limits,
-  effort: Size = default_effort,
+  effort: Effort = default_effort,
 ) -> List<Entry> {
   claim message.size_of(result) <= limits.message_bytes
   claim message.load_of(result, missing) <= limits.capacity
@@ -74,9 +83,8 @@ pub fn plan(
   claim are_in_order(result)
   claim every entry in result { keeps_to_bridge(entry, missing, limits.bridge) }
 
-  at_risk = recorder.at_risk()
   gaps = missing.intersection(recorder.held()).spans.map(span => {
-    Gap { span, at_risk: at_risk.intersection(BlockSet.of([span])).size() }
+    Gap { span, at_risk: (recorder.first_safe() - span.first).clamp(0, span.size()) }
   })
 
   spec ground = Ground { missing, recorder }
@@ -89,53 +97,53 @@ pub fn plan(
   search.best.entries()
 }
 
-fn band_width_for(gap_count: Size, limits: Limits, effort: Size) -> Int {
-  bands = max(effort / max(gap_count * limits.message_bytes, 1), min_bands)
+fn band_width_for(gap_count: Size, limits: Limits, effort: Effort) -> BandWidth {
+  claim limits.capacity <= result * default_effort
+
+  bands = max(effort / max(gap_count, 1) / limits.message_bytes, min_bands)
   max(limits.capacity.ceil_div(bands), 1)
 }
 
 // Searches the gaps that have blocks at risk. It isn't told of those that can wait, or even how
 // many there are, so they can't cost a block at risk. It supposes that they could fill the pass.
-fn Search.of_urgent(gaps: [Gap], limits: Limits, effort: Size) -> Search {
-  claim result.fits(limits)
+fn Search.of_urgent(gaps: [Gap], limits: Limits, effort: Effort) -> Search {
+  proved require are_after(gaps, from: 0)
+  claim result.fits(limits) and result.reached == end_of(gaps, from: 0)
   claim every ground: Ground {
-    if ground.has_gaps(gaps, from: 0) { result.is_true(ground, limits, end_of(gaps, from: 0)) }
+    if ground.has_gaps(gaps, from: 0) { result.is_true(ground, limits) }
   }
 
   var search = Search { drafts: [Draft {}], best: Draft {} }
-  search.go_through(
-    gaps,
-    limits,
-    band_width_for(gaps.size, limits, effort),
-    beyond: limits.capacity,
-  )
+  band_width = band_width_for(gaps.size, limits, effort)
+  search.go_through(gaps, limits, band_width, beyond: limits.capacity)
   search
 }
 
 // Up to `beyond` more blocks may follow these gaps, none of them at risk.
-fn Search.go_through(edit self, gaps: [Gap], limits: Limits, band_width: Int, beyond: Size) {
-  proved require @fits(limits)
-  claim @fits(limits)
+fn Search.go_through(edit self, gaps: [Gap], limits: Limits, band_width: BandWidth, beyond: Size) {
+  proved require @fits(limits) and are_after(gaps, @reached)
+  proved require limits.capacity <= band_width * default_effort
+  claim never panics
+  claim @fits(limits) and @reached == end_of(gaps, old @reached)
   claim every ground: Ground {
-    every from: Int {
-      if (old self).is_true(ground, limits, from) and ground.has_gaps(gaps, from) {
-        @is_true(ground, limits, end_of(gaps, from))
-      }
+    if (old self).is_true(ground, limits) and ground.has_gaps(gaps, old @reached) {
+      @is_true(ground, limits)
     }
   }
 
+  proof gaps_fit_the_ring(gaps, @reached)
   var ahead = Tally {
     at_risk: gaps.sum(gap => gap.at_risk),
-    missing: gaps.sum(gap => gap.span.size()) + beyond,
+    missing: gaps.sum(gap => gap.span.size()),
   }
 
   for at, gap in gaps {
-    invariant @fits(limits)
+    invariant ahead.at_risk == gaps[at..].sum(later => later.at_risk)
+    invariant ahead.missing == gaps[at..].sum(later => later.span.size())
+    invariant @fits(limits) and @reached == end_of(gaps[..at], old @reached)
     invariant every ground: Ground {
-      every from: Int {
-        if (old self).is_true(ground, limits, from) and ground.has_gaps(gaps, from) {
-          @is_true(ground, limits, end_of(gaps[..at], from))
-        }
+      if (old self).is_true(ground, limits) and ground.has_gaps(gaps, old @reached) {
+        @is_true(ground, limits)
       }
     }
 
@@ -145,8 +153,9 @@ fn Search.go_through(edit self, gaps: [Gap], limits: Limits, band_width: Int, be
       if draft.rank() > @best.rank() { @best = draft }
     }
 
-    drafts.retain(draft => draft.best_case(ahead, limits) > @best.score())
+    drafts.retain(draft => draft.best_case(ahead, beyond, limits) > @best.score())
     @drafts = undominated(drafts, band_width)
+    @reached = proof_only(gap.span.end)
   }
 }
 
@@ -161,12 +170,13 @@ fn Draft.rank(self) -> (Score, Int, Int) { (@score(), -(@last?.span.end else 0),
 
 fn Draft.bytes(self) -> Int { @bits.ceil_div(8) }
 
-// Returns the score that it would reach if the gaps ahead took no message space.
-fn Draft.best_case(self, ahead: Tally, limits: Limits) -> Score {
+// Returns the score that it would reach if the gaps ahead, and the blocks beyond them, took no
+// message space.
+fn Draft.best_case(self, ahead: Tally, beyond: Size, limits: Limits) -> Score {
   spare = @spare_capacity(limits)
   (
     @requested.at_risk + min(ahead.at_risk, spare),
-    @requested.missing + min(ahead.missing, spare),
+    @requested.missing + min(ahead.missing + beyond, spare),
     -@resent,
   )
 }
@@ -177,8 +187,8 @@ fn Draft.spare_capacity(self, limits: Limits) -> Int {
 
 // The drafts that leave the gap out come first, so that older blocks win a tie in `undominated`.
 fn successors(drafts: [Draft], gap: Gap, limits: Limits) -> List<Draft> {
-  proved require every draft in drafts { draft.fits(limits) }
-  claim every draft in result { draft.fits(limits) }
+  proved require all_fit(drafts, limits, gap.span.first)
+  claim all_fit(result, limits, gap.span.end)
   claim every ground: Ground {
     every from: Int {
       if are_ready(drafts, ground, limits, from) and ground.has_next(gap, from) {
@@ -203,8 +213,9 @@ fn successors(drafts: [Draft], gap: Gap, limits: Limits) -> List<Draft> {
 // fits, or if the open entry is of another kind. A gap is only cut short by a limit, so nothing can
 // follow it, and the hole before a gap never has a missing block in it.
 fn Draft.with_gap(self, gap: Gap, kind: Kind, limits: Limits) -> Draft? {
-  proved require @fits(limits)
-  claim if result is some(grown) { grown.is_open and grown.fits(limits) }
+  proved require @fits(limits, gap.span.first)
+  claim never panics
+  claim if result is some(grown) { grown.is_open and grown.fits(limits, gap.span.end) }
   claim every ground: Ground {
     every from: Int {
       if result is some(grown) and @is_ready(ground, limits, from) and ground.has_next(gap, from) {
@@ -256,13 +267,17 @@ fn Draft.with_gap(self, gap: Gap, kind: Kind, limits: Limits) -> Draft? {
 // Drafts only compete with others in the same band, and with the same kind of open entry, if any.
 // Those that resend nothing have a band to themselves, so the best plan of that sort is never lost.
 // That's why the result can't be worse than the old encoder's.
-fn Draft.group(self, band_width: Int) -> Int {
+fn Draft.group(self, band_width: BandWidth) -> Int {
+  claim if @resent <= band_width * default_effort { 0 <= result <= 3 * default_effort + 2 }
+
   ending = if @is_open and @last is some(entry) { Int(entry.kind) } else { Kind.all.size }
   @resent.ceil_div(band_width) * (Kind.all.size + 1) + ending
 }
 
 // Keeps the drafts that score more than every other in their group that takes no more space.
-fn undominated(take drafts: List<Draft>, band_width: Int) -> List<Draft> {
+fn undominated(take drafts: List<Draft>, band_width: BandWidth) -> List<Draft> {
+  proved require every draft in drafts { draft.resent <= band_width * default_effort }
+  claim never panics
   claim every draft in result { (old drafts).has(draft) }
 
   drafts.sort_by_int(draft => draft.group(band_width) * (8 * max_message_bytes + 1) + draft.bits)
@@ -286,6 +301,7 @@ fn Draft.entries(self) -> List<Entry> {
 
   var entries = List<Entry>(), rest = @chain()
   while rest is some(link) {
+    decreases entries_in(rest).size
     invariant entries_in(rest) + entries.reversed() == @planned()
 
     entries.push(link.entry)

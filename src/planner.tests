@@ -181,7 +181,7 @@ fn Model.best_rank(self) -> Rank {
 }
 
 // Returns the rank of the plan that's found, and the best of any plan that bridges up to `bridge`.
-fn Case.found_and_best(self, effort: Size, bridge: Size) -> (Rank, Rank) {
+fn Case.found_and_best(self, effort: Effort, bridge: Size) -> (Rank, Rank) {
   limits = Limits { message_bytes: @message_bytes, capacity: @capacity, bridge: @bridge }
   model = Model.of(@missing(), @recorder(), limits)
   entries = plan(set_of(@missing()), @recorder(), limits, effort)
@@ -255,7 +255,7 @@ fn bursty_pass(seed: u64, gap_count: Size) -> Pass {
 }
 
 // Plans for just the missing blocks that are at risk or that `keep` chooses.
-fn Pass.at_risk_requested(self, effort: Size, keep: fn(Int) -> Bool) -> Int {
+fn Pass.at_risk_requested(self, effort: Effort, keep: fn(Int) -> Bool) -> Int {
   at_risk = Model.of(@missing, @recorder, @limits).at_risk
   missing = @missing.filter(block => at_risk.has(block) or keep(block))
   entries = plan(set_of(missing), @recorder, @limits, effort)

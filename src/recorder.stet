@@ -25,9 +25,11 @@ pub fn Recorder.at_risk(self) -> BlockSet {
     result.has(block) == (@holds(block) and block + @slots < @next_block + @incoming)
   }
 
-  spared = max(@slots - @incoming, 0)
-  BlockSet.between(@oldest(), max(@next_block - spared, 0))
+  BlockSet.between(@oldest(), @first_safe())
 }
+
+// The held blocks from this one on can wait for the next pass.
+pub fn Recorder.first_safe(self) -> Block { max(@next_block - max(@slots - @incoming, 0), 0) }
 
 pub fn Recorder.slot_of(self, block: Block) -> Slot { block % @slots }
 

@@ -29,7 +29,22 @@ pub type Request {
     @ledger.requested.has(block) == (@ledger.missing.has(block) and @replay.blocks.has(block))
   }
 
+// The old decoder read what the format's description says, and each block just once.
+spec fn is_faithful(replay: Replay, bytes: [u8], recorder: Recorder) -> Bool {
+  bytes.size >= 2 and replay.count == replay.blocks.size() and every block: Int {
+    replay.blocks.has(block)
+      == (recorder.holds(block)
+        and message.asks_for(bytes[2..], recorder.slots, block % recorder.slots))
+  }
+}
+
 pub fn Request.write(missing: BlockSet, recorder: Recorder, limits: Limits) -> Request {
+  // Only a fault in the old decoder can leave a pass without a request.
+  claim if fails {
+    Replay.of failed _
+      or any Replay.of(decoded, ring) returned replay { not is_faithful(replay, decoded, ring) }
+  }
+
   claim if succeeds { result.limits == limits and result.ledger.missing == missing }
   claim if succeeds {
     any Replay.of(decoded, ring) returned replay {
@@ -54,19 +69,28 @@ pub fn Request.write(missing: BlockSet, recorder: Recorder, limits: Limits) -> R
     }
   }
 
-  entries = planner.plan(missing, recorder, limits)
-  bytes = message.encode(entries, missing, recorder) else panic("the plan overflows the format")
-
-  intended = intended_blocks(entries, missing)
-  prove intended.size() <= limits.capacity by {
-    load_bounds_blocks(entries, missing, Int.max_value())
-  }
-
+  Proposal { entries, bytes, intended } = Proposal.of(missing, recorder, limits)
   replay = Replay.of(bytes, recorder)
+  proof blocks.same_blocks_are_equal(replay.blocks, intended)
   if replay.blocks != intended or replay.count != intended.size() { fail Misread {} }
 
   ledger = Ledger.of(missing, recorder, replay.blocks)
   Request { limits, entries, message: bytes, replay, ledger }
+}
+
+// A request that the old decoder has yet to read.
+data Proposal { entries: List<Entry>, bytes: List<u8>, intended: BlockSet }
+
+fn Proposal.of(missing: BlockSet, recorder: Recorder, limits: Limits) -> Proposal {
+  // Every pass gets one. The only recursion is over its entries, and 255 bytes hold at most 36.
+  claim never panics except ["deep recursion"]
+  claim terminates
+  claim result.bytes.size <= limits.message_bytes and result.intended.size() <= limits.capacity
+
+  entries = planner.plan(missing, recorder, limits)
+  bytes = message.encode(entries, missing, recorder) else never
+  proof load_bounds_blocks(entries, missing, Int.max_value())
+  Proposal { entries, bytes, intended: intended_blocks(entries, missing) }
 }
 
 fn intended_blocks(entries: [Entry], missing: BlockSet) -> BlockSet {

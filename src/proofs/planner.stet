@@ -13,17 +13,43 @@ spec fn Draft.planned(self) -> [Entry] {
   entries_in(@earlier) + [last]
 }
 
-// Its `bits` are what its entries take, and they fit the message.
-spec fn Draft.fits(self, limits: Limits) -> Bool {
+// Its `bits` are what its entries take, its totals are within the limits, and it stops by `end`.
+spec fn Draft.fits(self, limits: Limits, end: Int) -> Bool {
+  if not (0 <= @requested.at_risk <= @requested.missing <= limits.capacity - @resent)
+      or @resent < 0 {
+    return false
+  }
+
   last = @last else return not @is_open and @bits == 8 * header_bytes
   open_bits = 8 * entry_bytes + if last.kind is :bitmap { last.span.size() } else { 0 }
   last_bits = if @is_open { open_bits } else { 8 * last.bytes() }
   @bits == 8 * message.size_of(entries_in(@earlier)) + last_bits
     and @bits <= 8 * limits.message_bytes
+    and last.span.end <= end
+}
+
+spec fn all_fit(drafts: [Draft], limits: Limits, end: Int) -> Bool {
+  every draft in drafts { draft.fits(limits, end) }
 }
 
 spec fn Search.fits(self, limits: Limits) -> Bool {
-  @best.fits(limits) and every draft in @drafts { draft.fits(limits) }
+  @best.fits(limits, @reached) and all_fit(@drafts, limits, @reached)
+}
+
+// The gaps are in order, and are close enough together for one recorder to hold.
+spec fn are_after(gaps: [Gap], from: Int) -> Bool {
+  every at, gap in gaps {
+    end_of(gaps[..at], from) <= gap.span.first and gap.span.end - gaps[0].span.first <= max_slots
+  }
+}
+
+proof fn gaps_fit_the_ring(gaps: [Gap], from: Int) {
+  require are_after(gaps, from)
+  claim gaps.sum(gap => gap.at_risk) <= gaps.sum(gap => gap.span.size()) <= max_slots
+
+  prove every count in 1..=gaps.size {
+    gaps[..count].sum(gap => gap.span.size()) <= gaps[count - 1].span.end - gaps[0].span.first
+  }
 }
 
 // What the gaps were taken from. The search never sees it, so its claims are about any that suits.
@@ -49,7 +75,6 @@ spec fn end_of(gaps: [Gap], from: Int) -> Int {
 spec fn Draft.is_true(self, ground: Ground, limits: Limits) -> Bool {
   entries = @planned()
   message.load_of(entries, ground.missing) == @requested.missing + @resent
-    and @requested.missing + @resent <= limits.capacity
     and message.lie_within(entries, ground.recorder)
     and are_in_order(entries)
     and every entry in entries { keeps_to_bridge(entry, ground.missing, limits.bridge) }
@@ -69,8 +94,8 @@ spec fn are_ready(drafts: [Draft], ground: Ground, limits: Limits, from: Int) ->
   every draft in drafts { draft.is_ready(ground, limits, from) }
 }
 
-spec fn Search.is_true(self, ground: Ground, limits: Limits, from: Int) -> Bool {
-  @best.is_true(ground, limits) and are_ready(@drafts, ground, limits, from)
+spec fn Search.is_true(self, ground: Ground, limits: Limits) -> Bool {
+  @best.is_true(ground, limits) and are_ready(@drafts, ground, limits, @reached)
 }
 
 // A bitmap that's stretched over a hole and into a gap gains just the blocks of that gap.
