@@ -71,6 +71,13 @@ pub spec fn keeps_to_bridge(entry: Entry, missing: BlockSet, bridge: Int) -> Boo
   }
 }
 
+// How many missing blocks at risk these entries request.
+pub spec fn at_risk_in(entries: [Entry], missing: BlockSet, recorder: Recorder) -> Int {
+  entries.sum(
+    entry => missing.count_between(entry.span.first, min(entry.span.end, recorder.first_safe()))
+  )
+}
+
 pub fn plan(
   missing: BlockSet,
   recorder: Recorder,
@@ -82,20 +89,52 @@ pub fn plan(
   claim message.lie_within(result, recorder)
   claim are_in_order(result)
   claim every entry in result { keeps_to_bridge(entry, missing, limits.bridge) }
+  claim at_risk_in(result, missing, recorder)
+    == Search.of_urgent(
+      gaps_in(missing, recorder)[..urgent_count(gaps_in(missing, recorder))],
+      limits,
+      effort,
+    ).best.requested.at_risk
 
-  gaps = missing.intersection(recorder.held()).spans.map(span => {
-    Gap { span, at_risk: (recorder.first_safe() - span.first).clamp(0, span.size()) }
-  })
-
+  gaps = gaps_in(missing, recorder)
   spec ground = Ground { missing, recorder }
   prove ground.has_gaps(gaps, from: 0)
 
-  urgent = gaps.partition_point(gap => gap.at_risk > 0)
+  urgent = urgent_count(gaps)
   var search = Search.of_urgent(gaps[..urgent], limits, effort)
   search.go_through(gaps[urgent..], limits, band_width_for(gaps.size, limits, effort), beyond: 0)
   prove search.best.is_true(ground, limits)
   search.best.entries()
 }
+
+// Gaps that can wait never change how many blocks at risk are requested. Here two passes have the
+// same gaps up to a good block, `divide`, and nothing after that is at risk.
+pub proof fn waiting_gaps_cost_nothing(
+  a: BlockSet,
+  b: BlockSet,
+  divide: Int,
+  recorder: Recorder,
+  limits: Limits,
+) {
+  require not a.has(divide)
+  require every block: Int {
+    if block <= divide { a.has(block) == b.has(block) }
+  }
+
+  require recorder.first_safe() <= divide + 1
+  claim at_risk_in(plan(a, recorder, limits), a, recorder)
+    == at_risk_in(plan(b, recorder, limits), b, recorder)
+
+  same_urgent_gaps(a, b, divide, recorder)
+}
+
+fn gaps_in(missing: BlockSet, recorder: Recorder) -> List<Gap> {
+  missing.intersection(recorder.held()).spans.map(span => {
+    Gap { span, at_risk: (recorder.first_safe() - span.first).clamp(0, span.size()) }
+  })
+}
+
+fn urgent_count(gaps: [Gap]) -> Size { gaps.find_where(gap => gap.at_risk == 0) else gaps.size }
 
 fn band_width_for(gap_count: Size, limits: Limits, effort: Effort) -> BandWidth {
   claim limits.capacity <= result * default_effort
@@ -124,6 +163,10 @@ fn Search.go_through(edit self, gaps: [Gap], limits: Limits, band_width: BandWid
   proved require @fits(limits) and are_after(gaps, @reached)
   proved require limits.capacity <= band_width * default_effort
   claim never panics
+  claim if every gap in gaps { gap.at_risk == 0 } {
+    @best.requested.at_risk == old @best.requested.at_risk
+  }
+
   claim @fits(limits) and @reached == end_of(gaps, old @reached)
   claim every ground: Ground {
     if (old self).is_true(ground, limits) and ground.has_gaps(gaps, old @reached) {
@@ -140,6 +183,10 @@ fn Search.go_through(edit self, gaps: [Gap], limits: Limits, band_width: BandWid
   for at, gap in gaps {
     invariant ahead.at_risk == gaps[at..].sum(later => later.at_risk)
     invariant ahead.missing == gaps[at..].sum(later => later.span.size())
+    invariant if every other in gaps { other.at_risk == 0 } {
+      @best.requested.at_risk == old @best.requested.at_risk
+    }
+
     invariant @fits(limits) and @reached == end_of(gaps[..at], old @reached)
     invariant every ground: Ground {
       if (old self).is_true(ground, limits) and ground.has_gaps(gaps, old @reached) {
@@ -149,13 +196,19 @@ fn Search.go_through(edit self, gaps: [Gap], limits: Limits, band_width: BandWid
 
     ahead = Tally { at_risk: ahead.at_risk - gap.at_risk, missing: ahead.missing - gap.span.size() }
     var drafts = successors(@drafts, gap, limits)
-    for draft in drafts {
-      if draft.rank() > @best.rank() { @best = draft }
-    }
-
+    @best.improve_from(drafts)
     drafts.retain(draft => draft.best_case(ahead, beyond, limits) > @best.score())
     @drafts = undominated(drafts, band_width)
     @reached = proof_only(gap.span.end)
+  }
+}
+
+fn Draft.improve_from(edit self, drafts: [Draft]) {
+  claim self == old self or drafts.has(self)
+  claim have_at_most(drafts, @requested.at_risk) and @requested.at_risk >= old @requested.at_risk
+
+  for draft in drafts {
+    if draft.rank() > @rank() { self = draft }
   }
 }
 
@@ -189,6 +242,10 @@ fn Draft.spare_capacity(self, limits: Limits) -> Int {
 fn successors(drafts: [Draft], gap: Gap, limits: Limits) -> List<Draft> {
   proved require all_fit(drafts, limits, gap.span.first)
   claim all_fit(result, limits, gap.span.end)
+  claim every most: Int {
+    if have_at_most(drafts, at_risk: most) { have_at_most(result, at_risk: most + gap.at_risk) }
+  }
+
   claim every ground: Ground {
     every from: Int {
       if are_ready(drafts, ground, limits, from) and ground.has_next(gap, from) {
@@ -240,17 +297,7 @@ fn Draft.with_gap(self, gap: Gap, kind: Kind, limits: Limits) -> Draft? {
 
   if count <= 0 or bits > 8 * limits.message_bytes { return none }
   span = Span { first: open?.span.first else gap.span.first, end: gap.span.first + count }
-  spec reached = gap.span.first - hole
-  prove every missing: BlockSet {
-    if hole >= 0
-        and every block in reached..span.end { missing.has(block) == (block >= gap.span.first) } {
-      missing.count_between(span.first, span.end)
-        == missing.count_between(span.first, reached) + count
-    }
-  } by {
-    stretch_counts(missing, span.first, reached, gap.span.first, span.end)
-  }
-
+  proof stretching_counts(span, gap.span.first - hole, gap)
   Draft {
     last: Entry { kind, span },
     is_open: true,

@@ -18,27 +18,34 @@ proof fn sizes_count_blocks(spans: [Span], end: Int) {
 // A set has only one spelling, so `==` compares blocks.
 pub proof fn same_blocks_are_equal(a: BlockSet, b: BlockSet) {
   claim if every block: Int { a.has(block) == b.has(block) } { a == b } by {
-    same_cover(a.spans, b.spans)
+    same_early_spans(a.spans, b.spans, Int.max_value())
+    same_early_spans(b.spans, a.spans, Int.max_value())
   }
 }
 
-proof fn same_cover(a: [Span], b: [Span]) {
-  require are_apart(a), are_apart(b)
-  require every block: Int { covers(a, block) == covers(b, block) }
-  claim a == b
+// Sets that agree up to a block that's in neither have the same spans before it.
+pub proof fn same_early_spans(a: [Span], b: [Span], divide: Int) {
+  require are_apart(a), are_apart(b), not covers(a, divide)
+  require every block: Int {
+    if block <= divide { covers(a, block) == covers(b, block) }
+  }
 
-  if a.first() is some(ours) { prove covers(a, ours.first) and not covers(a, ours.end) }
-  if b.first() is some(theirs) { prove covers(b, theirs.first) and not covers(b, theirs.end) }
-  if a.size > 0 and b.size > 0 {
-    prove a[0] == b[0]
+  claim every at, span in a {
+    if span.first <= divide { at < b.size and b[at] == span }
+  }
+
+  if a.first() is some(ours) and ours.first <= divide {
+    prove covers(a, ours.first) and not covers(a, ours.end)
+    prove b.size > 0 and covers(b, b[0].first) and not covers(b, b[0].end)
+    prove ours == b[0]
     prove every block: Int {
-      covers(a[1..], block) == (covers(a, block) and block > a[0].end)
+      covers(a[1..], block) == (covers(a, block) and block > ours.end)
     }
 
     prove every block: Int {
-      covers(b[1..], block) == (covers(b, block) and block > b[0].end)
+      covers(b[1..], block) == (covers(b, block) and block > ours.end)
     }
 
-    same_cover(a[1..], b[1..])
+    same_early_spans(a[1..], b[1..], divide)
   }
 }

@@ -32,8 +32,14 @@ spec fn all_fit(drafts: [Draft], limits: Limits, end: Int) -> Bool {
   every draft in drafts { draft.fits(limits, end) }
 }
 
+spec fn have_at_most(drafts: [Draft], at_risk: Int) -> Bool {
+  every draft in drafts { draft.requested.at_risk <= at_risk }
+}
+
 spec fn Search.fits(self, limits: Limits) -> Bool {
-  @best.fits(limits, @reached) and all_fit(@drafts, limits, @reached)
+  @best.fits(limits, @reached)
+    and all_fit(@drafts, limits, @reached)
+    and have_at_most(@drafts, @best.requested.at_risk)
 }
 
 // The gaps are in order, and are close enough together for one recorder to hold.
@@ -58,9 +64,13 @@ data Ground { missing: BlockSet, recorder: Recorder }
 // The gap is missing and held, and is the first such at or after `from`.
 spec fn Ground.has_next(self, gap: Gap, from: Int) -> Bool {
   Span { first, end } = gap.span
-  from <= first and @recorder.holds(first) and @recorder.holds(end - 1) and every block: Int {
-    if from <= block < end and @recorder.holds(block) { @missing.has(block) == (block >= first) }
-  }
+  from <= first
+    and @recorder.holds(first)
+    and @recorder.holds(end - 1)
+    and gap.at_risk == min(max(@recorder.first_safe() - first, 0), end - first)
+    and every block: Int {
+      if from <= block < end and @recorder.holds(block) { @missing.has(block) == (block >= first) }
+    }
 }
 
 spec fn Ground.has_gaps(self, gaps: [Gap], from: Int) -> Bool {
@@ -71,10 +81,11 @@ spec fn end_of(gaps: [Gap], from: Int) -> Int {
   if gaps.last() is some(last) { last.span.end } else { from }
 }
 
-// Its entries are ones that a plan may have, and it has counted all the capacity that they take.
+// Its entries are ones that a plan may have, and its totals count their blocks.
 spec fn Draft.is_true(self, ground: Ground, limits: Limits) -> Bool {
   entries = @planned()
   message.load_of(entries, ground.missing) == @requested.missing + @resent
+    and at_risk_in(entries, ground.missing, ground.recorder) == @requested.at_risk
     and message.lie_within(entries, ground.recorder)
     and are_in_order(entries)
     and every entry in entries { keeps_to_bridge(entry, ground.missing, limits.bridge) }
@@ -99,7 +110,27 @@ spec fn Search.is_true(self, ground: Ground, limits: Limits) -> Bool {
 }
 
 // A bitmap that's stretched over a hole and into a gap gains just the blocks of that gap.
-proof fn stretch_counts(missing: BlockSet, first: Int, hole: Int, gap: Int, end: Int) {
+proof fn stretching_counts(span: Span, hole: Int, gap: Gap) {
+  require span.first <= hole <= gap.span.first < span.end
+  claim every ground: Ground {
+    if every block in hole..span.end { ground.missing.has(block) == (block >= gap.span.first) } {
+      gains(ground.missing, span, hole, gap, span.end)
+        and gains(ground.missing, span, hole, gap, ground.recorder.first_safe())
+    }
+  } by {
+    hole_adds_nothing(ground.missing, span.first, hole, gap.span.first, span.end)
+    end = min(span.end, ground.recorder.first_safe())
+    hole_adds_nothing(ground.missing, span.first, hole, min(gap.span.first, end), end)
+  }
+}
+
+spec fn gains(missing: BlockSet, span: Span, hole: Int, gap: Gap, below: Int) -> Bool {
+  end = min(span.end, below)
+  missing.count_between(span.first, end)
+    == missing.count_between(span.first, min(hole, below)) + max(end - gap.span.first, 0)
+}
+
+proof fn hole_adds_nothing(missing: BlockSet, first: Int, hole: Int, gap: Int, end: Int) {
   claim if first <= hole <= gap <= end
       and every block in hole..end { missing.has(block) == (block >= gap) } {
     missing.count_between(first, end) == missing.count_between(first, hole) + end - gap
@@ -107,4 +138,20 @@ proof fn stretch_counts(missing: BlockSet, first: Int, hole: Int, gap: Int, end:
     prove missing.count_between(hole, gap) == 0
     prove missing.count_between(gap, end) == end - gap
   }
+}
+
+proof fn same_urgent_gaps(a: BlockSet, b: BlockSet, divide: Int, recorder: Recorder) {
+  require not a.has(divide), recorder.first_safe() <= divide + 1
+  require every block: Int {
+    if block <= divide { a.has(block) == b.has(block) }
+  }
+
+  claim gaps_in(a, recorder)[..urgent_count(gaps_in(a, recorder))]
+    == gaps_in(b, recorder)[..urgent_count(gaps_in(b, recorder))]
+
+  ours = a.intersection(recorder.held()).spans
+  theirs = b.intersection(recorder.held()).spans
+  blocks.same_early_spans(ours, theirs, divide)
+  blocks.same_early_spans(theirs, ours, divide)
+  prove urgent_count(gaps_in(a, recorder)) == urgent_count(gaps_in(b, recorder))
 }
