@@ -1,5 +1,8 @@
 // These tests run the real main on a simulated machine.
+import codec
+import random
 import server/scenarios { CommandResult, run_command, start_command }
+import ./helpers { numbers }
 import ./legacy { Legacy, Run }
 
 // The recorder holds blocks 1,500 to 2,499, and those below 1,600 are at risk.
@@ -148,5 +151,159 @@ test "lost output is reported" with scenarios {
     process = start_command("{ring} --message-bytes 20 --capacity 130 gaps")
     process.close_output()
     expect process.wait_for_exit(1m) == 3
+  })
+}
+
+// The rest of this file works out the whole output from the input and the printed message, block by
+// block. It uses none of the program's code, in Stet or in C.
+
+data Pass {
+  slots: Int,
+  next_block: Int,
+  incoming: Int,
+  message_bytes: Int,
+  capacity: Int,
+  bridge: Int,
+  gaps: List<(Int, Int)>,  // the first and last block of each, in any order
+}
+
+// The recorder may be new, or may have wrapped a few times, or as often as an Int allows.
+fn random_pass(seed: u64) -> Pass {
+  var rng = random.new(seed)
+  slots = 1 + rng.below(if rng.below(4) == 0 { 12 } else { 600 })
+  next_block = if rng.below(8) == 0 { Int.max_value() } else { 1 + rng.below(4 * slots) }
+  longest_gap = 1 + rng.below(30)
+  Pass {
+    slots,
+    next_block,
+    incoming: rng.below(slots + 5),
+    message_bytes: 2 + rng.below(if rng.below(8) == 0 { 254 } else { 40 }),
+    capacity: rng.below(slots + 1),
+    bridge: rng.below(20),
+    gaps: List.filled_by(rng.below(40), _ => {
+      last = next_block - 1 - rng.below(min(slots + 40, next_block))
+      (max(last - rng.below(longest_gap), 0), last)
+    }),
+  }
+}
+
+fn Pass.run(self) -> CommandResult {
+  run_command(
+    "--slots {@slots} --next-block {@next_block} --incoming {@incoming} "
+      + "--message-bytes {@message_bytes} --capacity {@capacity} --bridge {@bridge}",
+    input: @gaps.map(((first, last)) => "{spelled(first, last)}\n").join(""),
+  )
+}
+
+fn Pass.missing(self) -> List<Int> {
+  Set.of(@gaps.flat_map(((first, last)) => numbers(first, last + 1))).keys().sorted()
+}
+
+fn Pass.holds(self, block: Int) -> Bool { @next_block - block <= @slots }
+
+fn Pass.is_at_risk(self, block: Int) -> Bool { @next_block - block + @incoming > @slots }
+
+fn Pass.block_in(self, slot: Int) -> Int {
+  @next_block - 1 - (@next_block - 1 - slot).floor_mod(@slots)
+}
+
+fn spelled(first: Int, last: Int) -> Text {
+  if first == last { "{first}" } else { "{first}-{last}" }
+}
+
+fn runs_of(blocks: [Int]) -> List<List<Int>> {
+  var runs = List<List<Int>>()
+  for at, block in blocks {
+    if at == 0 or blocks[at - 1] != block - 1 { runs.push([]) }
+    runs[runs.size - 1].push(block)
+  }
+
+  runs
+}
+
+fn lines_of(word: Str, blocks: [Int], comment: Str = "") -> Text {
+  runs_of(blocks).map(run => "{word} {spelled(run[0], run[run.size - 1])}{comment}\n").join("")
+}
+
+// Returns a line for each entry of a message, and the blocks that the satellite would send for it.
+fn Pass.read_message(self, message: [u8]) -> (Text, List<Int>) {
+  expect message[0] == 'R' and message[1] == message.size
+  var lines = "", sent = List<Int>(), rest = message[2..]
+  while not rest.is_empty() {
+    slot = Int(rest[1]) * 65_536 + Int(rest[2]) * 256 + rest[3]
+    count = Int(rest[4]) * 65_536 + Int(rest[5]) * 256 + rest[6]
+    kind = ["range", "bitmap"][rest[0] - 1]
+    for at in 0..count {
+      if kind == "range" or (rest[7 + at / 8] & (0x80 >> (at % 8))) != 0 {
+        sent.push(@block_in((slot + at) % @slots))
+      }
+    }
+
+    last = (slot + count - 1) % @slots
+    place = if count == 1 { "slot {slot}" } else { "slots {slot} to {last}" }
+    lines.add("{kind} {spelled(@block_in(slot), @block_in(last))} # {place}\n")
+    rest = rest[if kind == "range" { 7 } else { 7 + count.ceil_div(8) }..]
+  }
+
+  (lines, sent)
+}
+
+// Returns the size of the old encoder's message, and the blocks that it asks for.
+fn Pass.old_request(self) -> (Int, List<Int>) {
+  var bytes = 2, sent = List<Int>()
+  for run in runs_of(@missing().filter(block => @holds(block))).sorted_by(run => run[0] % @slots) {
+    if bytes + 7 > @message_bytes or sent.size == @capacity { break }
+    bytes += 7
+    sent.extend(run.first_items(@capacity - sent.size))
+  }
+
+  (bytes, sent)
+}
+
+fn Pass.row(self, encoder: Str, bytes: Int, sent: [Int]) -> Text {
+  wanted = @missing().filter(block => @holds(block))
+  at_risk = wanted.filter(block => @is_at_risk(block))
+  resent = sent.count(block => not wanted.has(block))
+  "{encoder} {bytes} {resent} {share_of(wanted, sent)} {share_of(at_risk, sent)}"
+}
+
+fn share_of(wanted: [Int], sent: [Int]) -> Text {
+  if wanted.is_empty() { return "0/0 -" }
+  count = wanted.count(block => sent.has(block))
+  "{count}/{wanted.size} {100 * count / wanted.size}.{1000 * count / wanted.size % 10}%"
+}
+
+fn check_output(pass: Pass, output: Str) {
+  hex = output.lines()[0].trim_prefix("message ")
+  message = codec.from_hex(hex) else panic("the message isn't in hex")
+  (entries, sent) = pass.read_message(message)
+  expect message.size <= pass.message_bytes and sent.size <= pass.capacity
+
+  missing = pass.missing()
+  resent = sent.filter(block => not missing.has(block))
+  deferred = missing.filter(block => pass.holds(block) and not sent.has(block))
+  expect runs_of(resent).all(run => run.size <= pass.bridge)
+
+  (account, comparison) = output.cut_text("\n\n")
+  expect "{account}\n"
+    == "message {hex}\n{entries}"
+      + lines_of("requested", sent.filter(block => missing.has(block)))
+      + lines_of("resent", resent)
+      + lines_of("deferred", deferred.filter(block => pass.is_at_risk(block)), " # at risk")
+      + lines_of("deferred", deferred.filter(block => not pass.is_at_risk(block)))
+      + lines_of("overwritten", missing.filter(block => not pass.holds(block)))
+
+  (old_bytes, old_sent) = pass.old_request()
+  expect (comparison else "").lines()[1..].map(row => row.words().list().join(" "))
+    == [pass.row("new", message.size, sent), pass.row("old", old_bytes, old_sent)]
+}
+
+test "every printed line follows from the input and the printed message" (seed: u64)
+    with scenarios {
+  pass = random_pass(seed)
+  with_tool(() => {
+    result = pass.run()
+    expect result.exit_code == 0 and result.stderr == ""
+    check_output(pass, result.stdout)
   })
 }
