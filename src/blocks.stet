@@ -28,6 +28,12 @@ pub spec fn covers(spans: [Span], block: Int) -> Bool {
 
 pub spec fn BlockSet.has(self, block: Int) -> Bool { covers(@spans, block) }
 
+pub spec fn BlockSet.is_below(self, end: Int) -> Bool {
+  every block: Int {
+    if @has(block) { block < end }
+  }
+}
+
 pub spec fn BlockSet.count_between(self, first: Int, end: Int) -> Int {
   range_list(first, end).count(block => @has(block))
 }

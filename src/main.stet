@@ -9,6 +9,7 @@ import ./coverage { Coverage }
 import ./gap_list
 import ./legacy { MessageSize, SlotCount }
 import ./planner { Limits }
+import ./reading
 import ./recorder { Recorder }
 import ./replay
 import ./report
@@ -29,8 +30,12 @@ data Options {
 Options is cli.Cli { gaps as "GAPS" }
 
 fn read_missing(file: cli.File?, next_block: Block) -> BlockSet {
+  claim if succeeds { result.is_below(next_block) }
+
   var gaps = List<Span>(), line_number = 0
   io.reader_or_stdin(file?.path()).each_line(line => {
+    invariant every span in gaps { span.end <= next_block }
+
     line_number += 1
     gap = gap_list.parse_line(line, next_block) catch problem {
       fail BadLine { line_number, problem }
@@ -45,6 +50,22 @@ fn read_missing(file: cli.File?, next_block: Block) -> BlockSet {
 data BadLine { line_number: Int, problem: gap_list.Problem }
 
 fn answer(options: Options) -> Text {
+  // The text tells the truth about the gaps that were read, and keeps to the options' limits.
+  claim if succeeds {
+    any read_missing(_, _) returned missing {
+      reading.is_right(
+        result,
+        missing,
+        Recorder {
+          slots: options.slots,
+          next_block: options.next_block,
+          incoming: options.incoming,
+        },
+        Limits { message_bytes: options.message_bytes, capacity: options.capacity },
+      )
+    }
+  }
+
   Options { slots, next_block, incoming, message_bytes, capacity, bridge, .. } = options
   recorder = Recorder { slots, next_block, incoming }
   missing = read_missing(options.gaps, next_block)
@@ -55,10 +76,19 @@ fn answer(options: Options) -> Text {
     old_encoder: Coverage.of_old_encoder(missing, recorder, limits),
   )
 
-  "{report.of_request(request, recorder)}\n{comparison}"
+  report.of_request(request, recorder, comparison)
 }
 
 fn main() -> u8 {
+  // That text is printed as it is, and just once.
+  claim before answer(given) {
+    any cli.read<Options>(_, _, _, _, _) returned options { identical(options, given) }
+  }
+
+  claim every answer(_) returned output {
+    if result == 0 { io.printed() == output }
+  }
+
   options = cli.read<Options>("replay") catch e { return cli.report(e) }
   output = answer(options) catch e {
     return match e {

@@ -1,36 +1,90 @@
 // What the command prints. Each line about the request begins with a word that says what it is, so
 // that a script can pick out the message, or the gaps for the next pass.
+part proofs/report
+
 import codec
 import unicode
-import ./blocks { BlockSet }
+import ./blocks { BlockSet, Span }
 import ./coverage { Coverage }
 import ./gap_list
 import ./message { Entry }
+import ./reading { Line }
 import ./recorder { Recorder }
 import ./request { Request }
 
-pub fn of_request(request: Request, recorder: Recorder) -> Text {
+// The blocks that each kind of line lists. Those that are deferred are either at risk or waiting.
+data Account {
+  requested: BlockSet,
+  resent: BlockSet,
+  at_risk: BlockSet,
+  waiting: BlockSet,
+  overwritten: BlockSet,
+}
+
+fn Account.of(request: Request, recorder: Recorder) -> Account {
   ledger = request.ledger
-  at_risk = recorder.at_risk()
+  Account {
+    requested: ledger.requested,
+    resent: request.replay.blocks.without(ledger.missing),
+    at_risk: ledger.deferred.intersection(recorder.at_risk()),
+    waiting: ledger.deferred.without(recorder.at_risk()),
+    overwritten: ledger.overwritten,
+  }
+}
+
+pub fn of_request(request: Request, recorder: Recorder, comparison: Str) -> Text {
+  proved require request.suits(recorder) and request.ledger.missing.is_below(recorder.next_block)
+  claim reading.is_right(result, request.ledger.missing, recorder, request.limits)
+
+  account = Account.of(request, recorder)
+  proof report_is_right(request, recorder, account, comparison)
+  "{message_lines(request, recorder)}{account.lines()}\n{comparison}"
+}
+
+fn message_lines(request: Request, recorder: Recorder) -> Text {
+  claim result == text_of(message_listing(request, recorder))
+
   var text = "message {codec.hex(request.message)}\n"
-  for entry in request.entries { text.add(entry_line(entry, recorder)) }
-  text.add(gap_lines("requested", ledger.requested))
-  text.add(gap_lines("resent", request.replay.blocks.without(ledger.missing)))
-  text.add(gap_lines("deferred", ledger.deferred.intersection(at_risk), " # at risk"))
-  text.add(gap_lines("deferred", ledger.deferred.without(at_risk)))
-  text.add(gap_lines("overwritten", ledger.overwritten))
+  for at, entry in request.entries {
+    invariant text == text_of(message_listing(request, recorder)[..1 + at])
+
+    text.add(entry_line(entry, recorder))
+  }
+
+  text
+}
+
+fn Account.lines(self) -> Text {
+  claim result == text_of(@listing())
+
+  var text = gap_lines("requested", @requested)
+  text.add(gap_lines("resent", @resent))
+  text.add(gap_lines("deferred", @at_risk, " # at risk"))
+  text.add(gap_lines("deferred", @waiting))
+  text.add(gap_lines("overwritten", @overwritten))
   text
 }
 
 fn entry_line(entry: Entry, recorder: Recorder) -> Text {
+  claim result == text_of([line_for(entry, recorder)])
+
   first = recorder.slot_of(entry.span.first)
   last = recorder.slot_of(entry.span.end - 1)
   slots = if entry.span.size() == 1 { "slot {first}" } else { "slots {first} to {last}" }
   "{entry.kind.name} {gap_list.format(entry.span)} # {slots}\n"
 }
 
-fn gap_lines(word: Str, blocks: BlockSet, comment: Str = "") -> Text {
-  blocks.spans.map(gap => "{word} {gap_list.format(gap)}{comment}\n").join("")
+fn gap_lines(word: Str, set: BlockSet, comment: Str = "") -> Text {
+  claim result == text_of(listing(word, set.spans, comment))
+
+  var text = ""
+  for at, gap in set.spans {
+    invariant text == text_of(listing(word, set.spans, comment)[..at])
+
+    text.add("{word} {gap_list.format(gap)}{comment}\n")
+  }
+
+  text
 }
 
 pub fn comparison(new_encoder: Coverage, old_encoder: Coverage) -> Text {

@@ -29,6 +29,17 @@ pub type Request {
     @ledger.requested.has(block) == (@ledger.missing.has(block) and @replay.blocks.has(block))
   }
 
+// What Ledger.of and message.encode promise is true of this request and this recorder.
+pub spec fn Request.suits(self, recorder: Recorder) -> Bool {
+  is_faithful(@replay, @message, recorder)
+    and @message[0] == 'R'
+    and @message[1] == @message.size
+    and every block: Int {
+      @ledger.overwritten.has(block)
+        == (@ledger.missing.has(block) and block + recorder.slots < recorder.next_block)
+    }
+}
+
 // The old decoder read what the format's description says, and each block just once.
 spec fn is_faithful(replay: Replay, bytes: [u8], recorder: Recorder) -> Bool {
   bytes.size >= 2 and replay.count == replay.blocks.size() and every block: Int {
@@ -52,22 +63,7 @@ pub fn Request.write(missing: BlockSet, recorder: Recorder, limits: Limits) -> R
     }
   }
 
-  // What Ledger.of and message.encode promise is true of this request and this recorder.
-  claim if succeeds {
-    every block: Int {
-      result.ledger.overwritten.has(block)
-        == (missing.has(block) and block + recorder.slots < recorder.next_block)
-    }
-  }
-
-  claim if succeeds {
-    every block: Int {
-      if recorder.holds(block) {
-        message.asks_for(result.message[2..], recorder.slots, block % recorder.slots)
-          == result.replay.blocks.has(block)
-      }
-    }
-  }
+  claim if succeeds { result.suits(recorder) }
 
   Proposal { entries, bytes, intended } = Proposal.of(missing, recorder, limits)
   replay = Replay.of(bytes, recorder)
