@@ -18,7 +18,8 @@
 3. A request never replays more than the pass can carry, counting the good blocks that it resends.
 4. The satellite replays exactly the intended blocks, even when a range crosses the recorder's end.
 5. Blocks that are about to be overwritten come first: one of them outweighs any number that can
-   wait. Adding or removing blocks that can wait never changes how many at risk are requested.
+   wait. Adding or removing blocks that can wait never changes how many at risk are requested, and
+   no entry is spent only on blocks that can wait while one at risk is deferred.
 6. Changing encoders costs no data: the new one saves at least as many at-risk blocks as the old,
    and if they tie on those, at least as many missing blocks in all.
 
@@ -29,9 +30,9 @@
   small, older one, unless only the older one is at risk.
 - Only the last gap in a request is ever cut short. A gap that's partly overwritten counts from its
   oldest block that's still held.
-- The search is exact while gaps × message bytes × capacity is at most 16 million. Above that it may
-  miss the best plan, even by some at-risk blocks, but never does worse than the best that resends
-  nothing.
+- The search is exact while gaps × message bytes × capacity is at most 16 million. For the number of
+  at-risk blocks requested, only the gaps at risk count toward that. Above it the search may miss the
+  best plan, even by some at-risk blocks, but never does worse than the best that resends nothing.
 - The old encoder knows nothing of age. It takes gaps from the lowest slot up, and is given only the
   blocks that are still held.
 - Coverage is a share of the missing blocks that are still held, and is rounded down.

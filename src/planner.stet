@@ -54,6 +54,7 @@ data Gap { span: Span, at_risk: Int } where 0 <= at_risk <= span.size()
 data Search {
   drafts: List<Draft>,  // those that are still worth extending
   best: Draft,
+  beatable: Int,  // the most blocks at risk in any draft that had room for more, or -1
   reached: ProofOnly<Int> = proof_only(0),  // the end of the last gap that it went through
 }
 
@@ -152,10 +153,25 @@ fn Search.of_urgent(gaps: [Gap], limits: Limits, effort: Effort) -> Search {
     if ground.has_gaps(gaps, from: 0) { result.is_true(ground, limits) }
   }
 
-  var search = Search { drafts: [Draft {}], best: Draft {} }
-  band_width = band_width_for(gaps.size, limits, effort)
-  search.go_through(gaps, limits, band_width, beyond: limits.capacity)
-  search
+  proof gaps_fit_the_ring(gaps, from: 0)
+  at_risk = gaps.sum(gap => gap.at_risk)
+  narrowest = max(limits.capacity.ceil_div(default_effort), 1)
+  var band_width = band_width_for(gaps.size, limits, effort), beatable = -1
+  loop {
+    decreases band_width
+    invariant limits.capacity <= band_width * default_effort
+
+    var search = Search { drafts: [Draft {}], best: Draft {}, beatable }
+    search.go_through(gaps, limits, band_width, beyond: limits.capacity)
+    saved = search.best.requested.at_risk
+    if saved == at_risk or saved > search.beatable or band_width <= narrowest { return search }
+
+    // Rarely, wide bands lose so much that the plan defers blocks at risk and still has room, which
+    // would then go to blocks that can wait. Narrower bands are sure to find a better one in the
+    // end.
+    beatable = search.beatable
+    band_width = max(band_width / 2, narrowest)
+  }
 }
 
 // Up to `beyond` more blocks may follow these gaps, none of them at risk.
@@ -197,6 +213,10 @@ fn Search.go_through(edit self, gaps: [Gap], limits: Limits, band_width: BandWid
     ahead = Tally { at_risk: ahead.at_risk - gap.at_risk, missing: ahead.missing - gap.span.size() }
     var drafts = successors(@drafts, gap, limits)
     @best.improve_from(drafts)
+    for draft in drafts {
+      if draft.has_room_at_risk(limits) { @beatable = max(@beatable, draft.requested.at_risk) }
+    }
+
     drafts.retain(draft => draft.best_case(ahead, beyond, limits) > @best.score())
     @drafts = undominated(drafts, band_width)
     @reached = proof_only(gap.span.end)
@@ -236,6 +256,14 @@ fn Draft.best_case(self, ahead: Tally, beyond: Size, limits: Limits) -> Score {
 
 fn Draft.spare_capacity(self, limits: Limits) -> Int {
   limits.capacity - @requested.missing - @resent
+}
+
+// Whether another range would fit if it gave up the blocks that can wait at the end of its last
+// entry.
+fn Draft.has_room_at_risk(self, limits: Limits) -> Bool {
+  waiting_bits = if @last?.kind == :bitmap { @requested.missing - @requested.at_risk } else { 0 }
+  @bits - waiting_bits + 8 * entry_bytes <= 8 * limits.message_bytes
+    and @requested.at_risk + @resent < limits.capacity
 }
 
 // The drafts that leave the gap out come first, so that older blocks win a tie in `undominated`.

@@ -277,3 +277,36 @@ test "nor do they in a pass of 3,000 gaps, at the real effort" {
   expect pass.at_risk_requested(default_effort, _ => true)
     == pass.at_risk_requested(default_effort, _ => false)
 }
+
+// An entry for blocks that can wait could be a range for a gap at risk instead.
+fn Pass.wastes_an_entry(self, effort: Effort) -> Bool {
+  model = Model.of(@missing, @recorder, @limits)
+  entries = plan(set_of(@missing), @recorder, @limits, effort)
+  entries.any(entry => not model.at_risk.has(entry.span.first))
+    and model.rank(entries)?.0 != model.at_risk.size
+}
+
+test "no entry is spent on blocks that can wait while one at risk is deferred" (seed: u64) {
+  expect not bursty_pass(seed, gap_count: 150).wastes_an_entry(effort: each(0, 300_000))
+}
+
+test "a search that leaves room and defers blocks at risk is run again, with narrower bands" {
+  pass = bursty_pass(13_002_239_615_533_089_942, gap_count: 150)
+  expect not pass.wastes_an_entry(effort: 0)
+
+  requested = pass.at_risk_requested(0, _ => true)
+  expect requested > 699  // That's what the first search finds.
+  expect requested == pass.at_risk_requested(0, _ => false)
+}
+
+// The old encoder can do no better than a range for each of the largest gaps at risk.
+test "wide bands do as well as resending nothing, and that as well as plain ranges" (seed: u64) {
+  Pass { missing, recorder, limits } = bursty_pass(seed, gap_count: 150)
+  model = Model.of(missing, recorder, limits)
+  bridged = model.rank(plan(set_of(missing), recorder, limits, effort: 0)) else never
+  unbridged = model.rank(plan(set_of(missing), recorder, Limits { ..limits, bridge: 0 })) else never
+  expect bridged >= unbridged
+
+  sizes = Model { ..model, recoverable: model.at_risk }.gaps().map(gap => gap.size()).sorted()
+  expect unbridged.0 >= min(sizes.last_items((limits.message_bytes - 2) / 7).sum(), limits.capacity)
+}
