@@ -90,6 +90,8 @@ pub fn plan(
   claim message.lie_within(result, recorder)
   claim are_in_order(result)
   claim every entry in result { keeps_to_bridge(entry, missing, limits.bridge) }
+
+  // How many blocks at risk it requests is settled before it looks at a gap that can wait.
   claim at_risk_in(result, missing, recorder)
     == Search.of_urgent(
       gaps_in(missing, recorder)[..urgent_count(gaps_in(missing, recorder))],
@@ -159,7 +161,6 @@ fn Search.of_urgent(gaps: [Gap], limits: Limits, effort: Effort) -> Search {
   var band_width = band_width_for(gaps.size, limits, effort), beatable = -1
   loop {
     decreases band_width
-    invariant limits.capacity <= band_width * default_effort
 
     var search = Search { drafts: [Draft {}], best: Draft {}, beatable }
     search.go_through(gaps, limits, band_width, beyond: limits.capacity)

@@ -78,11 +78,7 @@ fn gap_lines(word: Str, set: BlockSet, comment: Str = "") -> Text {
   claim result == text_of(listing(word, set.spans, comment))
 
   var text = ""
-  for at, gap in set.spans {
-    invariant text == text_of(listing(word, set.spans, comment)[..at])
-
-    text.add("{word} {gap_list.format(gap)}{comment}\n")
-  }
+  for gap in set.spans { text.add("{word} {gap_list.format(gap)}{comment}\n") }
 
   text
 }

@@ -50,7 +50,7 @@ spec fn is_faithful(replay: Replay, bytes: [u8], recorder: Recorder) -> Bool {
 }
 
 pub fn Request.write(missing: BlockSet, recorder: Recorder, limits: Limits) -> Request {
-  // Only a fault in the old decoder can leave a pass without a request.
+  // It fails only if the old decoder refuses the message, or misreads it.
   claim if fails {
     Replay.of failed _
       or any Replay.of(decoded, ring) returned replay { not is_faithful(replay, decoded, ring) }

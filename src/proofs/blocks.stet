@@ -37,14 +37,6 @@ pub proof fn same_early_spans(a: [Span], b: [Span], divide: Int) {
   if a.first() is some(ours) and ours.first <= divide {
     prove covers(a, ours.first) and not covers(a, ours.end)
     prove b.size > 0 and covers(b, b[0].first) and not covers(b, b[0].end)
-    prove ours == b[0]
-    prove every block: Int {
-      covers(a[1..], block) == (covers(a, block) and block > ours.end)
-    }
-
-    prove every block: Int {
-      covers(b[1..], block) == (covers(b, block) and block > ours.end)
-    }
 
     same_early_spans(a[1..], b[1..], divide)
   }

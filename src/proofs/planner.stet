@@ -119,8 +119,6 @@ proof fn stretching_counts(span: Span, hole: Int, gap: Gap) {
     }
   } by {
     hole_adds_nothing(ground.missing, span.first, hole, gap.span.first, span.end)
-    end = min(span.end, ground.recorder.first_safe())
-    hole_adds_nothing(ground.missing, span.first, hole, min(gap.span.first, end), end)
   }
 }
 

@@ -30,7 +30,6 @@ proof fn text_reads_back(lines: [Line], comparison: [u8]) {
     prove text_of(lines) + ['\n'] + comparison == first + ['\n'] + rest
     cuts_at(first, '\n', rest)
     cuts_at(line.word, ' ', after)
-    prove after.cut(' ').0 == line.value
   }
 }
 
@@ -51,10 +50,6 @@ proof fn gap_reads_back(gap: Span) {
   about gap_text(gap)
   claim is_one_word(gap_text(gap))
   claim every block: Int { reading.names(gap_text(gap), block) == gap.has(block) }
-
-  decimal_back(gap.first)
-  decimal_back(gap.end - 1)
-  cuts_at(decimal(gap.first), '-', decimal(gap.end - 1))
 }
 
 spec fn listing(word: [u8], gaps: [Span], comment: [u8]) -> [Line] {
@@ -69,14 +64,7 @@ proof fn lists_each_once(word: [u8], gaps: [Span], comment: [u8], block: Int) {
   if gaps.last() is some(last) {
     earlier = gaps[..gaps.size - 1]
     lists_each_once(word, earlier, comment, block)
-    prove listing(word, gaps, comment)
-      == listing(word, earlier, comment) + listing(word, [last], comment)
-    fates_join(listing(word, earlier, comment), listing(word, [last], comment), block)
   }
-}
-
-proof fn fates_join(a: [Line], b: [Line], block: Int) {
-  claim reading.fates(a + b, block) == reading.fates(a, block) + reading.fates(b, block)
 }
 
 spec fn line_for(entry: Entry, recorder: Recorder) -> Line {
@@ -161,8 +149,6 @@ proof fn report_is_right(request: Request, recorder: Recorder, account: Account,
   )
 
   message_reads_back(request, recorder)
-  prove are_plain(account.listing())
-  prove every line in account.listing() { line.word != "message" }
   text_reads_back(lines, comparison)
   prove range_list(0, Int.max_value())
       .count(block => reading.is_sent(request.message, recorder, block))
@@ -173,6 +159,5 @@ proof fn report_is_right(request: Request, recorder: Recorder, account: Account,
   } by {
     account_reads_back(account, block)
     account_is_true(request, recorder, account, block)
-    fates_join(message_listing(request, recorder), account.listing(), block)
   }
 }

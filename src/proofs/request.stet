@@ -14,9 +14,6 @@ proof fn load_bounds_blocks(entries: [Entry], missing: BlockSet, end: Int) {
     earlier = entries[..entries.size - 1]
     load_bounds_blocks(earlier, missing, end)
     load_counts_blocks(last, missing, end)
-    prove range_list(0, end).count(block => is_replayed(entries, missing, block))
-      <= range_list(0, end).count(block => is_replayed(earlier, missing, block))
-        + range_list(0, end).count(block => last.replays(missing, block))
   }
 }
 
