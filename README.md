@@ -49,24 +49,41 @@ for that pass.
 It exits with 1 for a bad line, 2 for a bad option or an unreadable file, 3 if output was lost, and 4
 if the old decoder misreads a request. Deferring blocks isn't an error.
 
-With the largest message, 10,000 gaps take up to 4 seconds, and 100,000 about 30.
+With the largest message, 10,000 gaps take up to about 5 seconds, and 100,000 about 30. On a rare
+pass, the search of the gaps at risk is repeated more finely, which takes longer.
 
 ## How sure it is
 
-**Proved**
-- Every missing block is requested, deferred or overwritten, and only one of those. It's overwritten
-  exactly when a newer block has taken its slot. Otherwise it's requested exactly when the old
-  decoder finds its slot in the message.
+**Proved,** for whatever gaps were read. What a message asks for is judged by a description of the
+format in src/message.stet, and not by the C code. What the output says is judged by src/reading.stet,
+which reads its text as far as the blank line.
+- Every missing block is on exactly one `requested`, `deferred` or `overwritten` line. It's requested
+  exactly when the printed message asks for it, and overwritten exactly when a newer block has taken
+  its slot. A deferred block is marked `# at risk` exactly when it won't last until the next pass.
+  The `resent` lines have just the good blocks that the message asks for.
+- The printed message fits `--message-bytes`, and asks for at most `--capacity` of the recorder's
+  blocks, good ones included.
 - Of the blocks that the recorder holds, a message asks for exactly those that the planner chose,
-  even across the recorder's end. That's against a description of the format, and not the C code.
+  even across the recorder's end. Its entries cover only blocks that are held, and don't overlap.
+- The planner never puts more good blocks in a row in a range than its limit. That `--bridge` sets
+  this limit is only tested.
+- Planning and encoding always finish with a message, and can't panic. That leaves out running out of
+  memory or stack, and says nothing of how long they take.
+- Adding or removing gaps that can wait never changes how many at-risk blocks are requested. For the
+  later part of a gap that's partly at risk, that's only tested.
 
-**Checked on every run,** and it's proved that no request can be made without these checks:
-- The message fits its size, and the replay fits the pass's capacity.
-- The old decoder reads exactly the intended blocks from the message.
+**Checked on every run,** and it's proved that no request can be made without this check:
+- The old decoder reads exactly the intended blocks from the message, each once. It's also proved
+  that the check passes whenever the decoder's reading agrees with the format's description.
 
 **Only tested**
-- Blocks at risk come first, and no more than `--bridge` good blocks in a row are resent. On small
-  passes, the planner is compared with trying every plan.
+- That the plan is a good one, since the proofs would also allow one that requested nothing. On
+  passes of up to ten gaps, the planner is compared with trying every plan, by the whole ranking in
+  NOTES.md. On larger ones, it does at least as well as resending nothing, and spends no entry on
+  blocks that can wait while one at risk is deferred.
 - The new encoder saves at least as many at-risk blocks as the old, and if they tie on those, at least
   as many in all.
-- The C code, reading the options and gaps, the comparison's figures, and printing.
+- The `range` and `bitmap` lines, and the comparison's figures. On generated passes, the whole output
+  is compared with a model that works block by block.
+- The C code, reading the options and gaps, the exit codes, and that nothing outside planning and
+  encoding panics.
