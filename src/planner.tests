@@ -52,6 +52,12 @@ test "a bitmap stops where the message ends" {
   expect planned(gaps, Limits { message_bytes: 10, capacity: 500 }) == [(:bitmap, 1200, 1208)]
 }
 
+test "a bitmap takes what it can of a gap, even if another entry follows" {
+  gaps = [(1000, 1003), (1004, 1005), (1006, 1010), (1050, 1090)]
+  expect planned(gaps, Limits { message_bytes: 17, capacity: 500 })
+    == [(:bitmap, 1000, 1008), (:range, 1050, 1090)]
+}
+
 const two_long_gaps = [(1200, 1300), (1303, 1400)]
 
 test "a few good blocks are resent when that makes room for more missing ones" {
