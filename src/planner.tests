@@ -136,13 +136,17 @@ fn Model.gaps(self) -> List<Span> {
   List.filled_by(firsts.size, at => Span { first: firsts[at], end: lasts[at] + 1 })
 }
 
+fn bytes_for(entry: Entry) -> Int {
+  if entry.kind is :range { 7 } else { 7 + (entry.span.end - entry.span.first + 7) / 8 }
+}
+
 // Counts what a plan requests, block by block, or returns none if it breaks a limit.
 fn Model.rank(self, entries: [Entry]) -> Rank? {
   var bytes = 2, at_risk = 0, requested = 0, resent = 0, good_in_a_row = 0, end = 0
   for entry in entries {
     if entry.span.first < end { return none }
     end = entry.span.end
-    bytes += if entry.kind is :range { 7 } else { 7 + (end - entry.span.first + 7) / 8 }
+    bytes += bytes_for(entry)
     for block in entry.span.first..end {
       if @recoverable.has(block) {
         requested += 1
@@ -160,30 +164,40 @@ fn Model.rank(self, entries: [Entry]) -> Rank? {
   (at_risk, requested, -resent, -end)
 }
 
-// Tries each way to leave gaps out, start entries at them, join them to the entry before, and stop
-// partway through the last. A plan that breaks a limit is taken no further.
-fn Model.best_rank(self) -> Rank {
-  gaps = @gaps()
-  var plans: List<List<Entry>> = [[]], best: Rank = (0, 0, 0, 0)
-  for at, gap in gaps {
-    for entries in copy plans {
-      var endings = Kind.all.map(kind => (copy entries, kind, gap.first))
-      if entries.last() is some(last) and last.span.end == gaps[at - 1].end {
-        endings.push((copy entries[..entries.size - 1], last.kind, last.span.first))
-      }
+// The best rank for each count of message bytes and of blocks replayed.
+type Plans = Map<(Int, Int), Rank>
 
-      for (earlier, kind, first) in endings {
-        for end in gap.first + 1..=gap.end {
-          longer = earlier + [Entry { kind, span: Span { first, end } }]
-          rank = @rank(longer) else break
-          if rank > best { best = rank }
-          if end == gap.end { plans.push(longer) }
+fn keep_better(edit plans: Plans, used: (Int, Int), rank: Rank) {
+  edit kept = plans.get_or_insert(used, rank)
+  if rank > kept { kept = rank }
+}
+
+// Tries an entry of each kind from every missing block to every later one, after each plan for the
+// blocks before it. It knows nothing of gaps, so any entry may start or stop partway through one.
+fn Model.best_rank(self) -> Rank {
+  blocks = @recoverable.keys()
+  var ending_at = List.filled(blocks.size, Plans()), plans = Map.of_pairs([((2, 0), (0, 0, 0, 0))])
+  for at, first in blocks {
+    with_room = plans.entry_list().filter(earlier => earlier.key.0 + 7 <= @limits.message_bytes)
+    for kind in Kind.all {
+      for last in at..blocks.size {
+        entry = Entry { kind, span: Span { first, end: blocks[last] + 1 } }
+        gain = @rank([entry]) else break
+        for earlier in with_room {
+          bytes = earlier.key.0 + bytes_for(entry)
+          load = earlier.key.1 + gain.1 - gain.2
+          if bytes > @limits.message_bytes or load > @limits.capacity { continue }
+          had = earlier.value
+          rank = (had.0 + gain.0, had.1 + gain.1, had.2 + gain.2, gain.3)
+          keep_better(edit ending_at[last], (bytes, load), rank)
         }
       }
     }
+
+    for used, rank in ending_at[at] { keep_better(edit plans, used, rank) }
   }
 
-  best
+  plans.values().max() else never
 }
 
 // Returns the rank of the plan that's found, and the best of any plan that bridges up to `bridge`.
