@@ -28,8 +28,8 @@
 - Plans are ranked by at-risk blocks requested, then by missing blocks requested, then by the fewest
   good blocks resent, and then by ending on the oldest block. So a large gap can be chosen over a
   small, older one, unless only the older one is at risk.
-- Only the last gap in a request is ever cut short. A gap that's partly overwritten counts from its
-  oldest block that's still held.
+- A gap may be cut short at the end of the request or of any bitmap, and then its oldest blocks are
+  requested. A gap that's partly overwritten counts from its oldest block that's still held.
 - The search is exact while gaps × message bytes × capacity is at most 16 million. For the number of
   at-risk blocks requested, only the gaps at risk count toward that. Above it the search may miss the
   best plan, even by some at-risk blocks, but never does worse than the best that resends nothing.

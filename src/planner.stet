@@ -51,6 +51,10 @@ data Draft {
 // A gap, and how many of its blocks are at risk. Those are always its first.
 data Gap { span: Span, at_risk: Int } where 0 <= at_risk <= span.size()
 
+fn Gap.first_blocks(self, count: Int) -> Gap {
+  Gap { span: Span { first: @span.first, end: @span.first + count }, at_risk: min(@at_risk, count) }
+}
+
 data Search {
   drafts: List<Draft>,  // those that are still worth extending
   best: Draft,
@@ -287,17 +291,45 @@ fn successors(drafts: [Draft], gap: Gap, limits: Limits) -> List<Draft> {
   for draft in drafts {
     for kind in Kind.all {
       grown = draft.with_gap(gap, kind, limits) else continue
-      next.push(Draft { ..grown, is_open: false, bits: 8 * grown.bytes() })
+      next.push(grown.closed())
       next.push(grown)
+      if draft.is_open and kind is :bitmap { next.append(draft.bitmaps_into(gap, limits)) }
     }
   }
 
   next
 }
 
+// Ends its open bitmap at each byte inside the gap, which leaves space for later entries. It stops
+// where a range for the whole gap would be no longer.
+fn Draft.bitmaps_into(self, gap: Gap, limits: Limits) -> List<Draft> {
+  proved require @fits(limits, gap.span.first)
+  claim never panics
+  claim all_fit(result, limits, gap.span.end)
+  claim have_at_most(result, at_risk: @requested.at_risk + gap.at_risk)
+  claim every ground: Ground {
+    every from: Int {
+      if @is_ready(ground, limits, from) and ground.has_next(gap, from) {
+        are_ready(result, ground, limits, gap.span.end)
+      }
+    }
+  }
+
+  hole = gap.span.first - (@last?.span.end else gap.span.first)
+  var cut = List<Draft>()
+  for count in 8 - (@bits + hole % 8) % 8..min(gap.span.size(), 8 * entry_bytes + 1) by 8 {
+    grown = @with_gap(gap.first_blocks(count), :bitmap, limits) else break
+    cut.push(grown.closed())
+  }
+
+  cut
+}
+
+fn Draft.closed(self) -> Draft { Draft { ..self, is_open: false, bits: 8 * @bytes() } }
+
 // Requests as much of the gap as fits, in the open entry or else a new one. Returns none if nothing
-// fits, or if the open entry is of another kind. A gap is only cut short by a limit, so nothing can
-// follow it, and the hole before a gap never has a missing block in it.
+// fits, or if the open entry is of another kind. An entry that a limit cuts short can't be
+// stretched again, so the hole before a gap never has a missing block in it.
 fn Draft.with_gap(self, gap: Gap, kind: Kind, limits: Limits) -> Draft? {
   proved require @fits(limits, gap.span.first)
   claim never panics
