@@ -69,8 +69,7 @@ which reads its text as far as the blank line.
   this limit is only tested.
 - Planning and encoding always finish with a message, and can't panic. That leaves out running out of
   memory or stack, and says nothing of how long they take.
-- Adding or removing gaps that can wait never changes how many at-risk blocks are requested. For the
-  later part of a gap that's partly at risk, that's only tested.
+- Adding or removing blocks that can wait never changes how many at-risk blocks are requested.
 
 **Checked on every run,** and it's proved that no request can be made without this check:
 - The old decoder reads exactly the intended blocks from the message, each once. It's also proved

@@ -48,11 +48,15 @@ data Draft {
   resent: Size = 0,
 }
 
-// A gap, and how many of its blocks are at risk. Those are always its first.
-data Gap { span: Span, at_risk: Int } where 0 <= at_risk <= span.size()
+// A run of missing blocks that's only partly at risk counts as two gaps, with no hole between them.
+data Gap { span: Span, is_at_risk: Bool }
+
+fn Gap.at_risk(self) -> Int {
+  if @is_at_risk { @span.size() } else { 0 }
+}
 
 fn Gap.first_blocks(self, count: Int) -> Gap {
-  Gap { span: Span { first: @span.first, end: @span.first + count }, at_risk: min(@at_risk, count) }
+  Gap { ..self, span: Span { first: @span.first, end: @span.first + count } }
 }
 
 data Search {
@@ -95,53 +99,54 @@ pub fn plan(
   claim are_in_order(result)
   claim every entry in result { keeps_to_bridge(entry, missing, limits.bridge) }
 
-  // How many blocks at risk it requests is settled before it looks at a gap that can wait.
+  // How many blocks at risk it requests is settled before it looks at a block that can wait.
   claim at_risk_in(result, missing, recorder)
-    == Search.of_urgent(
-      gaps_in(missing, recorder)[..urgent_count(gaps_in(missing, recorder))],
-      limits,
-      effort,
-    ).best.requested.at_risk
+    == Search.of_urgent(urgent_gaps(missing, recorder), limits, effort).best.requested.at_risk
 
-  gaps = gaps_in(missing, recorder)
+  urgent = urgent_gaps(missing, recorder)
+  waiting = waiting_gaps(missing, recorder)
   spec ground = Ground { missing, recorder }
-  prove ground.has_gaps(gaps, from: 0)
+  prove ground.has_gaps(urgent, from: 0)
+  prove ground.has_gaps(waiting, from: end_of(urgent, from: 0))
 
-  urgent = urgent_count(gaps)
-  var search = Search.of_urgent(gaps[..urgent], limits, effort)
-  search.go_through(gaps[urgent..], limits, band_width_for(gaps.size, limits, effort), beyond: 0)
+  var search = Search.of_urgent(urgent, limits, effort)
+  band_width = band_width_for(urgent.size + waiting.size, limits, effort)
+  search.go_through(waiting, limits, band_width, beyond: 0)
   prove search.best.is_true(ground, limits)
   search.best.entries()
 }
 
-// Gaps that can wait never change how many blocks at risk are requested. Here two passes have the
-// same gaps up to a good block, `divide`, and nothing after that is at risk.
-pub proof fn waiting_gaps_cost_nothing(
+// Blocks that can wait never change how many at risk are requested. Here two passes miss the same
+// blocks of those that won't last until the next pass.
+pub proof fn waiting_blocks_cost_nothing(
   a: BlockSet,
   b: BlockSet,
-  divide: Int,
   recorder: Recorder,
   limits: Limits,
 ) {
-  require not a.has(divide)
   require every block: Int {
-    if block <= divide { a.has(block) == b.has(block) }
+    if recorder.holds(block) and block + recorder.slots < recorder.next_block + recorder.incoming {
+      a.has(block) == b.has(block)
+    }
   }
 
-  require recorder.first_safe() <= divide + 1
-  claim at_risk_in(plan(a, recorder, limits), a, recorder)
-    == at_risk_in(plan(b, recorder, limits), b, recorder)
+  claim if plan(a, recorder, limits) returns ours and plan(b, recorder, limits) returns theirs {
+    at_risk_in(ours, a, recorder) == at_risk_in(theirs, b, recorder)
+  }
 
-  same_urgent_gaps(a, b, divide, recorder)
+  same_urgent_gaps(a, b, recorder)
 }
 
-fn gaps_in(missing: BlockSet, recorder: Recorder) -> List<Gap> {
-  missing.intersection(recorder.held()).spans.map(span => {
-    Gap { span, at_risk: (recorder.first_safe() - span.first).clamp(0, span.size()) }
-  })
+fn urgent_gaps(missing: BlockSet, recorder: Recorder) -> List<Gap> {
+  claim Ground { missing, recorder }.has_gaps(result, from: 0)
+  claim are_after(result, from: 0)
+
+  missing.intersection(recorder.at_risk()).spans.map(span => Gap { span, is_at_risk: true })
 }
 
-fn urgent_count(gaps: [Gap]) -> Size { gaps.find_where(gap => gap.at_risk == 0) else gaps.size }
+fn waiting_gaps(missing: BlockSet, recorder: Recorder) -> List<Gap> {
+  missing.intersection(recorder.safe()).spans.map(span => Gap { span, is_at_risk: false })
+}
 
 fn band_width_for(gap_count: Size, limits: Limits, effort: Effort) -> BandWidth {
   claim limits.capacity <= result * default_effort
@@ -160,7 +165,7 @@ fn Search.of_urgent(gaps: [Gap], limits: Limits, effort: Effort) -> Search {
   }
 
   proof gaps_fit_the_ring(gaps, from: 0)
-  at_risk = gaps.sum(gap => gap.at_risk)
+  at_risk = gaps.sum(gap => gap.at_risk())
   narrowest = max(limits.capacity.ceil_div(default_effort), 1)
   var band_width = band_width_for(gaps.size, limits, effort), beatable = -1
   loop {
@@ -184,7 +189,7 @@ fn Search.go_through(edit self, gaps: [Gap], limits: Limits, band_width: BandWid
   proved require @fits(limits) and are_after(gaps, @reached)
   proved require limits.capacity <= band_width * default_effort
   claim never panics
-  claim if every gap in gaps { gap.at_risk == 0 } {
+  claim if every gap in gaps { not gap.is_at_risk } {
     @best.requested.at_risk == old @best.requested.at_risk
   }
 
@@ -197,14 +202,14 @@ fn Search.go_through(edit self, gaps: [Gap], limits: Limits, band_width: BandWid
 
   proof gaps_fit_the_ring(gaps, @reached)
   var ahead = Tally {
-    at_risk: gaps.sum(gap => gap.at_risk),
+    at_risk: gaps.sum(gap => gap.at_risk()),
     missing: gaps.sum(gap => gap.span.size()),
   }
 
   for at, gap in gaps {
-    invariant ahead.at_risk == gaps[at..].sum(later => later.at_risk)
+    invariant ahead.at_risk == gaps[at..].sum(later => later.at_risk())
     invariant ahead.missing == gaps[at..].sum(later => later.span.size())
-    invariant if every other in gaps { other.at_risk == 0 } {
+    invariant if every other in gaps { not other.is_at_risk } {
       @best.requested.at_risk == old @best.requested.at_risk
     }
 
@@ -215,7 +220,11 @@ fn Search.go_through(edit self, gaps: [Gap], limits: Limits, band_width: BandWid
       }
     }
 
-    ahead = Tally { at_risk: ahead.at_risk - gap.at_risk, missing: ahead.missing - gap.span.size() }
+    ahead = Tally {
+      at_risk: ahead.at_risk - gap.at_risk(),
+      missing: ahead.missing - gap.span.size(),
+    }
+
     var drafts = successors(@drafts, gap, limits)
     @best.improve_from(drafts)
     for draft in drafts {
@@ -263,11 +272,9 @@ fn Draft.spare_capacity(self, limits: Limits) -> Int {
   limits.capacity - @requested.missing - @resent
 }
 
-// Whether another range would fit if it gave up the blocks that can wait at the end of its last
-// entry.
+// Whether another range would fit.
 fn Draft.has_room_at_risk(self, limits: Limits) -> Bool {
-  waiting_bits = if @last?.kind == :bitmap { @requested.missing - @requested.at_risk } else { 0 }
-  @bits - waiting_bits + 8 * entry_bytes <= 8 * limits.message_bytes
+  @bits + 8 * entry_bytes <= 8 * limits.message_bytes
     and @requested.at_risk + @resent < limits.capacity
 }
 
@@ -276,7 +283,7 @@ fn successors(drafts: [Draft], gap: Gap, limits: Limits) -> List<Draft> {
   proved require all_fit(drafts, limits, gap.span.first)
   claim all_fit(result, limits, gap.span.end)
   claim every most: Int {
-    if have_at_most(drafts, at_risk: most) { have_at_most(result, at_risk: most + gap.at_risk) }
+    if have_at_most(drafts, at_risk: most) { have_at_most(result, at_risk: most + gap.at_risk()) }
   }
 
   claim every ground: Ground {
@@ -306,7 +313,7 @@ fn Draft.bitmaps_into(self, gap: Gap, limits: Limits) -> List<Draft> {
   proved require @fits(limits, gap.span.first)
   claim never panics
   claim all_fit(result, limits, gap.span.end)
-  claim have_at_most(result, at_risk: @requested.at_risk + gap.at_risk)
+  claim have_at_most(result, at_risk: @requested.at_risk + gap.at_risk())
   claim every ground: Ground {
     every from: Int {
       if @is_ready(ground, limits, from) and ground.has_next(gap, from) {
@@ -365,7 +372,7 @@ fn Draft.with_gap(self, gap: Gap, kind: Kind, limits: Limits) -> Draft? {
     earlier: if @is_open { @earlier } else { @chain() },
     bits,
     requested: Tally {
-      at_risk: @requested.at_risk + min(count, gap.at_risk),
+      at_risk: @requested.at_risk + if gap.is_at_risk { count } else { 0 },
       missing: @requested.missing + count,
     },
     resent: @resent + resent,

@@ -28,6 +28,15 @@ pub fn Recorder.at_risk(self) -> BlockSet {
   BlockSet.between(@oldest(), @first_safe())
 }
 
+// Returns the blocks that are held now, and still will be at the next pass.
+pub fn Recorder.safe(self) -> BlockSet {
+  claim every block: Int {
+    result.has(block) == (@holds(block) and block + @slots >= @next_block + @incoming)
+  }
+
+  BlockSet.between(@first_safe(), @next_block)
+}
+
 // The held blocks from this one on can wait for the next pass.
 pub fn Recorder.first_safe(self) -> Block { max(@next_block - max(@slots - @incoming, 0), 0) }
 

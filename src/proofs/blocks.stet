@@ -24,7 +24,7 @@ pub proof fn same_blocks_are_equal(a: BlockSet, b: BlockSet) {
 }
 
 // Sets that agree up to a block that's in neither have the same spans before it.
-pub proof fn same_early_spans(a: [Span], b: [Span], divide: Int) {
+proof fn same_early_spans(a: [Span], b: [Span], divide: Int) {
   require are_apart(a), are_apart(b), not covers(a, divide)
   require every block: Int {
     if block <= divide { covers(a, block) == covers(b, block) }

@@ -51,7 +51,7 @@ spec fn are_after(gaps: [Gap], from: Int) -> Bool {
 
 proof fn gaps_fit_the_ring(gaps: [Gap], from: Int) {
   require are_after(gaps, from)
-  claim gaps.sum(gap => gap.at_risk) <= gaps.sum(gap => gap.span.size()) <= max_slots
+  claim gaps.sum(gap => gap.at_risk()) <= gaps.sum(gap => gap.span.size()) <= max_slots
 
   prove every count in 1..=gaps.size {
     gaps[..count].sum(gap => gap.span.size()) <= gaps[count - 1].span.end - gaps[0].span.first
@@ -67,7 +67,11 @@ spec fn Ground.has_next(self, gap: Gap, from: Int) -> Bool {
   from <= first
     and @recorder.holds(first)
     and @recorder.holds(end - 1)
-    and gap.at_risk == min(max(@recorder.first_safe() - first, 0), end - first)
+    and (if gap.is_at_risk {
+      end <= @recorder.first_safe()
+    } else {
+      @recorder.first_safe() <= first
+    })
     and every block: Int {
       if from <= block < end and @recorder.holds(block) { @missing.has(block) == (block >= first) }
     }
@@ -138,18 +142,13 @@ proof fn hole_adds_nothing(missing: BlockSet, first: Int, hole: Int, gap: Int, e
   }
 }
 
-proof fn same_urgent_gaps(a: BlockSet, b: BlockSet, divide: Int, recorder: Recorder) {
-  require not a.has(divide), recorder.first_safe() <= divide + 1
+proof fn same_urgent_gaps(a: BlockSet, b: BlockSet, recorder: Recorder) {
   require every block: Int {
-    if block <= divide { a.has(block) == b.has(block) }
+    if recorder.holds(block) and block < recorder.first_safe() { a.has(block) == b.has(block) }
   }
 
-  claim gaps_in(a, recorder)[..urgent_count(gaps_in(a, recorder))]
-    == gaps_in(b, recorder)[..urgent_count(gaps_in(b, recorder))]
+  claim urgent_gaps(a, recorder) == urgent_gaps(b, recorder)
 
-  ours = a.intersection(recorder.held()).spans
-  theirs = b.intersection(recorder.held()).spans
-  blocks.same_early_spans(ours, theirs, divide)
-  blocks.same_early_spans(theirs, ours, divide)
-  prove urgent_count(gaps_in(a, recorder)) == urgent_count(gaps_in(b, recorder))
+  at_risk = recorder.at_risk()
+  blocks.same_blocks_are_equal(a.intersection(at_risk), b.intersection(at_risk))
 }
