@@ -148,8 +148,16 @@ fn waiting_gaps(missing: BlockSet, recorder: Recorder) -> List<Gap> {
   missing.intersection(recorder.safe()).spans.map(span => Gap { span, is_at_risk: false })
 }
 
+// Bands this wide keep a search of this many gaps within the effort, or else are the fewest.
+spec fn is_affordable(band_width: Int, gap_count: Int, limits: Limits) -> Bool {
+  band_width >= 1
+    and limits.capacity.ceil_div(band_width)
+      <= max(default_effort / max(gap_count, 1) / limits.message_bytes, min_bands)
+}
+
 fn band_width_for(gap_count: Size, limits: Limits, effort: Effort) -> BandWidth {
   claim limits.capacity <= result * default_effort
+  claim is_affordable(result, gap_count, limits)
 
   bands = max(effort / max(gap_count, 1) / limits.message_bytes, min_bands)
   max(limits.capacity.ceil_div(bands), 1)
@@ -159,6 +167,7 @@ fn band_width_for(gap_count: Size, limits: Limits, effort: Effort) -> BandWidth 
 // many there are, so they can't cost a block at risk. It supposes that they could fill the pass.
 fn Search.of_urgent(gaps: [Gap], limits: Limits, effort: Effort) -> Search {
   proved require are_after(gaps, from: 0)
+  claim Search.go_through.calls.size <= 2
   claim result.fits(limits) and result.reached == end_of(gaps, from: 0)
   claim every ground: Ground {
     if ground.has_gaps(gaps, from: 0) { result.is_true(ground, limits) }
@@ -188,6 +197,7 @@ fn Search.of_urgent(gaps: [Gap], limits: Limits, effort: Effort) -> Search {
 fn Search.go_through(edit self, gaps: [Gap], limits: Limits, band_width: BandWidth, beyond: Size) {
   proved require @fits(limits) and are_after(gaps, @reached)
   proved require limits.capacity <= band_width * default_effort
+  proved require is_affordable(band_width, gaps.size, limits)
   claim never panics
   claim if every gap in gaps { not gap.is_at_risk } {
     @best.requested.at_risk == old @best.requested.at_risk
