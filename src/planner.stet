@@ -62,7 +62,7 @@ fn Gap.first_blocks(self, count: Int) -> Gap {
 data Search {
   drafts: List<Draft>,  // those that are still worth extending
   best: Draft,
-  beatable: Int,  // the most blocks at risk in any draft that had room for more, or -1
+  beatable: Int,  // the most missing blocks in any draft that had room for more, or -1
   reached: ProofOnly<Int> = proof_only(0),  // the end of the last gap that it went through
 }
 
@@ -111,7 +111,7 @@ pub fn plan(
 
   var search = Search.of_urgent(urgent, limits, effort)
   band_width = band_width_for(urgent.size + waiting.size, limits, effort)
-  search.go_through(waiting, limits, band_width, beyond: 0)
+  search.take_in(waiting, limits, band_width, beyond: 0)
   prove search.best.is_true(ground, limits)
   search.best.entries()
 }
@@ -167,34 +167,56 @@ fn band_width_for(gap_count: Size, limits: Limits, effort: Effort) -> BandWidth 
 // many there are, so they can't cost a block at risk. It supposes that they could fill the pass.
 fn Search.of_urgent(gaps: [Gap], limits: Limits, effort: Effort) -> Search {
   proved require are_after(gaps, from: 0)
-  claim Search.go_through.calls.size <= 2
   claim result.fits(limits) and result.reached == end_of(gaps, from: 0)
   claim every ground: Ground {
     if ground.has_gaps(gaps, from: 0) { result.is_true(ground, limits) }
   }
 
-  proof gaps_fit_the_ring(gaps, from: 0)
-  at_risk = gaps.sum(gap => gap.at_risk())
-  narrowest = max(limits.capacity.ceil_div(default_effort), 1)
-  var band_width = band_width_for(gaps.size, limits, effort), beatable = -1
-  loop {
-    decreases band_width
-
-    var search = Search { drafts: [Draft {}], best: Draft {}, beatable }
-    search.go_through(gaps, limits, band_width, beyond: limits.capacity)
-    saved = search.best.requested.at_risk
-    if saved == at_risk or saved > search.beatable or band_width <= narrowest { return search }
-
-    // Rarely, wide bands lose so much that the plan defers blocks at risk and still has room, which
-    // would then go to blocks that can wait. Narrower bands are sure to find a better one in the
-    // end.
-    beatable = search.beatable
-    band_width = max(band_width / 2, narrowest)
-  }
+  var search = Search { drafts: [Draft {}], best: Draft {}, beatable: -1 }
+  search.take_in(gaps, limits, band_width_for(gaps.size, limits, effort), beyond: limits.capacity)
+  search
 }
 
-// Up to `beyond` more blocks may follow these gaps, none of them at risk.
-fn Search.go_through(edit self, gaps: [Gap], limits: Limits, band_width: BandWidth, beyond: Size) {
+// Extends the search to these gaps. Wide bands can lose so much that the best draft defers some of
+// them and still has room. A second search then bridges the same holes, which needs no bands, and
+// so can't fail to use that room.
+fn Search.take_in(edit self, gaps: [Gap], limits: Limits, band_width: BandWidth, beyond: Size) {
+  proved require @fits(limits) and are_after(gaps, @reached)
+  proved require limits.capacity <= band_width * default_effort
+  proved require is_affordable(band_width, gaps.size, limits)
+  claim Search.go_through.calls.size <= 2
+  claim if every gap in gaps { not gap.is_at_risk } {
+    @best.requested.at_risk == old @best.requested.at_risk
+  }
+
+  claim @fits(limits) and @reached == end_of(gaps, old @reached)
+  claim every ground: Ground {
+    if (old self).is_true(ground, limits) and ground.has_gaps(gaps, old @reached) {
+      @is_true(ground, limits)
+    }
+  }
+
+  proof gaps_fit_the_ring(gaps, @reached)
+  start = copy self
+  everything = @best.requested.missing + gaps.sum(gap => gap.span.size())
+  @go_through(gaps, limits, band_width, beyond)
+  if @best.requested.missing == everything or @best.requested.missing > @beatable { return }
+
+  quotas = @best.resent_up_to_each(gaps)
+  self = start
+  @go_through(gaps, limits, band_width, beyond, quotas)
+}
+
+// Up to `beyond` more blocks may follow these gaps, none of them at risk. If there's a quota for
+// each gap, a draft has to have resent exactly that many blocks by then, or none.
+fn Search.go_through(
+  edit self,
+  gaps: [Gap],
+  limits: Limits,
+  band_width: BandWidth,
+  beyond: Size,
+  quotas: [Int] = [],
+) {
   proved require @fits(limits) and are_after(gaps, @reached)
   proved require limits.capacity <= band_width * default_effort
   proved require is_affordable(band_width, gaps.size, limits)
@@ -236,9 +258,13 @@ fn Search.go_through(edit self, gaps: [Gap], limits: Limits, band_width: BandWid
     }
 
     var drafts = successors(@drafts, gap, limits)
+    if quotas.get(at) is some(quota) {
+      drafts.retain(draft => draft.resent == quota or draft.resent == 0)
+    }
+
     @best.improve_from(drafts)
     for draft in drafts {
-      if draft.has_room_at_risk(limits) { @beatable = max(@beatable, draft.requested.at_risk) }
+      if draft.has_room(limits) { @beatable = max(@beatable, draft.requested.missing) }
     }
 
     drafts.retain(draft => draft.best_case(ahead, beyond, limits) > @best.score())
@@ -283,9 +309,26 @@ fn Draft.spare_capacity(self, limits: Limits) -> Int {
 }
 
 // Whether another range would fit.
-fn Draft.has_room_at_risk(self, limits: Limits) -> Bool {
-  @bits + 8 * entry_bytes <= 8 * limits.message_bytes
-    and @requested.at_risk + @resent < limits.capacity
+fn Draft.has_room(self, limits: Limits) -> Bool {
+  @bytes() + entry_bytes <= limits.message_bytes and @spare_capacity(limits) > 0
+}
+
+// How many good blocks it resends before each of these gaps, which are the last that it has seen.
+fn Draft.resent_up_to_each(self, gaps: [Gap]) -> List<Int> {
+  proved require are_after(gaps, from: 0)
+
+  ranges = @entries().filter(entry => entry.kind is :range)
+  var counts = List<Int>(), later = 0
+  for at, gap in reverse gaps {
+    invariant 0 <= later <= end_of(gaps, from: 0) - end_of(gaps[..at], from: 0)
+
+    counts.push(@resent - later)
+    if at > 0 and ranges.any(range => range.span.has(gaps[at - 1].span.end)) {
+      later += gap.span.first - gaps[at - 1].span.end
+    }
+  }
+
+  counts.reversed()
 }
 
 // The drafts that leave the gap out come first, so that older blocks win a tie in `undominated`.

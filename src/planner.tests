@@ -310,13 +310,34 @@ test "no entry is spent on blocks that can wait while one at risk is deferred" (
   expect not bursty_pass(seed, gap_count: 150).wastes_an_entry(effort: each(0, 300_000))
 }
 
-test "a search that leaves room and defers blocks at risk is run again, with narrower bands" {
+test "a search that leaves room and defers blocks at risk is run again, to use that room" {
   pass = bursty_pass(13_002_239_615_533_089_942, gap_count: 150)
   expect not pass.wastes_an_entry(effort: 0)
 
   requested = pass.at_risk_requested(0, _ => true)
   expect requested > 699  // That's what the first search finds.
   expect requested == pass.at_risk_requested(0, _ => false)
+}
+
+// Adds a long gap after the rest, and the capacity for it, which makes the bands much wider.
+fn Pass.with_outage(self, blocks: Size) -> Pass {
+  first = (@missing.last() else never) + 100
+  Pass {
+    ..self,
+    missing: @missing + numbers(first, first + blocks),
+    limits: Limits { ..@limits, capacity: @limits.capacity + blocks },
+  }
+}
+
+test "nothing is deferred while there's space and capacity for another range" (seed: u64) {
+  Pass { missing, recorder, limits } = bursty_pass(seed, gap_count: 150).with_outage(3000)
+  ring = Recorder { ..recorder, incoming: each(0, recorder.incoming, recorder.slots) }
+  model = Model.of(missing, ring, limits)
+  entries = plan(set_of(missing), ring, limits, effort: 0)
+  rank = model.rank(entries) else panic("the plan breaks a limit")
+  expect rank.1 == model.recoverable.size
+    or rank.1 - rank.2 == limits.capacity
+    or 2 + entries.sum(bytes_for) + 7 > limits.message_bytes
 }
 
 // The old encoder can do no better than a range for each of the largest gaps at risk.
