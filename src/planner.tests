@@ -351,3 +351,29 @@ test "wide bands do as well as resending nothing, and that as well as plain rang
   sizes = Model { ..model, recoverable: model.at_risk }.gaps().map(gap => gap.size()).sorted()
   expect unbridged.0 >= min(sizes.last_items((limits.message_bytes - 2) / 7).sum(), limits.capacity)
 }
+
+// These are about how much a large pass loses by its bands. They count by gaps, to afford millions
+// of blocks.
+
+fn requested_of(gaps: [Span], incoming: Size, limits: Limits) -> Int {
+  missing = BlockSet.of(gaps)
+  entries = plan(missing, Recorder { slots: 9_000_000, next_block: 9_000_000, incoming }, limits)
+  missing.intersection(BlockSet.of(entries.map(entry => entry.span))).size()
+}
+
+fn evenly_spaced(count: Size, first: Int, hole: Int) -> List<Span> {
+  List.filled_by(count, at => {
+    Span { first: first + at * (10 + hole), end: first + at * (10 + hole) + 10 }
+  })
+}
+
+test "a burst that's too costly to bridge doesn't hide a cheap one" {
+  outage = Span { first: 200_000, end: 1_200_000 }
+  gaps = evenly_spaced(2000, first: 0, hole: 16)
+    + evenly_spaced(1000, first: 100_000, hole: 1)
+    + [outage]
+  limits = Limits { message_bytes: 255, capacity: 1_011_000, bridge: 16 }
+
+  // Two ranges would do this well: one over the second burst, and one for the outage.
+  expect requested_of(gaps, incoming: each(9_000_000, 0), limits) >= 1_010_000
+}
