@@ -377,3 +377,59 @@ test "a burst that's too costly to bridge doesn't hide a cheap one" {
   // Two ranges would do this well: one over the second burst, and one for the outage.
   expect requested_of(gaps, incoming: each(9_000_000, 0), limits) >= 1_010_000
 }
+
+// The most missing blocks that ranges alone can request. Its tables have the most for each count of
+// ranges and of good blocks, and `open` is for plans whose last range ends on the latest gap.
+fn most_by_ranges(gaps: [Span], limits: Limits) -> Int {
+  impossible = -1_000_000_000
+  most_resent = min(gaps.size * limits.bridge, limits.capacity)
+  var closed =
+    List.filled((limits.message_bytes - 2) / 7 + 1, List.filled(most_resent + 1, impossible))
+  var open = copy closed
+  closed[0][0] = 0
+  for at, gap in gaps {
+    hole = if at == 0 { 0 } else { gap.first - gaps[at - 1].end }
+    for ranges in reverse 1..closed.size {
+      for resent in reverse 0..min(at * limits.bridge, most_resent) + 1 {
+        stretched = if hole <= min(limits.bridge, resent) {
+          open[ranges][resent - hole]
+        } else {
+          impossible
+        }
+
+        open[ranges][resent] = max(stretched, closed[ranges - 1][resent]) + gap.size()
+        closed[ranges][resent] = max(closed[ranges][resent], open[ranges][resent])
+      }
+    }
+  }
+
+  var most = 0
+  for row in closed {
+    for resent, requested in row { most = max(most, min(requested, limits.capacity - resent)) }
+  }
+
+  most
+}
+
+// No bound holds for every pass, so the seeds are fixed.
+test "a pass of 1,000 gaps gets within 2% of the best ranges, not counting an outage" {
+  var rng = random.new(u64(each(0..24))), gaps = List<Span>(), end = 0
+  longest_gap = 10 + rng.below(100)
+  longest_hole = 2 + rng.below(17)
+  for _ in 0..1000 {
+    first = end + 1 + rng.below(longest_hole)
+    end = first + 1 + rng.below(longest_gap)
+    gaps.push(Span { first, end })
+  }
+
+  outage = [1, 50_000, 1_000_000][rng.below(3)]
+  gaps.push(Span { first: end + 100, end: end + 100 + outage })
+  limits = Limits {
+    message_bytes: 64 + rng.below(192),
+    capacity: outage + end * (10 + rng.below(80)) / 100,
+    bridge: 16,
+  }
+
+  requested = requested_of(gaps, incoming: [0, 9_000_000][rng.below(2)], limits)
+  expect 100 * (requested - outage) >= 98 * (most_by_ranges(gaps, limits) - outage)
+}
