@@ -49,8 +49,8 @@ for that pass.
 It exits with 1 for a bad line, 2 for a bad option or an unreadable file, 3 if output was lost, and 4
 if the old decoder misreads a request. Deferring blocks isn't an error.
 
-With the largest message, 10,000 gaps take up to about 5 seconds, and 100,000 about 30. A search that
-leaves room in the message is repeated once, which can double that.
+With the largest message, 10,000 gaps take up to about 10 seconds, and 100,000 about 100. A search
+that leaves room in the message is repeated once, which can double that.
 
 ## How sure it is
 

@@ -7,13 +7,14 @@
 // A range that's stretched resends good blocks, which saves space and spends capacity. Whether that
 // pays depends on the gaps still to come, so drafts are sorted into bands by how much they resend,
 // and each band keeps its own best. With a band for every count nothing is lost, and a small pass
-// can afford that. A large one gets wider bands. The gaps at risk get bands that suit their own
-// number, however many others follow.
+// can afford that. A large one gets wider bands, and the drafts in each pay a price for what they
+// resend. The gaps at risk get bands and a price of their own, however many others follow.
 part proofs/planner
 
 import ./blocks { BlockSet, Span }
 import ./legacy { MessageSize, header_bytes, max_message_bytes, max_slots }
 import ./message { Entry, Kind, entry_bytes }
+import ./pricing
 import ./recorder { Recorder }
 
 // The search's work grows with gaps times message bytes times bands. This much takes a few seconds
@@ -23,6 +24,9 @@ const min_bands = 4
 
 type Effort = Int where 0 <= it <= default_effort  // Tests use less, to get wide bands cheaply.
 type BandWidth = Int where it >= 1
+
+// How drafts compete. The price is that of a good block, in missing blocks.
+data Bands { width: BandWidth, price: F64 }
 
 pub data Limits {
   message_bytes: MessageSize,
@@ -110,8 +114,8 @@ pub fn plan(
   prove ground.has_gaps(waiting, from: end_of(urgent, from: 0))
 
   var search = Search.of_urgent(urgent, limits, effort)
-  band_width = band_width_for(urgent.size + waiting.size, limits, effort)
-  search.take_in(waiting, limits, band_width, beyond: 0)
+  bands = Bands.of(urgent + waiting, required: urgent.size, limits, effort)
+  search.take_in(waiting, limits, bands, beyond: 0)
   prove search.best.is_true(ground, limits)
   search.best.entries()
 }
@@ -155,6 +159,15 @@ spec fn is_affordable(band_width: Int, gap_count: Int, limits: Limits) -> Bool {
       <= max(default_effort / max(gap_count, 1) / limits.message_bytes, min_bands)
 }
 
+// The first `required` gaps come before all the rest, whatever they cost.
+fn Bands.of(gaps: [Gap], required: Size, limits: Limits, effort: Effort) -> Bands {
+  claim limits.capacity <= result.width * default_effort
+  claim is_affordable(result.width, gaps.size, limits)
+
+  width = band_width_for(gaps.size, limits, effort)
+  Bands { width, price: pricing.good_block_price(gaps.map(gap => gap.span), required, limits) }
+}
+
 fn band_width_for(gap_count: Size, limits: Limits, effort: Effort) -> BandWidth {
   claim limits.capacity <= result * default_effort
   claim is_affordable(result, gap_count, limits)
@@ -173,17 +186,17 @@ fn Search.of_urgent(gaps: [Gap], limits: Limits, effort: Effort) -> Search {
   }
 
   var search = Search { drafts: [Draft {}], best: Draft {}, beatable: -1 }
-  search.take_in(gaps, limits, band_width_for(gaps.size, limits, effort), beyond: limits.capacity)
+  search.take_in(gaps, limits, Bands.of(gaps, required: 0, limits, effort), beyond: limits.capacity)
   search
 }
 
 // Extends the search to these gaps. Wide bands can lose so much that the best draft defers some of
 // them and still has room. A second search then bridges the same holes, which needs no bands, and
 // so can't fail to use that room.
-fn Search.take_in(edit self, gaps: [Gap], limits: Limits, band_width: BandWidth, beyond: Size) {
+fn Search.take_in(edit self, gaps: [Gap], limits: Limits, bands: Bands, beyond: Size) {
   proved require @fits(limits) and are_after(gaps, @reached)
-  proved require limits.capacity <= band_width * default_effort
-  proved require is_affordable(band_width, gaps.size, limits)
+  proved require limits.capacity <= bands.width * default_effort
+  proved require is_affordable(bands.width, gaps.size, limits)
   claim Search.go_through.calls.size <= 2
   claim if every gap in gaps { not gap.is_at_risk } {
     @best.requested.at_risk == old @best.requested.at_risk
@@ -199,12 +212,12 @@ fn Search.take_in(edit self, gaps: [Gap], limits: Limits, band_width: BandWidth,
   proof gaps_fit_the_ring(gaps, @reached)
   start = copy self
   everything = @best.requested.missing + gaps.sum(gap => gap.span.size())
-  @go_through(gaps, limits, band_width, beyond)
+  @go_through(gaps, limits, bands, beyond)
   if @best.requested.missing == everything or @best.requested.missing > @beatable { return }
 
   quotas = @best.resent_up_to_each(gaps)
   self = start
-  @go_through(gaps, limits, band_width, beyond, quotas)
+  @go_through(gaps, limits, bands, beyond, quotas)
 }
 
 // Up to `beyond` more blocks may follow these gaps, none of them at risk. If there's a quota for
@@ -213,13 +226,13 @@ fn Search.go_through(
   edit self,
   gaps: [Gap],
   limits: Limits,
-  band_width: BandWidth,
+  bands: Bands,
   beyond: Size,
   quotas: [Int] = [],
 ) {
   proved require @fits(limits) and are_after(gaps, @reached)
-  proved require limits.capacity <= band_width * default_effort
-  proved require is_affordable(band_width, gaps.size, limits)
+  proved require limits.capacity <= bands.width * default_effort
+  proved require is_affordable(bands.width, gaps.size, limits)
   claim never panics
   claim if every gap in gaps { not gap.is_at_risk } {
     @best.requested.at_risk == old @best.requested.at_risk
@@ -268,7 +281,7 @@ fn Search.go_through(
     }
 
     drafts.retain(draft => draft.best_case(ahead, beyond, limits) > @best.score())
-    @drafts = undominated(drafts, band_width)
+    @drafts = undominated(drafts, bands)
     @reached = proof_only(gap.span.end)
   }
 }
@@ -290,6 +303,12 @@ fn Draft.score(self) -> Score { (@requested.at_risk, @requested.missing, -@resen
 
 // A tie goes to the draft that ends on the older block, and then to the shorter one.
 fn Draft.rank(self) -> (Score, Int, Int) { (@score(), -(@last?.span.end else 0), -@bytes()) }
+
+// Its missing blocks, less the price of its good ones. Drafts that compete need no count of blocks
+// at risk, since either all of their blocks are, or they've saved the same number.
+fn Draft.worth(self, price: F64) -> (F64, Int) {
+  (F64(@requested.missing) - price * F64(@resent), -@resent)
+}
 
 fn Draft.bytes(self) -> Int { @bits.ceil_div(8) }
 
@@ -442,17 +461,17 @@ fn Draft.group(self, band_width: BandWidth) -> Int {
   @resent.ceil_div(band_width) * (Kind.all.size + 1) + ending
 }
 
-// Keeps the drafts that score more than every other in their group that takes no more space.
-fn undominated(take drafts: List<Draft>, band_width: BandWidth) -> List<Draft> {
-  proved require every draft in drafts { draft.resent <= band_width * default_effort }
+// Keeps the drafts that are worth more than every other in their group that takes no more space.
+fn undominated(take drafts: List<Draft>, bands: Bands) -> List<Draft> {
+  proved require every draft in drafts { draft.resent <= bands.width * default_effort }
   claim never panics
   claim every draft in result { (old drafts).has(draft) }
 
-  drafts.sort_by_int(draft => draft.group(band_width) * (8 * max_message_bytes + 1) + draft.bits)
+  drafts.sort_by_int(draft => draft.group(bands.width) * (8 * max_message_bytes + 1) + draft.bits)
   var kept = List<Draft>()
   for draft in take drafts {
-    if kept.last() is some(rival) and rival.group(band_width) == draft.group(band_width) {
-      if rival.score() >= draft.score() { continue }
+    if kept.last() is some(rival) and rival.group(bands.width) == draft.group(bands.width) {
+      if rival.worth(bands.price) >= draft.worth(bands.price) { continue }
       if rival.bits == draft.bits { _ = kept.pop() }
     }
 

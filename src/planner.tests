@@ -413,6 +413,7 @@ fn most_by_ranges(gaps: [Span], limits: Limits) -> Int {
 
 // No bound holds for every pass, so the seeds are fixed.
 test "a pass of 1,000 gaps gets within 2% of the best ranges, not counting an outage" {
+  set_time_limit(120s)
   var rng = random.new(u64(each(0..24))), gaps = List<Span>(), end = 0
   longest_gap = 10 + rng.below(100)
   longest_hole = 2 + rng.below(17)
