@@ -146,6 +146,13 @@ test "bad input gives no request" with scenarios {
   })
 }
 
+test "a comment doesn't hide the gaps in a file whose lines end in a bare CR" with scenarios {
+  with_tool(() => {
+    expect run_command("{ring} --message-bytes 20 --capacity 130", input: "# pass 7\r1500\r1502\r")
+      == refusal(1, "line 1: lines have to end in LF or CR LF")
+  })
+}
+
 test "lost output is reported" with scenarios {
   with_tool(() => {
     process = start_command("{ring} --message-bytes 20 --capacity 130 gaps")
