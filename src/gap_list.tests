@@ -18,3 +18,12 @@ test "a gap reads back as it was written" (gap: Span) {
 test "any bytes are read or refused, without a panic" (line: List<u8>, next_block: Block) {
   _ = parse_line(line, next_block) catch _ { none }
 }
+
+test "whatever comes before a CR, the gap after it is read or refused" (
+  before: List<u8>,
+  gap: Span,
+) {
+  line = concat([each("", "#", "0 #"), before, "\r{format(gap)}"])
+  found = parse_line(line, Int.max_value()) catch _ { return }
+  expect found is some(span) and span.first <= gap.first and gap.end <= span.end
+}
