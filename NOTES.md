@@ -37,4 +37,5 @@
   blocks that are still held.
 - Coverage is a share of the missing blocks that are still held, and is rounded down.
 - Gaps may be in any order, and may overlap or repeat. Blank lines, and anything after `#`, are
-  ignored. A gap that reaches `--next-block` is refused, and no request is printed.
+  ignored. A gap that reaches `--next-block` is refused, as is a CR in the middle of a line, and no
+  request is printed.

@@ -5,11 +5,15 @@ pub table Problem | message: LogLine {
   not_a_gap       | "expected a block number, or two with a dash between them"
   backwards       | "the gap ends before it starts"
   not_recorded    | "the gap reaches --next-block, so it hasn't all been recorded"
+  bare_return     | "lines have to end in LF or CR LF"
 }
 
 // Returns none for a line that's blank, or only has a comment.
 pub fn parse_line(line: [u8], next_block: Block) -> Span? {
   claim if succeeds and result is some(gap) { gap.end <= next_block }
+
+  // Otherwise a comment would hide the gaps on the lines after it.
+  if line.trim().has('\r') { fail Problem.bare_return }
 
   text = line.cut('#').0.trim()
   if text.is_empty() { return none }
