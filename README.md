@@ -65,8 +65,8 @@ which reads its text as far as the blank line.
   blocks, good ones included.
 - Of the blocks that the recorder holds, a message asks for exactly those that the planner chose,
   even across the recorder's end. Its entries cover only blocks that are held, and don't overlap.
-- The planner never puts more good blocks in a row in a range than its limit. That `--bridge` sets
-  this limit is only tested.
+- No range is planned with more than `--bridge` good blocks in a row.
+- Once its options are accepted, the command only exits with 0 if it has printed all of this.
 - Planning and encoding always finish with a message, and can't panic. That leaves out running out of
   memory or stack, and says nothing of how long they take.
 - Adding or removing blocks that can wait never changes how many at-risk blocks are requested.

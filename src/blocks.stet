@@ -79,14 +79,6 @@ pub fn BlockSet.size(self) -> Int {
   @spans.sum(span => span.size())
 }
 
-pub fn BlockSet.is_empty(self) -> Bool {
-  claim if result {
-    every block: Int { not @has(block) }
-  }
-
-  @spans.is_empty()
-}
-
 pub fn BlockSet.contains(self, block: Int) -> Bool {
   claim result == @has(block)
 

@@ -66,6 +66,13 @@ fn answer(options: Options) -> Text {
     }
   }
 
+  // No range is planned with more good blocks in a row than --bridge.
+  claim every Request.write(_, _, _) returned request {
+    every entry in request.entries {
+      planner.keeps_to_bridge(entry, request.ledger.missing, options.bridge)
+    }
+  }
+
   Options { slots, next_block, incoming, message_bytes, capacity, bridge, .. } = options
   recorder = Recorder { slots, next_block, incoming }
   missing = read_missing(options.gaps, next_block)
@@ -88,6 +95,9 @@ fn main() -> u8 {
   claim every answer(_) returned output {
     if result == 0 { io.printed() == output }
   }
+
+  // It only reports success with a request, or for an option such as --help.
+  claim if result == 0 { answer returned _ or cli.read<Options> failed _ }
 
   options = cli.read<Options>("replay") catch e { return cli.report(e) }
   output = answer(options) catch e {

@@ -18,6 +18,9 @@ pub type Request {
 }
   claim @message.size <= @limits.message_bytes
   claim @replay.count <= @limits.capacity
+  claim every entry in @entries {
+    planner.keeps_to_bridge(entry, @ledger.missing, @limits.bridge)
+  }
 
   // The old decoder finds exactly the blocks that the entries were meant to replay.
   claim every block: Int {
