@@ -11,6 +11,14 @@
 - **Does the recorder keep writing during the replay?** It's taken to, so `--next-block` is its
   position when the replay ends. A block that's overwritten by then isn't requested, even if it might
   have been sent in time.
+- **May one entry run from the newest block on to the oldest?** Their slots are neighbors, so that
+  could save an entry. But the recorder is writing there, so no plan does it.
+- **Is a nearly best plan enough on a large pass?** It's taken to be. On drawn passes of up to 3,000
+  gaps, it deferred up to 275 at-risk blocks that plain ranges could have saved. An exact search would
+  take time and memory in proportion to the good blocks that it could resend.
+- **How many gaps can a pass have, and how soon is the request needed?** There's no limit on either.
+  Time grows with the gaps, and a million can take five minutes or more. The alternative is to
+  search only the most promising stretches of such a pass, and accept a worse plan.
 
 ## Rules that must always hold
 1. Every missing block is requested, deferred or reported as overwritten, and only one of those.

@@ -68,7 +68,8 @@ which reads its text as far as the blank line.
 - No range is planned with more than `--bridge` good blocks in a row.
 - Once its options are accepted, the command only exits with 0 if it has printed all of this.
 - Planning and encoding always finish with a message, and can't panic. That leaves out running out of
-  memory or stack, and says nothing of how long they take.
+  memory or stack. A search keeps to a fixed effort or the fewest bands, and is repeated at most
+  once, but how long that takes is only measured.
 - Adding or removing blocks that can wait never changes how many at-risk blocks are requested.
 
 **Checked on every run,** and it's proved that no request can be made without this check:
@@ -78,8 +79,9 @@ which reads its text as far as the blank line.
 **Only tested**
 - That the plan is a good one, since the proofs would also allow one that requested nothing. On
   passes of up to ten gaps, the planner is compared with trying every plan, by the whole ranking in
-  NOTES.md. On larger ones, it does at least as well as resending nothing, and spends no entry on
-  blocks that can wait while one at risk is deferred.
+  NOTES.md. On larger ones, it does at least as well as resending nothing, defers nothing while
+  there's room for another range, and spends no entry on blocks that can wait while one at risk is
+  deferred. On 24 passes of 1,000 gaps, it comes within 2% of the best plan that has only ranges.
 - The new encoder saves at least as many at-risk blocks as the old, and if they tie on those, at least
   as many in all.
 - The `range` and `bitmap` lines, and the comparison's figures. On generated passes, the whole output
