@@ -38,9 +38,10 @@
   small, older one, unless only the older one is at risk.
 - A gap may be cut short at the end of the request or of any bitmap, and then its oldest blocks are
   requested. A gap that's partly overwritten counts from its oldest block that's still held.
-- The search is exact while gaps × message bytes × capacity is at most 16 million. For the number of
-  at-risk blocks requested, only the gaps at risk count toward that. Above it the search may miss the
-  best plan, even by some at-risk blocks, but never does worse than the best that resends nothing.
+- The search is exact while gaps × message bytes × capacity is at most 16 million, where a gap that's
+  partly at risk counts as two. For the number of at-risk blocks requested, only the gaps at risk
+  count toward that. Above it the search may miss the best plan, even by some at-risk blocks, but
+  never does worse than the best that resends nothing, or leaves room for a range that it defers.
 - The old encoder knows nothing of age. It takes gaps from the lowest slot up, and is given only the
   blocks that are still held.
 - Coverage is a share of the missing blocks that are still held, and is rounded down.
