@@ -1,6 +1,6 @@
 // Writes a replay request in the format that legacy/replay.h describes.
 import ./blocks { BlockSet, Span }
-import ./legacy { header_bytes, max_message_bytes }
+import ./legacy { MessageSize, header_bytes, max_message_bytes }
 import ./recorder { Recorder }
 
 const opcode: u8 = 'R'
@@ -56,6 +56,52 @@ pub spec fn lie_within(entries: [Entry], recorder: Recorder) -> Bool {
   every entry in entries {
     recorder.holds(entry.span.first) and recorder.holds(entry.span.end - 1)
   }
+}
+
+// How many messages these entries take if each is filled before the next, and the size of the last.
+pub spec fn space_for(entries: [Entry], max_bytes: Int) -> (Int, Int) {
+  claim result.0 >= 1
+
+  last = entries.last() else return (1, 2)
+  (count, size) = space_for(entries[..entries.size - 1], max_bytes)
+  if size + last.bytes() <= max_bytes {
+    (count, size + last.bytes())
+  } else {
+    (count + 1, 2 + last.bytes())
+  }
+}
+
+pub spec fn each_fits(entries: [Entry], max_bytes: Int) -> Bool {
+  every entry in entries { 2 + entry.bytes() <= max_bytes }
+}
+
+// Returns the entries of each message, using the fewest messages that keep them in order.
+pub fn pack(entries: [Entry], max_bytes: MessageSize) -> List<List<Entry>> {
+  proved require each_fits(entries, max_bytes)
+  claim result.flat_map(batch => batch) == entries
+  claim result.size == space_for(entries, max_bytes).0
+  claim every batch in result {
+    size_of(batch) <= max_bytes and (batch.size > 0 or result.size == 1)
+  }
+
+  var full = List<List<Entry>>(), latest = List<Entry>(), size = header_bytes
+  for at, entry in entries {
+    invariant full.flat_map(batch => batch) + latest == entries[..at]
+    invariant (full.size + 1, size) == space_for(entries[..at], max_bytes)
+    invariant size == size_of(latest) and size <= max_bytes and (latest.size > 0 or at == 0)
+    invariant every batch in full { size_of(batch) <= max_bytes and batch.size > 0 }
+
+    bytes = entry_bytes + if entry.kind is :bitmap { entry.span.size().ceil_div(8) } else { 0 }
+    if size + bytes > max_bytes {
+      full.push(replace(edit latest, []))
+      size = header_bytes
+    }
+
+    latest.push(entry)
+    size += bytes
+  }
+
+  full + [latest]
 }
 
 // Returns none if the entries don't fit in the largest message.

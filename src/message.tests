@@ -25,6 +25,19 @@ test "a message can't pass 255 bytes" {
   expect encode([entry(:bitmap, 0, 246 * 8 + 1)], set_of([]), recorder) is none
 }
 
+test "each message takes as many entries as fit, and they stay in order" {
+  first = entry(:range, 0, 100)
+  second = entry(:bitmap, 200, 209)
+  third = entry(:range, 300, 400)
+  expect pack([first, second, third], 25) == [[first, second, third]]
+  expect pack([first, second, third], 18) == [[first, second], [third]]
+  expect pack([first, second, third], 17) == [[first], [second], [third]]
+}
+
+test "with no entries, there's one empty message" {
+  expect pack([], 2).map(batch => batch.size) == [0]
+}
+
 test "every entry on a small ring reads back through the old decoder" {
   recorder = Recorder { slots: 11, next_block: each(11..23), incoming: 0 }
   missing = numbers(0, 23).filter(block => block % 3 != 0)
