@@ -4,6 +4,9 @@
 // leave a gap out, request it in a new entry, or stretch its last entry over it. After each gap, a
 // draft is dropped if another does as well in no more space, or if it can no longer beat the best.
 //
+// Space is spent one message after another, so a draft in an earlier message takes less than any in
+// a later one. A bitmap that fills its message partway through a gap can go on in the next.
+//
 // A range that's stretched resends good blocks, which saves space and spends capacity. Whether that
 // pays depends on the gaps still to come, so drafts are sorted into bands by how much they resend,
 // and each band keeps its own best. With a band for every count nothing is lost, and a small pass
@@ -17,8 +20,8 @@ import ./message { Entry, Kind, entry_bytes }
 import ./pricing
 import ./recorder { Recorder }
 
-// The search's work grows with gaps times message bytes times bands. This much takes a few seconds
-// at worst.
+// The search's work grows with gaps times messages times message bytes times bands. This much takes
+// a few seconds at worst.
 const default_effort = 16_000_000
 const min_bands = 4
 
@@ -28,7 +31,12 @@ type BandWidth = Int where it >= 1
 // How drafts compete. The price is that of a good block, in missing blocks.
 data Bands { width: BandWidth, price: F64 }
 
+const max_messages = 8
+
+pub type MessageCount = Int where 1 <= it <= max_messages
+
 pub data Limits {
+  messages: MessageCount = 1,
   message_bytes: MessageSize,
   capacity: Size,    // the most blocks that the pass can replay
   bridge: Size = 0,  // the most good blocks in a row that a range may resend
@@ -42,11 +50,15 @@ data Tally { at_risk: Size = 0, missing: Size = 0 }
 // Entries from the last to the first. Drafts share the ones that they have in common.
 data Chain { entry: Entry, earlier: Frozen<Chain>? }
 
+// The messages before a draft's latest. `has_room` is whether a range would fit in any of them.
+data Finished { messages: u8 = 0, bytes: u16 = 0, has_room: Bool = false }
+
 data Draft {
   last: Entry? = none,
   is_open: Bool = false,  // whether the next gap has to join the last entry
   earlier: Frozen<Chain>? = none,
-  // the message space that it takes, in whole bytes unless it's open
+  finished: Finished = Finished {},
+  // the space that it takes in its latest message, in whole bytes unless it's open
   bits: Bits = 8 * header_bytes,
   requested: Tally = Tally {},
   resent: Size = 0,
@@ -91,13 +103,15 @@ pub spec fn at_risk_in(entries: [Entry], missing: BlockSet, recorder: Recorder) 
   )
 }
 
+// Returns the entries of the whole pass, which `message.pack` shares out among its messages.
 pub fn plan(
   missing: BlockSet,
   recorder: Recorder,
   limits: Limits,
   effort: Effort = default_effort,
 ) -> List<Entry> {
-  claim message.size_of(result) <= limits.message_bytes
+  claim message.each_fits(result, limits.message_bytes)
+  claim message.space_for(result, limits.message_bytes).0 <= limits.messages
   claim message.load_of(result, missing) <= limits.capacity
   claim message.lie_within(result, recorder)
   claim are_in_order(result)
@@ -154,9 +168,10 @@ fn waiting_gaps(missing: BlockSet, recorder: Recorder) -> List<Gap> {
 
 // Bands this wide keep a search of this many gaps within the effort, or else are the fewest.
 spec fn is_affordable(band_width: Int, gap_count: Int, limits: Limits) -> Bool {
+  rounds = max(max(gap_count, 1), (gap_count - 1) * limits.messages)
   band_width >= 1
     and limits.capacity.ceil_div(band_width)
-      <= max(default_effort / max(gap_count, 1) / limits.message_bytes, min_bands)
+      <= max(default_effort / rounds / limits.message_bytes, min_bands)
 }
 
 // The first `required` gaps come before all the rest, whatever they cost.
@@ -172,7 +187,9 @@ fn band_width_for(gap_count: Size, limits: Limits, effort: Effort) -> BandWidth 
   claim limits.capacity <= result * default_effort
   claim is_affordable(result, gap_count, limits)
 
-  bands = max(effort / max(gap_count, 1) / limits.message_bytes, min_bands)
+  // One gap may only be the second half of another, so with several messages it isn't counted.
+  rounds = max(max(gap_count, 1), (gap_count - 1) * limits.messages)
+  bands = max(effort / rounds / limits.message_bytes, min_bands)
   max(limits.capacity.ceil_div(bands), 1)
 }
 
@@ -214,6 +231,9 @@ fn Search.take_in(edit self, gaps: [Gap], limits: Limits, bands: Bands, beyond: 
   everything = @best.requested.missing + gaps.sum(gap => gap.span.size())
   @go_through(gaps, limits, bands, beyond)
   if @best.requested.missing == everything or @best.requested.missing > @beatable { return }
+
+  // An exact search only leaves room that can't be used in order, and a repeat would lose drafts.
+  if bands.width == 1 { return }
 
   quotas = @best.resent_up_to_each(gaps)
   self = start
@@ -297,12 +317,16 @@ fn Draft.improve_from(edit self, drafts: [Draft]) {
 
 // More is better, and each part outweighs all that follow it. So one block at risk is worth any
 // number that can wait, and a good block is only resent if that gets more missing ones requested.
-type Score = (Int, Int, Int)
+type Score = (Int, Int, Int, Int)
 
-fn Draft.score(self) -> Score { (@requested.at_risk, @requested.missing, -@resent) }
+fn Draft.score(self) -> Score {
+  (@requested.at_risk, @requested.missing, -@resent, -@messages())
+}
 
 // A tie goes to the draft that ends on the older block, and then to the shorter one.
-fn Draft.rank(self) -> (Score, Int, Int) { (@score(), -(@last?.span.end else 0), -@bytes()) }
+fn Draft.rank(self) -> (Score, Int, Int) {
+  (@score(), -(@last?.span.end else 0), -(@bytes() + @finished.bytes))
+}
 
 // Its missing blocks, less the price of its good ones. Drafts that compete need no count of blocks
 // at risk, since either all of their blocks are, or they've saved the same number.
@@ -310,6 +334,9 @@ fn Draft.worth(self, price: F64) -> (F64, Int) {
   (F64(@requested.missing) - price * F64(@resent), -@resent)
 }
 
+fn Draft.messages(self) -> Int { Int(@finished.messages) + 1 }
+
+// The size of its latest message.
 fn Draft.bytes(self) -> Int { @bits.ceil_div(8) }
 
 // Returns the score that it would reach if the gaps ahead, and the blocks beyond them, took no
@@ -320,6 +347,7 @@ fn Draft.best_case(self, ahead: Tally, beyond: Size, limits: Limits) -> Score {
     @requested.at_risk + min(ahead.at_risk, spare),
     @requested.missing + min(ahead.missing + beyond, spare),
     -@resent,
+    -@messages(),
   )
 }
 
@@ -327,9 +355,14 @@ fn Draft.spare_capacity(self, limits: Limits) -> Int {
   limits.capacity - @requested.missing - @resent
 }
 
-// Whether another range would fit.
+// Whether another range would fit, in any of the pass's messages.
 fn Draft.has_room(self, limits: Limits) -> Bool {
-  @bytes() + entry_bytes <= limits.message_bytes and @spare_capacity(limits) > 0
+  (@finished.has_room or @has_room_in_latest(limits) or @messages() < limits.messages)
+    and @spare_capacity(limits) > 0
+}
+
+fn Draft.has_room_in_latest(self, limits: Limits) -> Bool {
+  @bytes() + entry_bytes <= limits.message_bytes
 }
 
 // How many good blocks it resends before each of these gaps, which are the last that it has seen.
@@ -369,10 +402,16 @@ fn successors(drafts: [Draft], gap: Gap, limits: Limits) -> List<Draft> {
   var next = drafts.filter(draft => not draft.is_open)
   for draft in drafts {
     for kind in Kind.all {
-      grown = draft.with_gap(gap, kind, limits) else continue
-      next.push(grown.closed())
-      next.push(grown)
-      if draft.is_open and kind is :bitmap { next.append(draft.bitmaps_into(gap, limits)) }
+      if draft.with_gap(gap, kind, limits) is some(grown) {
+        next.push(grown.closed())
+        next.push(grown)
+        if draft.is_open and kind is :bitmap { next.append(draft.bitmaps_into(gap, limits)) }
+      }
+
+      if draft.with_gap_in_next_message(gap, kind, limits) is some(grown) {
+        next.push(grown.closed())
+        next.push(grown)
+      }
     }
   }
 
@@ -405,6 +444,45 @@ fn Draft.bitmaps_into(self, gap: Gap, limits: Limits) -> List<Draft> {
 }
 
 fn Draft.closed(self) -> Draft { Draft { ..self, is_open: false, bits: 8 * @bytes() } }
+
+// Requests the gap in a new message, or what's left of it once an open bitmap has filled this one.
+// A range only moves on if it has to, but a bitmap may do so to have room to grow.
+fn Draft.with_gap_in_next_message(self, gap: Gap, kind: Kind, limits: Limits) -> Draft? {
+  proved require @fits(limits, gap.span.first)
+  claim never panics
+  claim if result is some(grown) {
+    grown.fits(limits, gap.span.end)
+      and grown.requested.at_risk <= @requested.at_risk + gap.at_risk()
+  }
+
+  claim every ground: Ground {
+    every from: Int {
+      if result is some(grown) and @is_ready(ground, limits, from) and ground.has_next(gap, from) {
+        grown.is_ready(ground, limits, gap.span.end)
+      }
+    }
+  }
+
+  if @messages() == limits.messages { return none }
+  if kind is :range and (@is_open or @has_room_in_latest(limits)) { return none }
+  if not @is_open { return @in_next_message(limits).with_gap(gap, kind, limits) }
+
+  filled = try @with_gap(gap, kind, limits)
+  end = try filled.last?.span.end
+  if end == gap.span.end { return none }
+  rest = Gap { ..gap, span: Span { first: end, end: gap.span.end } }
+  filled.closed().in_next_message(limits).with_gap(rest, kind, limits)
+}
+
+fn Draft.in_next_message(self, limits: Limits) -> Draft {
+  finished = Finished {
+    messages: @finished.messages + 1,
+    bytes: @finished.bytes + u16(@bytes()),
+    has_room: @finished.has_room or @has_room_in_latest(limits),
+  }
+
+  Draft { ..self, finished, bits: 8 * header_bytes }
+}
 
 // Requests as much of the gap as fits, in the open entry or else a new one. Returns none if nothing
 // fits, or if the open entry is of another kind. An entry that a limit cuts short can't be
@@ -442,6 +520,7 @@ fn Draft.with_gap(self, gap: Gap, kind: Kind, limits: Limits) -> Draft? {
     last: Entry { kind, span },
     is_open: true,
     earlier: if @is_open { @earlier } else { @chain() },
+    finished: @finished,
     bits,
     requested: Tally {
       at_risk: @requested.at_risk + if gap.is_at_risk { count } else { 0 },
@@ -461,18 +540,31 @@ fn Draft.group(self, band_width: BandWidth) -> Int {
   @resent.ceil_div(band_width) * (Kind.all.size + 1) + ending
 }
 
-// Keeps the drafts that are worth more than every other in their group that takes no more space.
+const bit_counts = 8 * max_message_bytes + 1
+
+// Orders drafts by how far they've got through the pass's messages.
+fn Draft.space(self) -> Int { Int(@finished.messages) * bit_counts + @bits }
+
+// Whether it will do as well as another draft of its group that takes at least as much space. One
+// that's worth the same could still end with fewer bytes, by leaving more of a message empty.
+fn Draft.dominates(self, other: Draft, price: F64) -> Bool {
+  if @worth(price) != other.worth(price) { return @worth(price) > other.worth(price) }
+  @messages() == other.messages()
+    and 8 * Int(@finished.bytes) + @bits <= 8 * Int(other.finished.bytes) + other.bits
+}
+
+// Keeps the drafts that no other in their group dominates.
 fn undominated(take drafts: List<Draft>, bands: Bands) -> List<Draft> {
   proved require every draft in drafts { draft.resent <= bands.width * default_effort }
   claim never panics
   claim every draft in result { (old drafts).has(draft) }
 
-  drafts.sort_by_int(draft => draft.group(bands.width) * (8 * max_message_bytes + 1) + draft.bits)
+  drafts.sort_by_int(draft => draft.group(bands.width) * max_messages * bit_counts + draft.space())
   var kept = List<Draft>()
   for draft in take drafts {
     if kept.last() is some(rival) and rival.group(bands.width) == draft.group(bands.width) {
-      if rival.worth(bands.price) >= draft.worth(bands.price) { continue }
-      if rival.bits == draft.bits { _ = kept.pop() }
+      if rival.dominates(draft, bands.price) { continue }
+      if rival.space() == draft.space() { _ = kept.pop() }
     }
 
     kept.push(draft)

@@ -80,6 +80,29 @@ test "with capacity for only one hole, the one that pays more is bridged" {
     == [(:range, 1200, 1300), (:range, 1310, 1500)]
 }
 
+test "a second message is used in place of resending good blocks" {
+  limits = Limits { messages: 2, message_bytes: 9, capacity: 500, bridge: 3 }
+  expect planned(two_long_gaps, limits) == [(:range, 1200, 1300), (:range, 1303, 1400)]
+}
+
+test "a gap is shared between the bitmaps of two messages" {
+  gaps = [(1194, 1195), (1196, 1197), (1200, 1204), (1207, 1208), (1209, 1210)]
+  expect planned(gaps, Limits { messages: 2, message_bytes: 10, capacity: 500 })
+    == [(:bitmap, 1194, 1202), (:bitmap, 1202, 1210)]
+}
+
+test "fewer messages outrank ending on an older block" {
+  gaps = [(1200, 1205), (1300, 1305), (1500, 1510)]
+  expect planned(gaps, Limits { messages: 2, message_bytes: 9, capacity: 10 })
+    == [(:range, 1500, 1510)]
+}
+
+test "a bitmap starts a new message if splitting it would take more bytes" {
+  gaps = [(1200, 1270), (1400, 1401), (1420, 1421), (1440, 1441), (1463, 1464)]
+  expect planned(gaps, Limits { messages: 2, message_bytes: 17, capacity: 500 })
+    == [(:range, 1200, 1270), (:bitmap, 1400, 1464)]
+}
+
 // These compare the search with trying every plan.
 
 type Length = Int where 1 <= it <= 12
@@ -96,6 +119,7 @@ data Case {
   start: Few,      // the block that the layout begins at
   oldest: Oldest,  // the oldest block that's held, or below 0 if the recorder isn't full yet
   incoming: Few,
+  messages: MessageCount,
   message_bytes: ShortMessage,
   capacity: Capacity,
   bridge: Bridge,
@@ -104,8 +128,9 @@ data Case {
 // A case spelled out block by block, which shares no code with the planner or the recorder.
 data Model { recoverable: Set<Int>, at_risk: Set<Int>, limits: Limits }
 
-// The order in NOTES.md: blocks at risk, missing blocks, the fewest resent, and the oldest ending.
-type Rank = (Int, Int, Int, Int)
+// The order in NOTES.md: blocks at risk, missing blocks, the fewest resent, the fewest messages,
+// the oldest ending and the fewest bytes.
+type Rank = (Int, Int, Int, Int, Int, Int)
 
 fn Case.missing(self) -> List<Int> {
   var missing = List<Int>(), end = Int(@start)
@@ -142,11 +167,13 @@ fn bytes_for(entry: Entry) -> Int {
 
 // Counts what a plan requests, block by block, or returns none if it breaks a limit.
 fn Model.rank(self, entries: [Entry]) -> Rank? {
-  var bytes = 2, at_risk = 0, requested = 0, resent = 0, good_in_a_row = 0, end = 0
+  var sizes: List<Int> = [2]
+  var at_risk = 0, requested = 0, resent = 0, good_in_a_row = 0, end = 0
   for entry in entries {
     if entry.span.first < end { return none }
     end = entry.span.end
-    bytes += bytes_for(entry)
+    if sizes[sizes.size - 1] + bytes_for(entry) > @limits.message_bytes { sizes.push(2) }
+    sizes[sizes.size - 1] += bytes_for(entry)
     for block in entry.span.first..end {
       if @recoverable.has(block) {
         requested += 1
@@ -160,36 +187,57 @@ fn Model.rank(self, entries: [Entry]) -> Rank? {
     }
   }
 
-  if bytes > @limits.message_bytes or requested + resent > @limits.capacity { return none }
-  (at_risk, requested, -resent, -end)
+  if sizes.size > @limits.messages or sizes.any(size => size > @limits.message_bytes) {
+    return none
+  }
+
+  if requested + resent > @limits.capacity { return none }
+  (at_risk, requested, -resent, -sizes.size, -end, -sizes.sum())
 }
 
-// The best rank for each count of message bytes and of blocks replayed.
-type Plans = Map<(Int, Int), Rank>
+// A count of messages, of the last one's bytes, and of blocks replayed.
+type Used = (Int, Int, Int)
+type Plans = Map<Used, Rank>
 
-fn keep_better(edit plans: Plans, used: (Int, Int), rank: Rank) {
+fn keep_better(edit plans: Plans, used: Used, rank: Rank) {
   edit kept = plans.get_or_insert(used, rank)
   if rank > kept { kept = rank }
 }
 
 // Tries an entry of each kind from every missing block to every later one, after each plan for the
-// blocks before it. It knows nothing of gaps, so any entry may start or stop partway through one.
+// blocks before it, both in that plan's last message and in a new one. It knows nothing of gaps, so
+// any entry may start or stop partway through one.
 fn Model.best_rank(self) -> Rank {
   blocks = @recoverable.keys()
-  var ending_at = List.filled(blocks.size, Plans()), plans = Map.of_pairs([((2, 0), (0, 0, 0, 0))])
+  var ending_at = List.filled(blocks.size, Plans())
+  var best = (0, 0, 0, -1, 0, -2)
+  var plans = Map.of_pairs([((1, 2, 0), best)])
   for at, first in blocks {
-    with_room = plans.entry_list().filter(earlier => earlier.key.0 + 7 <= @limits.message_bytes)
+    var starts = Plans()
+    for (messages, bytes, load), had in plans {
+      if bytes + 7 <= @limits.message_bytes {
+        keep_better(edit starts, (messages, bytes, load), had)
+      }
+
+      if bytes > 2 and messages < @limits.messages {
+        with_header = (had.0, had.1, had.2, had.3 - 1, had.4, had.5 - 2)
+        keep_better(edit starts, (messages + 1, 2, load), with_header)
+      }
+    }
+
     for kind in Kind.all {
       for last in at..blocks.size {
         entry = Entry { kind, span: Span { first, end: blocks[last] + 1 } }
         gain = @rank([entry]) else break
-        for earlier in with_room {
-          bytes = earlier.key.0 + bytes_for(entry)
-          load = earlier.key.1 + gain.1 - gain.2
-          if bytes > @limits.message_bytes or load > @limits.capacity { continue }
-          had = earlier.value
-          rank = (had.0 + gain.0, had.1 + gain.1, had.2 + gain.2, gain.3)
-          keep_better(edit ending_at[last], (bytes, load), rank)
+        size = bytes_for(entry)
+        for (messages, bytes, load), had in starts {
+          used = (messages, bytes + size, load + gain.1 - gain.2)
+          if used.1 > @limits.message_bytes or used.2 > @limits.capacity { continue }
+          rank = (had.0 + gain.0, had.1 + gain.1, had.2 + gain.2, had.3, gain.4, had.5 - size)
+          if rank > best { best = rank }
+
+          // Where a plan ends stops mattering once another entry follows it.
+          keep_better(edit ending_at[last], used, (rank.0, rank.1, rank.2, rank.3, 0, rank.5))
         }
       }
     }
@@ -197,12 +245,18 @@ fn Model.best_rank(self) -> Rank {
     for used, rank in ending_at[at] { keep_better(edit plans, used, rank) }
   }
 
-  plans.values().max() else never
+  best
 }
 
 // Returns the rank of the plan that's found, and the best of any plan that bridges up to `bridge`.
 fn Case.found_and_best(self, effort: Effort, bridge: Size) -> (Rank, Rank) {
-  limits = Limits { message_bytes: @message_bytes, capacity: @capacity, bridge: @bridge }
+  limits = Limits {
+    messages: @messages,
+    message_bytes: @message_bytes,
+    capacity: @capacity,
+    bridge: @bridge,
+  }
+
   model = Model.of(@missing(), @recorder(), limits)
   entries = plan(set_of(@missing()), @recorder(), limits, effort)
   found = model.rank(entries) else panic("the plan breaks a limit")
@@ -218,6 +272,7 @@ fn crowded_case(edit rng: random.Rng) -> Case {
     start: 100,
     oldest: if rng.below(4) == 0 { -rng.below(20) } else { 90 + rng.below(40) },
     incoming: rng.below(151),
+    messages: 1,
     message_bytes: 9 + rng.below(22),
     capacity: rng.below(71),
     bridge: rng.below(41),
@@ -244,6 +299,21 @@ test "both of those hold with ten gaps close together" (seed: u64) {
     (hasty, unbridged) = case.found_and_best(effort: 0, bridge: 0)
     expect hasty >= unbridged
   }
+}
+
+test "they also hold when those gaps need several short messages" (seed: u64) {
+  var rng = random.new(seed)
+  case = Case {
+    ..crowded_case(edit rng),
+    messages: 2 + rng.below(3),
+    message_bytes: 9 + rng.below(12),
+  }
+
+  (found, best) = case.found_and_best(effort: default_effort, bridge: case.bridge)
+  expect found == best
+
+  (hasty, unbridged) = case.found_and_best(effort: 0, bridge: 0)
+  expect hasty >= unbridged
 }
 
 // These are about passes that are too large for the search to be exact.

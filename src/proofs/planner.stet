@@ -13,19 +13,32 @@ spec fn Draft.planned(self) -> [Entry] {
   entries_in(@earlier) + [last]
 }
 
-// Its `bits` are what its entries take, its totals are within the limits, and it stops by `end`.
+// Its entries take no more space than it has counted, its totals are within the limits, and it
+// stops by `end`.
 spec fn Draft.fits(self, limits: Limits, end: Int) -> Bool {
   if not (0 <= @requested.at_risk <= @requested.missing <= limits.capacity - @resent)
-      or @resent < 0 {
+      or @resent < 0
+      or @messages() > limits.messages
+      or @finished.bytes > max_message_bytes * Int(@finished.messages)
+      or @bits > 8 * limits.message_bytes {
     return false
   }
 
-  last = @last else return not @is_open and @bits == 8 * header_bytes
+  last = @last else return not @is_open and @has_space_for([], @bits, limits)
+  if last.span.end > end { return false }
+  if not @is_open { return @has_space_for(@planned(), @bits, limits) }
+
   open_bits = 8 * entry_bytes + if last.kind is :bitmap { last.span.size() } else { 0 }
-  last_bits = if @is_open { open_bits } else { 8 * last.bytes() }
-  @bits == 8 * message.size_of(entries_in(@earlier)) + last_bits
-    and @bits <= 8 * limits.message_bytes
-    and last.span.end <= end
+  @has_space_for(entries_in(@earlier), @bits - open_bits, limits)
+}
+
+// The entries can be packed into its finished messages and the first `bits` of its latest.
+spec fn Draft.has_space_for(self, entries: [Entry], bits: Int, limits: Limits) -> Bool {
+  (count, size) = message.space_for(entries, limits.message_bytes)
+  message.each_fits(entries, limits.message_bytes)
+    and bits % 8 == 0
+    and bits >= 8 * header_bytes
+    and (count < @messages() or (count == @messages() and 8 * size <= bits))
 }
 
 spec fn all_fit(drafts: [Draft], limits: Limits, end: Int) -> Bool {
