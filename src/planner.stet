@@ -42,6 +42,8 @@ pub data Limits {
   bridge: Size = 0,  // the most good blocks in a row that a range may resend
 }
 
+fn Limits.with_one_message(self) -> Limits { Limits { ..self, messages: 1 } }
+
 type Bits = Int where 0 <= it <= 8 * max_message_bytes
 
 // A count of missing blocks, and of how many of those are at risk.
@@ -119,7 +121,7 @@ pub fn plan(
 
   // How many blocks at risk it requests is settled before it looks at a block that can wait.
   claim at_risk_in(result, missing, recorder)
-    == Search.of_urgent(urgent_gaps(missing, recorder), limits, effort).best.requested.at_risk
+    == Searches.of_urgent(urgent_gaps(missing, recorder), limits, effort).best().requested.at_risk
 
   urgent = urgent_gaps(missing, recorder)
   waiting = waiting_gaps(missing, recorder)
@@ -127,11 +129,14 @@ pub fn plan(
   prove ground.has_gaps(urgent, from: 0)
   prove ground.has_gaps(waiting, from: end_of(urgent, from: 0))
 
-  var search = Search.of_urgent(urgent, limits, effort)
-  bands = Bands.of(urgent + waiting, required: urgent.size, limits, effort)
-  search.take_in(waiting, limits, bands, beyond: 0)
-  prove search.best.is_true(ground, limits)
-  search.best.entries()
+  Searches { single, several } = Searches.of_urgent(urgent, limits, effort)
+  var best = single.finish(urgent, waiting, limits.with_one_message(), effort)
+  if several is some(search) {
+    best = search.finish(urgent, waiting, limits, effort, rival: best)
+  }
+
+  prove best.is_true(ground, limits)
+  best.entries()
 }
 
 // Blocks that can wait never change how many at risk are requested. Here two passes miss the same
@@ -193,35 +198,89 @@ fn band_width_for(gap_count: Size, limits: Limits, effort: Effort) -> BandWidth 
   max(limits.capacity.ceil_div(bands), 1)
 }
 
+// Wide bands could lose more than the other messages gain, so a pass that has several is searched
+// with just one as well. The search with several then has that one's drafts to fall back on.
+data Searches { single: Search, several: Search? }
+
+fn Searches.best(self) -> Draft { @several?.best else @single.best }
+
+fn Searches.of_urgent(gaps: [Gap], limits: Limits, effort: Effort) -> Searches {
+  proved require are_after(gaps, from: 0)
+
+  single = Search.of_urgent(gaps, limits.with_one_message(), effort)
+  if limits.messages == 1 { return Searches { single, several: none } }
+
+  var several = Search.of_urgent(gaps, limits, effort, rival: single.best)
+  several.drafts.extend(single.drafts)
+  Searches { single, several }
+}
+
 // Searches the gaps that have blocks at risk. It isn't told of those that can wait, or even how
 // many there are, so they can't cost a block at risk. It supposes that they could fill the pass.
-fn Search.of_urgent(gaps: [Gap], limits: Limits, effort: Effort) -> Search {
-  proved require are_after(gaps, from: 0)
+fn Search.of_urgent(
+  gaps: [Gap],
+  limits: Limits,
+  effort: Effort,
+  rival: Draft = Draft {},
+) -> Search {
+  proved require are_after(gaps, from: 0) and rival.fits(limits, end_of(gaps, from: 0))
   claim result.fits(limits) and result.reached == end_of(gaps, from: 0)
+  claim result.best.score() >= rival.score()
   claim every ground: Ground {
-    if ground.has_gaps(gaps, from: 0) { result.is_true(ground, limits) }
+    if ground.has_gaps(gaps, from: 0) and rival.is_true(ground, limits) {
+      result.is_true(ground, limits)
+    }
   }
 
   var search = Search { drafts: [Draft {}], best: Draft {}, beatable: -1 }
-  search.take_in(gaps, limits, Bands.of(gaps, required: 0, limits, effort), beyond: limits.capacity)
+  bands = Bands.of(gaps, required: 0, limits, effort)
+  search.take_in(gaps, limits, bands, beyond: limits.capacity, rival)
   search
 }
 
-// Extends the search to these gaps. Wide bands can lose so much that the best draft defers some of
-// them and still has room. A second search then bridges the same holes, which needs no bands, and
-// so can't fail to use that room.
-fn Search.take_in(edit self, gaps: [Gap], limits: Limits, bands: Bands, beyond: Size) {
+// Goes on to the gaps that can wait, and returns the best draft of all.
+fn Search.finish(
+  take self,
+  urgent: [Gap],
+  waiting: [Gap],
+  limits: Limits,
+  effort: Effort,
+  rival: Draft = Draft {},
+) -> Draft {
+  proved require @fits(limits) and are_after(waiting, @reached)
+  proved require rival.fits(limits, end_of(waiting, @reached))
+
+  bands = Bands.of(urgent + waiting, required: urgent.size, limits, effort)
+  @take_in(waiting, limits, bands, beyond: 0, rival)
+  @best
+}
+
+// Extends the search to these gaps, and does at least as well as `rival`. Wide bands can lose so
+// much that the best draft defers some of them and still has room. A second search then bridges the
+// same holes, which needs no bands, and so can't fail to use that room.
+fn Search.take_in(
+  edit self,
+  gaps: [Gap],
+  limits: Limits,
+  bands: Bands,
+  beyond: Size,
+  rival: Draft,
+) {
+  proved require rival.fits(limits, end_of(gaps, @reached))
   proved require @fits(limits) and are_after(gaps, @reached)
   proved require limits.capacity <= bands.width * default_effort
   proved require is_affordable(bands.width, gaps.size, limits)
   claim Search.go_through.calls.size <= 2
+  claim @best.score() >= rival.score()
   claim if every gap in gaps { not gap.is_at_risk } {
-    @best.requested.at_risk == old @best.requested.at_risk
+    @best.requested.at_risk == max(old @best.requested.at_risk, rival.requested.at_risk)
   }
 
   claim @fits(limits) and @reached == end_of(gaps, old @reached)
   claim every ground: Ground {
-    if (old self).is_true(ground, limits) and ground.has_gaps(gaps, old @reached) {
+    if (old self).is_true(ground, limits)
+        and rival.is_true(ground, limits)
+        and ground.has_gaps(gaps, old @reached) {
       @is_true(ground, limits)
     }
   }
@@ -230,14 +289,24 @@ fn Search.take_in(edit self, gaps: [Gap], limits: Limits, bands: Bands, beyond: 
   start = copy self
   everything = @best.requested.missing + gaps.sum(gap => gap.span.size())
   @go_through(gaps, limits, bands, beyond)
+  @consider([rival], limits)
   if @best.requested.missing == everything or @best.requested.missing > @beatable { return }
 
   // An exact search only leaves room that can't be used in order, and a repeat would lose drafts.
   if bands.width == 1 { return }
 
-  quotas = @best.resent_up_to_each(gaps)
+  // A rival that saves as much with room to spare is the one that can be bettered.
+  guide = if rival.requested == @best.requested and rival.has_room(limits) { rival } else { @best }
   self = start
-  @go_through(gaps, limits, bands, beyond, quotas)
+  @go_through(gaps, limits, bands, beyond, quotas: guide.resent_up_to_each(gaps))
+  @consider([guide], limits)
+}
+
+fn Search.consider(edit self, drafts: [Draft], limits: Limits) {
+  @best.improve_from(drafts)
+  for draft in drafts {
+    if draft.has_room(limits) { @beatable = max(@beatable, draft.requested.missing) }
+  }
 }
 
 // Up to `beyond` more blocks may follow these gaps, none of them at risk. If there's a quota for
@@ -295,11 +364,7 @@ fn Search.go_through(
       drafts.retain(draft => draft.resent == quota or draft.resent == 0)
     }
 
-    @best.improve_from(drafts)
-    for draft in drafts {
-      if draft.has_room(limits) { @beatable = max(@beatable, draft.requested.missing) }
-    }
-
+    @consider(drafts, limits)
     drafts.retain(draft => draft.best_case(ahead, beyond, limits) > @best.score())
     @drafts = undominated(drafts, bands)
     @reached = proof_only(gap.span.end)

@@ -422,6 +422,71 @@ test "wide bands do as well as resending nothing, and that as well as plain rang
   expect unbridged.0 >= min(sizes.last_items((limits.message_bytes - 2) / 7).sum(), limits.capacity)
 }
 
+// These are about large passes with several messages.
+
+fn pass_with_messages(seed: u64) -> Pass {
+  var rng = random.new(seed)
+  pass = bursty_pass(seed, gap_count: 80).with_outage([1, 500][rng.below(2)])
+  incoming = [0, pass.recorder.incoming, pass.recorder.slots][rng.below(3)]
+  Pass {
+    ..pass,
+    recorder: Recorder { ..pass.recorder, incoming },
+    limits: Limits { ..pass.limits, messages: 2 + rng.below(7), message_bytes: 9 + rng.below(40) },
+  }
+}
+
+// The blocks at risk, and the missing blocks, that a plan with the fewest bands requests.
+fn Pass.saved(self, messages: MessageCount) -> (Int, Int) {
+  limits = Limits { ..@limits, messages }
+  entries = plan(set_of(@missing), @recorder, limits, effort: 0)
+  rank = Model.of(@missing, @recorder, limits).rank(entries) else panic("the plan breaks a limit")
+  (rank.0, rank.1)
+}
+
+test "several messages never save less than one" (seed: u64) {
+  pass = pass_with_messages(seed)
+  expect pass.saved(pass.limits.messages) >= pass.saved(messages: 1)
+}
+
+// Whether a range for one of these blocks could join the plan, in its place by age.
+fn Model.has_room_for(self, blocks: Set<Int>, entries: [Entry]) -> Bool {
+  deferred = blocks.keys().filter(block => not entries.any(entry => entry.span.has(block)))
+  set_of(deferred).spans.any(gap => {
+    range = Entry { kind: :range, span: Span { first: gap.first, end: gap.first + 1 } }
+    @rank((entries + [range]).sorted_by(entry => entry.span.first)) is not none
+  })
+}
+
+fn Pass.check_room_is_used(self) {
+  model = Model.of(@missing, @recorder, @limits)
+  entries = plan(set_of(@missing), @recorder, @limits, effort: 0)
+  expect not model.has_room_for(model.recoverable, entries)
+
+  urgent = entries.filter(entry => model.at_risk.has(entry.span.first))
+  expect not model.has_room_for(model.at_risk, urgent)
+}
+
+test "room is only left empty, or given to blocks that can wait, to keep the order" (seed: u64) {
+  pass_with_messages(seed).check_room_is_used()
+}
+
+test "a search that does worse than one message takes over its plan, and fills the other messages" {
+  pass = pass_with_messages(68_450_910_727)
+  expect pass.saved(pass.limits.messages) >= pass.saved(messages: 1)
+  pass.check_room_is_used()
+}
+
+test "with several messages, blocks that can wait still cost none at risk" (seed: u64) {
+  pass = pass_with_messages(seed)
+  expect pass.at_risk_requested(0, _ => true) == pass.at_risk_requested(0, _ => false)
+}
+
+test "with several messages, wide bands still do as well as resending nothing" (seed: u64) {
+  pass = pass_with_messages(seed)
+  unbridged = Pass { ..pass, limits: Limits { ..pass.limits, bridge: 0 } }
+  expect pass.saved(pass.limits.messages) >= unbridged.saved(pass.limits.messages)
+}
+
 // These are about how much a large pass loses by its bands. They count by gaps, to afford millions
 // of blocks.
 
