@@ -16,6 +16,22 @@ test "the old encoder spends its one range on the lowest slot, and loses the blo
     }
 }
 
+test "the old encoder's later messages get what's left, and those that are empty aren't counted" {
+  missing = set_of(numbers(1490, 1503) + numbers(2010, 2030))
+  recorder = Recorder { slots: 1000, next_block: 2500, incoming: 100 }
+  limits = Limits { messages: 4, message_bytes: 9, capacity: 22 }
+  expect Coverage.of_old_encoder(missing, recorder, limits) == Coverage {
+    bytes: 18,
+    resent: 0,
+    requested: 22,
+    deferred: 1,
+    at_risk_requested: 2,
+    at_risk_deferred: 1,
+  }
+
+  expect Coverage.of_old_encoder(missing, recorder, Limits { ..limits, capacity: 0 }).bytes == 2
+}
+
 // A pass with up to a few hundred gaps, on a recorder that may be new or may have wrapped.
 data Pass { recorder: Recorder, limits: Limits, missing: List<Int> }
 
@@ -44,7 +60,7 @@ fn random_pass(seed: u64) -> Pass {
 test "the new encoder never does worse than the old" (seed: u64) {
   Pass { recorder, limits, missing } = random_pass(seed)
   set = set_of(missing)
-  ours = Coverage.of(Request.write(set, recorder, limits).message, set, recorder)
+  ours = Coverage.of([Request.write(set, recorder, limits).message], set, recorder)
   theirs = Coverage.of_old_encoder(set, recorder, limits)
   expect (ours.at_risk_requested, ours.requested) >= (theirs.at_risk_requested, theirs.requested)
 }

@@ -79,7 +79,7 @@ fn answer(options: Options) -> Text {
   limits = Limits { message_bytes, capacity, bridge }
   request = Request.write(missing, recorder, limits)
   comparison = report.comparison(
-    new_encoder: Coverage.of(request.message, missing, recorder),
+    new_encoder: Coverage.of([request.message], missing, recorder),
     old_encoder: Coverage.of_old_encoder(missing, recorder, limits),
   )
 
