@@ -40,6 +40,7 @@ fn random_pass(seed: u64) -> Pass {
   slots = 1 + rng.below(1500)
   recorder = Recorder { slots, next_block: rng.below(3 * slots), incoming: rng.below(slots + 5) }
   limits = Limits {
+    messages: if rng.below(2) == 0 { 1 } else { 2 + rng.below(7) },
     message_bytes: 2 + rng.below(80),
     capacity: rng.below(slots),
     bridge: rng.below(30),
@@ -60,7 +61,8 @@ fn random_pass(seed: u64) -> Pass {
 test "the new encoder never does worse than the old" (seed: u64) {
   Pass { recorder, limits, missing } = random_pass(seed)
   set = set_of(missing)
-  ours = Coverage.of([Request.write(set, recorder, limits).message], set, recorder)
+  messages = Request.write(set, recorder, limits).messages.map(message => message.bytes)
+  ours = Coverage.of(messages, set, recorder)
   theirs = Coverage.of_old_encoder(set, recorder, limits)
   expect (ours.at_risk_requested, ours.requested) >= (theirs.at_risk_requested, theirs.requested)
 }
@@ -72,13 +74,15 @@ test "a request's account matches what a satellite would send, block by block" (
   var in_slot = Map<Int, Int>()
   for block in 0..recorder.next_block { in_slot[block % recorder.slots] = block }
   held = Set.of(in_slot.values())
-  sent = Legacy.decode(request.message, recorder.slots)
+  sent = request.messages
+    .flat_map(message => Legacy.decode(message.bytes, recorder.slots))
     .flat_map(run => numbers(run.slot, run.slot + run.count))
     .map(slot => in_slot.get(slot) else panic("an empty slot is replayed"))
   arrived = Set.of(sent)
 
-  expect request.message.size <= limits.message_bytes and sent.size <= limits.capacity
-  expect arrived.size == sent.size
+  expect request.messages.all(message => message.bytes.size <= limits.message_bytes)
+  expect request.messages.size <= limits.messages and sent.size <= limits.capacity
+  expect arrived.size == sent.size and sent.is_sorted()
   expect numbers_in(request.ledger.requested) == missing.filter(block => arrived.has(block))
   expect numbers_in(request.ledger.overwritten) == missing.filter(block => not held.has(block))
   expect numbers_in(request.ledger.deferred)

@@ -68,8 +68,10 @@ fn answer(options: Options) -> Text {
 
   // No range is planned with more good blocks in a row than --bridge.
   claim every Request.write(_, _, _) returned request {
-    every entry in request.entries {
-      planner.keeps_to_bridge(entry, request.ledger.missing, options.bridge)
+    every sent in request.messages {
+      every entry in sent.entries {
+        planner.keeps_to_bridge(entry, request.ledger.missing, options.bridge)
+      }
     }
   }
 
@@ -79,7 +81,7 @@ fn answer(options: Options) -> Text {
   limits = Limits { message_bytes, capacity, bridge }
   request = Request.write(missing, recorder, limits)
   comparison = report.comparison(
-    new_encoder: Coverage.of([request.message], missing, recorder),
+    new_encoder: Coverage.of(request.messages.map(sent => sent.bytes), missing, recorder),
     old_encoder: Coverage.of_old_encoder(missing, recorder, limits),
   )
 

@@ -34,6 +34,11 @@ pub spec fn is_fate(word: [u8]) -> Bool {
   word != "message" and word != "range" and word != "bitmap"
 }
 
+// A line that isn't in hex gives no bytes, which is too few for a message.
+pub spec fn messages_in(lines: [Line]) -> [[u8]] {
+  lines.filter(line => line.word == "message").map(line => codec.hex_decoded(line.value) else [])
+}
+
 // Whether the satellite replays a block when it's sent this message.
 pub spec fn is_sent(bytes: [u8], recorder: Recorder, block: Int) -> Bool {
   bytes.size >= 2
@@ -41,9 +46,18 @@ pub spec fn is_sent(bytes: [u8], recorder: Recorder, block: Int) -> Bool {
     and message.asks_for(bytes[2..], recorder.slots, block % recorder.slots)
 }
 
+pub spec fn is_sent_by_any(messages: [[u8]], recorder: Recorder, block: Int) -> Bool {
+  any bytes in messages { is_sent(bytes, recorder, block) }
+}
+
 // A missing block has exactly one line, and a good one has a line only if it's resent.
-pub spec fn true_fates(bytes: [u8], missing: BlockSet, recorder: Recorder, block: Int) -> [[u8]] {
-  sent = is_sent(bytes, recorder, block)
+pub spec fn true_fates(
+  messages: [[u8]],
+  missing: BlockSet,
+  recorder: Recorder,
+  block: Int,
+) -> [[u8]] {
+  sent = is_sent_by_any(messages, recorder, block)
   if not missing.has(block) {
     return if sent { ["resent"] } else { [] }
   }
@@ -57,20 +71,43 @@ pub spec fn true_fates(bytes: [u8], missing: BlockSet, recorder: Recorder, block
   ["deferred"]
 }
 
-// The output begins with its one message, which keeps to both limits, and the lines after it tell
-// the truth about every block.
+// Every block of a message is older than every block of a later one.
+pub spec fn go_oldest_first(messages: [[u8]], recorder: Recorder) -> Bool {
+  every i in 0..messages.size {
+    every j in i + 1..messages.size {
+      every ours: Int {
+        every theirs: Int {
+          if is_sent(messages[i], recorder, ours) and is_sent(messages[j], recorder, theirs) {
+            ours < theirs
+          }
+        }
+      }
+    }
+  }
+}
+
+// Each message is whole and fits, and only one that's alone may be a bare header.
+pub spec fn are_fit_to_send(messages: [[u8]], limits: Limits) -> Bool {
+  messages.size <= limits.messages and every bytes in messages {
+    2 <= bytes.size <= limits.message_bytes
+      and bytes[0] == 'R'
+      and bytes[1] == bytes.size
+      and (bytes.size > 2 or messages.size == 1)
+  }
+}
+
+// The output begins with a message. Its messages keep to the limits and go oldest first, and its
+// other lines tell the truth about every block.
 pub spec fn is_right(output: [u8], missing: BlockSet, recorder: Recorder, limits: Limits) -> Bool {
   lines = lines_in(output)
+  messages = messages_in(lines)
   first = lines.first() else return false
-  bytes = codec.hex_decoded(first.value) else return false
   first.word == "message"
-    and every line in lines[1..] { line.word != "message" }
-    and 2 <= bytes.size <= limits.message_bytes
-    and bytes[0] == 'R'
-    and bytes[1] == bytes.size
-    and range_list(0, Int.max_value()).count(block => is_sent(bytes, recorder, block))
+    and are_fit_to_send(messages, limits)
+    and go_oldest_first(messages, recorder)
+    and range_list(0, Int.max_value()).count(block => is_sent_by_any(messages, recorder, block))
       <= limits.capacity
     and every block: Int {
-      fates(lines, block) == true_fates(bytes, missing, recorder, block)
+      fates(lines, block) == true_fates(messages, missing, recorder, block)
     }
 }

@@ -1,5 +1,5 @@
 // What the command prints. Each line about the request begins with a word that says what it is, so
-// that a script can pick out the message, or the gaps for the next pass.
+// that a script can pick out the messages, or the gaps for the next pass.
 part proofs/report
 
 import codec
@@ -10,7 +10,7 @@ import ./gap_list
 import ./message { Entry }
 import ./reading { Line }
 import ./recorder { Recorder }
-import ./request { Request }
+import ./request { Message, Request }
 
 // The blocks that each kind of line lists. Those that are deferred are either at risk or waiting.
 data Account {
@@ -25,7 +25,7 @@ fn Account.of(request: Request, recorder: Recorder) -> Account {
   ledger = request.ledger
   Account {
     requested: ledger.requested,
-    resent: request.replay.blocks.without(ledger.missing),
+    resent: request.replayed.without(ledger.missing),
     at_risk: ledger.deferred.intersection(recorder.at_risk()),
     waiting: ledger.deferred.without(recorder.at_risk()),
     overwritten: ledger.overwritten,
@@ -38,15 +38,28 @@ pub fn of_request(request: Request, recorder: Recorder, comparison: Str) -> Text
 
   account = Account.of(request, recorder)
   proof report_is_right(request, recorder, account, comparison)
-  "{message_lines(request, recorder)}{account.lines()}\n{comparison}"
+  "{all_message_lines(request.messages, recorder)}{account.lines()}\n{comparison}"
 }
 
-fn message_lines(request: Request, recorder: Recorder) -> Text {
-  claim result == text_of(message_listing(request, recorder))
+fn all_message_lines(messages: [Message], recorder: Recorder) -> Text {
+  claim result == text_of(messages_listing(messages, recorder))
 
-  var text = "message {codec.hex(request.message)}\n"
-  for at, entry in request.entries {
-    invariant text == text_of(message_listing(request, recorder)[..1 + at])
+  var text = ""
+  for at, sent in messages {
+    invariant text == text_of(messages_listing(messages[..at], recorder))
+
+    text.add(message_lines(sent, recorder))
+  }
+
+  text
+}
+
+fn message_lines(sent: Message, recorder: Recorder) -> Text {
+  claim result == text_of(message_listing(sent, recorder))
+
+  var text = "message {codec.hex(sent.bytes)}\n"
+  for at, entry in sent.entries {
+    invariant text == text_of(message_listing(sent, recorder)[..1 + at])
 
     text.add(entry_line(entry, recorder))
   }

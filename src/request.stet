@@ -9,34 +9,67 @@ import ./planner { Limits }
 import ./recorder { Recorder }
 import ./replay { Misread, Replay }
 
+pub type Message {
+  pub readonly entries: List<Entry>,
+  pub readonly bytes: List<u8>,
+  pub readonly replay: Replay,  // what the old decoder reads in this message alone
+}
+
 pub type Request {
   pub readonly limits: Limits,
-  pub readonly entries: List<Entry>,
-  pub readonly message: List<u8>,
-  pub readonly replay: Replay,
+  pub readonly messages: List<Message>,
+  pub readonly replayed: BlockSet,
   pub readonly ledger: Ledger,
 }
-  claim @message.size <= @limits.message_bytes
-  claim @replay.count <= @limits.capacity
-  claim every entry in @entries {
-    planner.keeps_to_bridge(entry, @ledger.missing, @limits.bridge)
+  claim 1 <= @messages.size <= @limits.messages
+  claim every sent in @messages { sent.bytes.size <= @limits.message_bytes }
+  claim @messages.sum(sent => sent.replay.count) <= @limits.capacity
+  claim @replayed.size() <= @limits.capacity
+  claim every sent in @messages {
+    every entry in sent.entries {
+      planner.keeps_to_bridge(entry, @ledger.missing, @limits.bridge)
+    }
   }
 
-  // The old decoder finds exactly the blocks that the entries were meant to replay.
+  // The old decoder finds exactly the blocks that each message's entries were meant to replay.
+  claim every sent in @messages {
+    every block: Int {
+      sent.replay.blocks.has(block) == is_replayed(sent.entries, @ledger.missing, block)
+    }
+  }
+
   claim every block: Int {
-    @replay.blocks.has(block) == any entry in @entries { entry.replays(@ledger.missing, block) }
+    @replayed.has(block) == any sent in @messages { sent.replay.blocks.has(block) }
+  }
+
+  // The messages go oldest first, so no block is in two of them.
+  claim every i in 0..@messages.size {
+    every j in i + 1..@messages.size { are_before(@messages[i].entries, @messages[j].entries) }
   }
 
   // No block is called requested unless it will come, and none that will come is put off.
   claim every block: Int {
-    @ledger.requested.has(block) == (@ledger.missing.has(block) and @replay.blocks.has(block))
+    @ledger.requested.has(block) == (@ledger.missing.has(block) and @replayed.has(block))
   }
+
+pub spec fn is_replayed(entries: [Entry], missing: BlockSet, block: Int) -> Bool {
+  any entry in entries { entry.replays(missing, block) }
+}
+
+pub spec fn are_before(earlier: [Entry], later: [Entry]) -> Bool {
+  every ours in earlier {
+    every theirs in later { ours.span.end <= theirs.span.first }
+  }
+}
 
 // What Ledger.of and message.encode promise is true of this request and this recorder.
 pub spec fn Request.suits(self, recorder: Recorder) -> Bool {
-  is_faithful(@replay, @message, recorder)
-    and @message[0] == 'R'
-    and @message[1] == @message.size
+  every sent in @messages {
+    is_faithful(sent.replay, sent.bytes, recorder)
+      and sent.bytes[0] == 'R'
+      and sent.bytes[1] == sent.bytes.size
+      and (sent.bytes.size > 2 or @messages.size == 1)
+  }
     and every block: Int {
       @ledger.overwritten.has(block)
         == (@ledger.missing.has(block) and block + recorder.slots < recorder.next_block)
@@ -53,7 +86,7 @@ spec fn is_faithful(replay: Replay, bytes: [u8], recorder: Recorder) -> Bool {
 }
 
 pub fn Request.write(missing: BlockSet, recorder: Recorder, limits: Limits) -> Request {
-  // It fails only if the old decoder refuses the message, or misreads it.
+  // It fails only if the old decoder refuses a message, or misreads it.
   claim if fails {
     Replay.of failed _
       or any Replay.of(decoded, ring) returned replay { not is_faithful(replay, decoded, ring) }
@@ -61,35 +94,52 @@ pub fn Request.write(missing: BlockSet, recorder: Recorder, limits: Limits) -> R
 
   claim if succeeds { result.limits == limits and result.ledger.missing == missing }
   claim if succeeds {
-    any Replay.of(decoded, ring) returned replay {
-      decoded == result.message and ring == recorder and replay == result.replay
+    every sent in result.messages {
+      any Replay.of(decoded, ring) returned replay {
+        decoded == sent.bytes and ring == recorder and replay == sent.replay
+      }
     }
   }
 
   claim if succeeds { result.suits(recorder) }
 
-  Proposal { entries, bytes, intended } = Proposal.of(missing, recorder, limits)
-  replay = Replay.of(bytes, recorder)
-  proof blocks.same_blocks_are_equal(replay.blocks, intended)
-  if replay.blocks != intended or replay.count != intended.size() { fail Misread {} }
+  var messages = List<Message>(), spans = List<Span>()
+  for proposal in propose(missing, recorder, limits) {
+    sent = proposal.checked(recorder)
+    spans.extend(sent.replay.blocks.spans)
+    messages.push(sent)
+  }
 
-  ledger = Ledger.of(missing, recorder, replay.blocks)
-  Request { limits, entries, message: bytes, replay, ledger }
+  replayed = BlockSet.of(spans)
+  Request { limits, messages, replayed, ledger: Ledger.of(missing, recorder, replayed) }
 }
 
-// A request that the old decoder has yet to read.
+// A message that the old decoder has yet to read.
 data Proposal { entries: List<Entry>, bytes: List<u8>, intended: BlockSet }
 
-fn Proposal.of(missing: BlockSet, recorder: Recorder, limits: Limits) -> Proposal {
-  // Every pass gets one. The only recursion is over its entries, and 255 bytes hold at most 36.
+fn propose(missing: BlockSet, recorder: Recorder, limits: Limits) -> List<Proposal> {
+  // Every pass gets its messages. The only recursion is over a message's entries, and 255 bytes
+  // hold at most 36.
   claim never panics except ["deep recursion"]
   claim terminates
-  claim result.bytes.size <= limits.message_bytes and result.intended.size() <= limits.capacity
 
-  entries = planner.plan(missing, recorder, limits)
+  message.pack(planner.plan(missing, recorder, limits), limits.message_bytes)
+    .map(entries => Proposal.of(entries, missing, recorder))
+}
+
+fn Proposal.of(entries: [Entry], missing: BlockSet, recorder: Recorder) -> Proposal {
+  proved require message.lie_within(entries, recorder) and message.size_of(entries) <= 255
+
   bytes = message.encode(entries, missing, recorder) else never
   proof load_bounds_blocks(entries, missing, Int.max_value())
   Proposal { entries, bytes, intended: intended_blocks(entries, missing) }
+}
+
+fn Proposal.checked(self, recorder: Recorder) -> Message {
+  replay = Replay.of(@bytes, recorder)
+  proof blocks.same_blocks_are_equal(replay.blocks, @intended)
+  if replay.blocks != @intended or replay.count != @intended.size() { fail Misread {} }
+  Message { entries: @entries, bytes: @bytes, replay }
 }
 
 fn intended_blocks(entries: [Entry], missing: BlockSet) -> BlockSet {

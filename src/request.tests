@@ -12,7 +12,7 @@ fn across_the_end() -> Request {
 
 test "a gap across the recorder's end is requested by one range" {
   request = across_the_end()
-  expect codec.hex(request.message) == "5209010003e6000005"
+  expect request.messages.map(sent => codec.hex(sent.bytes)) == ["5209010003e6000005"]
   expect numbers_in(request.ledger.requested) == numbers(1998, 2003)
 }
 
@@ -28,6 +28,26 @@ test "a request that the decoder misreads is refused" {
 
   Legacy.decode.answer_next(readings[each(0..4)])
   expect across_the_end() fails Misread {}
+}
+
+test "each message is checked alone, even if together they're read as the right blocks" {
+  older = Run { slot: 600, count: 5 }
+  newer = Run { slot: 700, count: 5 }
+  readings: List<(List<Run>, List<Run>)> = [
+    ([older], []),
+    ([older], [older, newer]),
+    ([newer], [older]),
+    ([older, newer], []),
+  ]
+
+  (first, second) = readings[each(0..4)]
+  Legacy.decode.answer_next(first)
+  if first == [older] { Legacy.decode.answer_next(second) }
+  expect Request.write(
+    set_of(numbers(1600, 1605) + numbers(1700, 1705)),
+    Recorder { slots: 1000, next_block: 2500, incoming: 0 },
+    Limits { messages: 2, message_bytes: 9, capacity: 100 },
+  ) fails Misread {}
 }
 
 type RefusingDecoder {}

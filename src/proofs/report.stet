@@ -81,18 +81,36 @@ spec fn line_for(entry: Entry, recorder: Recorder) -> Line {
   Line { word: entry.kind.name, value: gap_text(entry.span), comment }
 }
 
-spec fn message_listing(request: Request, recorder: Recorder) -> [Line] {
-  [Line { word: "message", value: codec.hex_of(request.message), comment: [] }]
-    + request.entries.map(entry => line_for(entry, recorder))
+spec fn message_listing(sent: Message, recorder: Recorder) -> [Line] {
+  [Line { word: "message", value: codec.hex_of(sent.bytes), comment: [] }]
+    + sent.entries.map(entry => line_for(entry, recorder))
 }
 
-proof fn message_reads_back(request: Request, recorder: Recorder) {
-  spec lines = message_listing(request, recorder)
-  claim are_plain(lines) and codec.hex_decoded(lines[0].value) == some(request.message)
-  claim every line in lines[1..] { line.word != "message" }
+proof fn message_reads_back(sent: Message, recorder: Recorder) {
+  spec lines = message_listing(sent, recorder)
+  claim are_plain(lines) and reading.messages_in(lines) == [sent.bytes]
   claim every block: Int { reading.fates(lines, block) == [] }
 
-  codec.hex_digits_match_bytes(request.message)
+  codec.hex_digits_match_bytes(sent.bytes)
+}
+
+spec fn messages_listing(messages: [Message], recorder: Recorder) -> [Line] {
+  last = messages.last() else return []
+  messages_listing(messages[..messages.size - 1], recorder) + message_listing(last, recorder)
+}
+
+spec fn bytes_of(messages: [Message]) -> [[u8]] { messages.map(sent => sent.bytes[..]) }
+
+proof fn messages_read_back(messages: [Message], recorder: Recorder) {
+  spec lines = messages_listing(messages, recorder)
+  claim are_plain(lines) and reading.messages_in(lines) == bytes_of(messages)
+  claim if messages.size > 0 { lines.size > 0 and lines[0].word == "message" }
+  claim every block: Int { reading.fates(lines, block) == [] }
+
+  if messages.last() is some(last) {
+    messages_read_back(messages[..messages.size - 1], recorder)
+    message_reads_back(last, recorder)
+  }
 }
 
 spec fn Account.listing(self) -> [Line] {
@@ -120,9 +138,10 @@ proof fn account_is_true(request: Request, recorder: Recorder, account: Account,
   require request.ledger.missing.is_below(recorder.next_block)
   require Int.min_value() <= block <= Int.max_value()
   claim account.fates(block)
-    == reading.true_fates(request.message, request.ledger.missing, recorder, block)
+    == reading.true_fates(bytes_of(request.messages), request.ledger.missing, recorder, block)
 
-  prove reading.is_sent(request.message, recorder, block) == request.replay.blocks.has(block)
+  prove reading.is_sent_by_any(bytes_of(request.messages), recorder, block)
+    == request.replayed.has(block)
 }
 
 proof fn account_reads_back(account: Account, block: Int) {
@@ -140,7 +159,7 @@ proof fn report_is_right(request: Request, recorder: Recorder, account: Account,
   require request.suits(recorder), account == Account.of(request, recorder)
   require request.ledger.missing.is_below(recorder.next_block)
 
-  spec lines = message_listing(request, recorder) + account.listing()
+  spec lines = messages_listing(request.messages, recorder) + account.listing()
   claim reading.is_right(
     text_of(lines) + ['\n'] + comparison,
     request.ledger.missing,
@@ -148,14 +167,14 @@ proof fn report_is_right(request: Request, recorder: Recorder, account: Account,
     request.limits,
   )
 
-  message_reads_back(request, recorder)
+  messages_read_back(request.messages, recorder)
   text_reads_back(lines, comparison)
   prove range_list(0, Int.max_value())
-      .count(block => reading.is_sent(request.message, recorder, block))
-    == request.replay.blocks.count_between(0, Int.max_value())
+      .count(block => reading.is_sent_by_any(bytes_of(request.messages), recorder, block))
+    == request.replayed.count_between(0, Int.max_value())
   prove every block: Int {
     reading.fates(lines, block)
-      == reading.true_fates(request.message, request.ledger.missing, recorder, block)
+      == reading.true_fates(bytes_of(request.messages), request.ledger.missing, recorder, block)
   } by {
     account_reads_back(account, block)
     account_is_true(request, recorder, account, block)

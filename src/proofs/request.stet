@@ -1,9 +1,5 @@
 part of request
 
-spec fn is_replayed(entries: [Entry], missing: BlockSet, block: Int) -> Bool {
-  any entry in entries { entry.replays(missing, block) }
-}
-
 // Entries replay no more blocks than the planner has counted for them.
 proof fn load_bounds_blocks(entries: [Entry], missing: BlockSet, end: Int) {
   require every entry in entries { entry.span.end <= end }
