@@ -1,4 +1,5 @@
-// replay --slots N --next-block N --incoming N --message-bytes N --capacity N [--bridge N] [GAPS]
+// replay --slots N --next-block N --incoming N --message-bytes N --capacity N [--bridge N]
+//   [--messages N] [GAPS]
 //
 // Reads the missing blocks, and prints a replay request, what becomes of each block, and how the
 // old encoder would have done.
@@ -8,7 +9,7 @@ import ./blocks { Block, BlockSet, Span }
 import ./coverage { Coverage }
 import ./gap_list
 import ./legacy { MessageSize, SlotCount }
-import ./planner { Limits }
+import ./planner { Limits, MessageCount }
 import ./reading
 import ./recorder { Recorder }
 import ./replay
@@ -22,9 +23,10 @@ data Options {
   slots: SlotCount,            // how many blocks the recorder holds
   next_block: Block,           // the first block not yet recorded when the replay ends
   incoming: Size,              // how many more it will record before the next pass
-  message_bytes: MessageSize,  // the longest request that can be sent
+  message_bytes: MessageSize,  // the longest message that can be sent
   capacity: Size,              // the most blocks that this pass can replay
   bridge: Size = 16,           // the most good blocks in a row to resend to save space
+  messages: MessageCount = 1,  // the most messages that this pass can send
 }
 
 Options is cli.Cli { gaps as "GAPS" }
@@ -61,7 +63,11 @@ fn answer(options: Options) -> Text {
           next_block: options.next_block,
           incoming: options.incoming,
         },
-        Limits { message_bytes: options.message_bytes, capacity: options.capacity },
+        Limits {
+          messages: options.messages,
+          message_bytes: options.message_bytes,
+          capacity: options.capacity,
+        },
       )
     }
   }
@@ -75,10 +81,10 @@ fn answer(options: Options) -> Text {
     }
   }
 
-  Options { slots, next_block, incoming, message_bytes, capacity, bridge, .. } = options
+  Options { slots, next_block, incoming, message_bytes, capacity, bridge, messages, .. } = options
   recorder = Recorder { slots, next_block, incoming }
   missing = read_missing(options.gaps, next_block)
-  limits = Limits { message_bytes, capacity, bridge }
+  limits = Limits { messages, message_bytes, capacity, bridge }
   request = Request.write(missing, recorder, limits)
   comparison = report.comparison(
     new_encoder: Coverage.of(request.messages.map(sent => sent.bytes), missing, recorder),

@@ -161,13 +161,209 @@ test "lost output is reported" with scenarios {
   })
 }
 
-// The rest of this file works out the whole output from the input and the printed message, block by
-// block. It uses none of the program's code, in Stet or in C.
+fn check_request(options: Str, input: Str, expected: Str) {
+  with_tool(() => {
+    expect run_command("--slots 1000 --next-block 2500 {options}", input: input)
+      == CommandResult { stdout: expected }
+  })
+}
+
+test "each message is followed by its own entries, and the account covers the pass" with scenarios {
+  expected = """
+    message 520d020001f4000019ffc00980
+    bitmap 1500-1524 # slots 500 to 524
+    message 5209010003b600006f
+    range 1950-2060 # slots 950 to 60
+    message 520901000190000024
+    range 2400-2435 # slots 400 to 435
+    requested 1500-1509
+    requested 1520
+    requested 1523-1524
+    requested 1950-1997
+    requested 2000-2060
+    requested 2400-2435
+    resent 1998-1999
+    deferred 2436-2459
+    overwritten 1490-1499
+
+    encoder  bytes  resent  requested  coverage  at risk  coverage
+    new         31       2    158/182     86.8%    13/13    100.0%
+    old         27       0    131/182     71.9%    10/13     76.9%
+
+    """
+  check_request(
+    "--incoming 100 --message-bytes 13 --capacity 160 --bridge 16 --messages 3",
+    "1490-1509\n1520\n1523-1524\n1950-1997\n2000-2060\n2400-2459\n",
+    expected,
+  )
+}
+
+test "no good block is resent if another message makes that needless" with scenarios {
+  expected = """
+    message 5209010001f400000a
+    range 1500-1509 # slots 500 to 509
+    message 52090100020300000a
+    range 1515-1524 # slots 515 to 524
+    requested 1500-1509
+    requested 1515-1524
+
+    encoder  bytes  resent  requested  coverage  at risk  coverage
+    new         18       0      20/20    100.0%    20/20    100.0%
+    old         18       0      20/20    100.0%    20/20    100.0%
+
+    """
+  check_request(
+    "--incoming 100 --message-bytes 9 --capacity 20 --bridge 16 --messages 2",
+    "1500-1509\n1515-1524\n",
+    expected,
+  )
+}
+
+test "a gap is shared between two messages, and listed as one" with scenarios {
+  expected = """
+    message 520a020003e2000008ab
+    bitmap 1994-2001 # slots 994 to 1
+    message 520a02000002000008d5
+    bitmap 2002-2009 # slots 2 to 9
+    requested 1994
+    requested 1996
+    requested 1998
+    requested 2000-2003
+    requested 2005
+    requested 2007
+    requested 2009
+
+    encoder  bytes  resent  requested  coverage  at risk  coverage
+    new         20       0      10/10    100.0%      0/0         -
+    old         18       0       5/10     50.0%      0/0         -
+
+    """
+  check_request(
+    "--incoming 100 --message-bytes 10 --capacity 100 --bridge 0 --messages 2",
+    "1994\n1996\n1998\n2000-2003\n2005\n2007\n2009\n",
+    expected,
+  )
+}
+
+test "no more messages are sent than are needed" with scenarios {
+  expected = """
+    message 5210010001f4000050010002bc000050
+    range 1500-1579 # slots 500 to 579
+    range 1700-1779 # slots 700 to 779
+    message 5210010003c0000050010000c8000050
+    range 1960-2039 # slots 960 to 39
+    range 2200-2279 # slots 200 to 279
+    requested 1500-1579
+    requested 1700-1779
+    requested 1960-2039
+    requested 2200-2279
+
+    encoder  bytes  resent  requested  coverage  at risk  coverage
+    new         32       0    320/320    100.0%    80/80    100.0%
+    old         32       0    320/320    100.0%    80/80    100.0%
+
+    """
+  check_request(
+    "--incoming 100 --message-bytes 16 --capacity 1000 --bridge 16 --messages 8",
+    "1500-1579\n1700-1779\n1960-2039\n2200-2279\n",
+    expected,
+  )
+}
+
+test "the messages go to the blocks at risk" with scenarios {
+  expected = """
+    message 5209010001f4000003
+    range 1500-1502 # slots 500 to 502
+    message 520901000244000002
+    range 1580-1581 # slots 580 to 581
+    requested 1500-1502
+    requested 1580-1581
+    deferred 1540 # at risk
+    deferred 2100-2199
+    deferred 2300-2349
+
+    encoder  bytes  resent  requested  coverage  at risk  coverage
+    new         18       0      5/156      3.2%      5/6     83.3%
+    old         18       0    150/156     96.1%      0/6      0.0%
+
+    """
+  check_request(
+    "--incoming 100 --message-bytes 9 --capacity 500 --bridge 16 --messages 2",
+    "1500-1502\n1540\n1580-1581\n2100-2199\n2300-2349\n",
+    expected,
+  )
+}
+
+test "a message leaves room that a deferred block could only use out of order" with scenarios {
+  expected = """
+    message 5209010001f4000046
+    range 1500-1569 # slots 500 to 569
+    message 5211020002bc0000408000080000800001
+    bitmap 1700-1763 # slots 700 to 763
+    requested 1500-1569
+    requested 1700
+    requested 1720
+    requested 1740
+    requested 1763
+    deferred 1900-1969
+
+    encoder  bytes  resent  requested  coverage  at risk  coverage
+    new         26       0     74/144     51.3%    74/74    100.0%
+    old         32       0     73/144     50.6%    73/74     98.6%
+
+    """
+  check_request(
+    "--incoming 300 --message-bytes 17 --capacity 100 --bridge 0 --messages 2",
+    "1500-1569\n1700\n1720\n1740\n1763\n1900-1969\n",
+    expected,
+  )
+}
+
+test "with nothing to request, there's one bare header however many messages may be sent"
+    with scenarios {
+  expected = """
+    message 5202
+    overwritten 1400-1409
+
+    encoder  bytes  resent  requested  coverage  at risk  coverage
+    new          2       0        0/0         -      0/0         -
+    old          2       0        0/0         -      0/0         -
+
+    """
+  check_request(
+    "--incoming 100 --message-bytes 20 --capacity 100 --bridge 16 --messages 3",
+    "1400-1409\n",
+    expected,
+  )
+}
+
+test "--messages has to be from 1 to 8" with scenarios {
+  with_tool(() => {
+    for count in ["0", "9", "-1", "two"] {
+      result = run_command("{ring} --message-bytes 20 --capacity 100 --messages {count} gaps")
+      expect result.exit_code == 2 and result.stdout == "" and result.stderr.contains("--messages")
+    }
+  })
+}
+
+test "if the old decoder misreads the last message, none is printed" with scenarios {
+  options = "{ring} --message-bytes 9 --capacity 130 --messages 2"
+  with_tool(() => {
+    Legacy.decode.answer_next([Run { slot: 500, count: 1 }])
+    Legacy.decode.answer_next([Run { slot: 998, count: 2 }])
+    expect run_command(options, input: "1500\n1998-2002")
+      == refusal(4, "the old decoder misread a request, so none is given")
+  })
+}
+
+// The rest of this file works out the whole output from the input and the printed messages, block
+// by block. It uses none of the program's code, in Stet or in C.
 
 data Pass {
   slots: Int,
   next_block: Int,
   incoming: Int,
+  messages: Int,
   message_bytes: Int,
   capacity: Int,
   bridge: Int,
@@ -184,6 +380,7 @@ fn random_pass(seed: u64) -> Pass {
     slots,
     next_block,
     incoming: rng.below(slots + 5),
+    messages: 1,
     message_bytes: 2 + rng.below(if rng.below(8) == 0 { 254 } else { 40 }),
     capacity: rng.below(slots + 1),
     bridge: rng.below(20),
@@ -196,7 +393,7 @@ fn random_pass(seed: u64) -> Pass {
 
 fn Pass.run(self) -> CommandResult {
   run_command(
-    "--slots {@slots} --next-block {@next_block} --incoming {@incoming} "
+    "--slots {@slots} --next-block {@next_block} --incoming {@incoming} --messages {@messages} "
       + "--message-bytes {@message_bytes} --capacity {@capacity} --bridge {@bridge}",
     input: @gaps.map(((first, last)) => "{spelled(first, last)}\n").join(""),
   )
@@ -255,16 +452,18 @@ fn Pass.read_message(self, message: [u8]) -> (Text, List<Int>) {
   (lines, sent)
 }
 
-// Returns the size of the old encoder's message, and the blocks that it asks for.
+// Returns the size of the old encoder's messages, and the blocks that they ask for.
 fn Pass.old_request(self) -> (Int, List<Int>) {
-  var bytes = 2, sent = List<Int>()
+  per_message = (@message_bytes - 2) / 7
+  var ranges = 0, sent = List<Int>()
   for run in runs_of(@missing().filter(block => @holds(block))).sorted_by(run => run[0] % @slots) {
-    if bytes + 7 > @message_bytes or sent.size == @capacity { break }
-    bytes += 7
+    if ranges == @messages * per_message or sent.size == @capacity { break }
+    ranges += 1
     sent.extend(run.first_items(@capacity - sent.size))
   }
 
-  (bytes, sent)
+  headers = if ranges == 0 { 1 } else { ranges.ceil_div(per_message) }
+  (2 * headers + 7 * ranges, sent)
 }
 
 fn Pass.row(self, encoder: Str, bytes: Int, sent: [Int]) -> Text {
@@ -281,10 +480,19 @@ fn share_of(wanted: [Int], sent: [Int]) -> Text {
 }
 
 fn check_output(pass: Pass, output: Str) {
-  hex = output.lines()[0].trim_prefix("message ")
-  message = codec.from_hex(hex) else panic("the message isn't in hex")
-  (entries, sent) = pass.read_message(message)
-  expect message.size <= pass.message_bytes and sent.size <= pass.capacity
+  in_hex = output.lines().filter_map(line => line.strip_prefix("message "))
+  var listing = "", sent = List<Int>(), bytes = 0
+  for hex in in_hex {
+    message = codec.from_hex(hex) else panic("the message isn't in hex")
+    (entries, blocks) = pass.read_message(message)
+    expect message.size <= pass.message_bytes and (blocks.size > 0 or in_hex.size == 1)
+    listing.add("message {hex}\n{entries}")
+    sent.extend(blocks)
+    bytes += message.size
+  }
+
+  expect 1 <= in_hex.size <= pass.messages and sent.size <= pass.capacity
+  expect sent.is_sorted() and Set.of(sent).size == sent.size
 
   missing = pass.missing()
   resent = sent.filter(block => not missing.has(block))
@@ -293,7 +501,7 @@ fn check_output(pass: Pass, output: Str) {
 
   (account, comparison) = output.cut_text("\n\n")
   expect "{account}\n"
-    == "message {hex}\n{entries}"
+    == listing
       + lines_of("requested", sent.filter(block => missing.has(block)))
       + lines_of("resent", resent)
       + lines_of("deferred", deferred.filter(block => pass.is_at_risk(block)), " # at risk")
@@ -302,12 +510,12 @@ fn check_output(pass: Pass, output: Str) {
 
   (old_bytes, old_sent) = pass.old_request()
   expect (comparison else "").lines()[1..].map(row => row.words().list().join(" "))
-    == [pass.row("new", message.size, sent), pass.row("old", old_bytes, old_sent)]
+    == [pass.row("new", bytes, sent), pass.row("old", old_bytes, old_sent)]
 }
 
-test "every printed line follows from the input and the printed message" (seed: u64)
+test "every printed line follows from the input and the printed messages" (seed: u64)
     with scenarios {
-  pass = random_pass(seed)
+  pass = Pass { ..random_pass(seed), messages: each(1, 2 + Int(seed % 7)) }
   with_tool(() => {
     result = pass.run()
     expect result.exit_code == 0 and result.stderr == ""
