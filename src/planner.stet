@@ -366,7 +366,7 @@ fn Search.go_through(
 
     @consider(drafts, limits)
     drafts.retain(draft => draft.best_case(ahead, beyond, limits) > @best.score())
-    @drafts = undominated(drafts, bands)
+    @drafts = undominated(drafts, limits, bands)
     @reached = proof_only(gap.span.end)
   }
 }
@@ -467,14 +467,16 @@ fn successors(drafts: [Draft], gap: Gap, limits: Limits) -> List<Draft> {
   var next = drafts.filter(draft => not draft.is_open)
   for draft in drafts {
     for kind in Kind.all {
+      // A bitmap for just one gap would be longer than a range.
+      may_end = draft.is_open or kind is :range
       if draft.with_gap(gap, kind, limits) is some(grown) {
-        next.push(grown.closed())
+        if may_end { next.push(grown.closed()) }
         next.push(grown)
         if draft.is_open and kind is :bitmap { next.append(draft.bitmaps_into(gap, limits)) }
       }
 
       if draft.with_gap_in_next_message(gap, kind, limits) is some(grown) {
-        next.push(grown.closed())
+        if kind is :range { next.push(grown.closed()) }
         next.push(grown)
       }
     }
@@ -605,10 +607,12 @@ fn Draft.group(self, band_width: BandWidth) -> Int {
   @resent.ceil_div(band_width) * (Kind.all.size + 1) + ending
 }
 
-const bit_counts = 8 * max_message_bytes + 1
-
-// Orders drafts by how far they've got through the pass's messages.
-fn Draft.space(self) -> Int { Int(@finished.messages) * bit_counts + @bits }
+// Orders a group's drafts by how far they've got through the pass's messages. Only an open bitmap
+// can be partway through a byte.
+fn Draft.space(self, limits: Limits) -> Int {
+  bits = 8 * limits.message_bytes * Int(@finished.messages) + @bits
+  if @is_open and @last?.kind == :bitmap { bits } else { bits / 8 }
+}
 
 // Whether it will do as well as another draft of its group that takes at least as much space. One
 // that's worth the same could still end with fewer bytes, by leaving more of a message empty.
@@ -618,24 +622,43 @@ fn Draft.dominates(self, other: Draft, price: F64) -> Bool {
     and 8 * Int(@finished.bytes) + @bits <= 8 * Int(other.finished.bytes) + other.bits
 }
 
-// Keeps the drafts that no other in their group dominates.
-fn undominated(take drafts: List<Draft>, bands: Bands) -> List<Draft> {
+// Keeps the drafts that no other in their group dominates, in order of group and then of space.
+fn undominated(drafts: [Draft], limits: Limits, bands: Bands) -> List<Draft> {
   proved require every draft in drafts { draft.resent <= bands.width * default_effort }
   claim never panics
-  claim every draft in result { (old drafts).has(draft) }
+  claim every draft in result { drafts.has(draft) }
 
-  drafts.sort_by_int(draft => draft.group(bands.width) * max_messages * bit_counts + draft.space())
   var kept = List<Draft>()
-  for draft in take drafts {
-    if kept.last() is some(rival) and rival.group(bands.width) == draft.group(bands.width) {
-      if rival.dominates(draft, bands.price) { continue }
-      if rival.space() == draft.space() { _ = kept.pop() }
+  for group in leaders(drafts, limits, bands) {
+    var previous = -1
+    for at in group {
+      draft = drafts.get(at) else continue
+      if drafts.get(previous) is some(rival) and rival.dominates(draft, bands.price) { continue }
+      kept.push(draft)
+      previous = at
     }
-
-    kept.push(draft)
   }
 
   kept
+}
+
+// For each group, and each amount of space, the position of the best draft that takes it, or -1.
+fn leaders(drafts: [Draft], limits: Limits, bands: Bands) -> List<List<Int>> {
+  proved require every draft in drafts { draft.resent <= bands.width * default_effort }
+  claim never panics
+
+  var groups = List<List<Int>>()
+  for at, draft in drafts {
+    group = draft.group(bands.width)
+    space = draft.space(limits)
+    groups.grow_to(group + 1, [])
+    groups[group].grow_to(space + 1, -1)
+    edit leader = groups[group][space]
+    if drafts.get(leader) is some(rival) and rival.dominates(draft, bands.price) { continue }
+    leader = at
+  }
+
+  groups
 }
 
 fn Draft.chain(self) -> Frozen<Chain>? { Frozen.of(Chain { entry: try @last, earlier: @earlier }) }
