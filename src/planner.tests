@@ -517,9 +517,9 @@ test "a burst that's too costly to bridge doesn't hide a cheap one" {
 // ranges and of good blocks, and `open` is for plans whose last range ends on the latest gap.
 fn most_by_ranges(gaps: [Span], limits: Limits) -> Int {
   impossible = -1_000_000_000
+  most_ranges = limits.messages * ((limits.message_bytes - 2) / 7)
   most_resent = min(gaps.size * limits.bridge, limits.capacity)
-  var closed =
-    List.filled((limits.message_bytes - 2) / 7 + 1, List.filled(most_resent + 1, impossible))
+  var closed = List.filled(most_ranges + 1, List.filled(most_resent + 1, impossible))
   var open = copy closed
   closed[0][0] = 0
   for at, gap in gaps {
@@ -546,10 +546,8 @@ fn most_by_ranges(gaps: [Span], limits: Limits) -> Int {
   most
 }
 
-// No bound holds for every pass, so the seeds are fixed.
-test "a pass of 1,000 gaps gets within 2% of the best ranges, not counting an outage" {
-  set_time_limit(120s)
-  var rng = random.new(u64(each(0..24))), gaps = List<Span>(), end = 0
+fn thousand_gaps(edit rng: random.Rng) -> List<Span> {
+  var gaps = List<Span>(), end = 0
   longest_gap = 10 + rng.below(100)
   longest_hole = 2 + rng.below(17)
   for _ in 0..1000 {
@@ -558,6 +556,15 @@ test "a pass of 1,000 gaps gets within 2% of the best ranges, not counting an ou
     gaps.push(Span { first, end })
   }
 
+  gaps
+}
+
+// No bound holds for every pass, so the seeds are fixed.
+test "a pass of 1,000 gaps gets within 2% of the best ranges, not counting an outage" {
+  set_time_limit(120s)
+  var rng = random.new(u64(each(0..24)))
+  var gaps = thousand_gaps(edit rng)
+  end = gaps[gaps.size - 1].end
   outage = [1, 50_000, 1_000_000][rng.below(3)]
   gaps.push(Span { first: end + 100, end: end + 100 + outage })
   limits = Limits {
@@ -568,4 +575,22 @@ test "a pass of 1,000 gaps gets within 2% of the best ranges, not counting an ou
 
   requested = requested_of(gaps, incoming: [0, 9_000_000][rng.below(2)], limits)
   expect 100 * (requested - outage) >= 98 * (most_by_ranges(gaps, limits) - outage)
+}
+
+// With so few ranges the price is a rougher guide, as it is for one short message.
+test "eight short messages, whose odd bytes no range can use, get within 5%" {
+  var rng = random.new(u64(each(0..8)))
+  gaps = thousand_gaps(edit rng)
+  end = gaps[gaps.size - 1].end
+  outage = Span { first: end + 100, end: end + 1_000_100 }
+  limits = Limits {
+    messages: 8,
+    message_bytes: each(15, 22),
+    capacity: outage.size() + end * (10 + rng.below(40)) / 100,
+    bridge: 16,
+  }
+
+  requested = requested_of(gaps + [outage], incoming: 9_000_000, limits)
+  best = most_by_ranges(gaps + [outage], limits)
+  expect 100 * (requested - outage.size()) >= 95 * (best - outage.size())
 }

@@ -20,7 +20,10 @@ data Sketch { worth: F64 = 0.0, bits: F64 = 0.0, load: F64 = 0.0 }
 
 // The first `required` gaps have to be requested, whatever they cost.
 pub fn good_block_price(gaps: [Span], required: Size, limits: Limits) -> F64 {
-  room = F64(8 * limits.messages * (limits.message_bytes - header_bytes))
+  // An entry can't use the odd bytes of two messages, so only those of one are counted.
+  body_bytes = limits.message_bytes - header_bytes
+  odd_bytes = body_bytes % entry_bytes
+  room = F64(8 * (limits.messages * (body_bytes - odd_bytes) + odd_bytes))
   bracket = Bracket.around(good_block => {
     bit_price = Bracket.around(bit => {
       best_sketch(gaps, required, limits.bridge, Prices { good_block, bit }).bits <= room
