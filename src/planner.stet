@@ -376,7 +376,7 @@ fn Draft.improve_from(edit self, drafts: [Draft]) {
   claim have_at_most(drafts, @requested.at_risk) and @requested.at_risk >= old @requested.at_risk
 
   for draft in drafts {
-    if draft.rank() > @rank() { self = draft }
+    if draft.score() >= @score() and draft.rank() > @rank() { self = draft }
   }
 }
 
