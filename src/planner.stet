@@ -300,6 +300,13 @@ fn Search.take_in(
   self = start
   @go_through(gaps, limits, bands, beyond, quotas: guide.resent_up_to_each(gaps))
   @consider([guide], limits)
+
+  // That search stops at a hole that it lacks the capacity to bridge, even with messages to spare.
+  if limits.messages > 1 {
+    filled = @best.with_later_ranges(gaps, limits)
+    @consider([filled], limits)
+    @drafts.push(filled)
+  }
 }
 
 fn Search.consider(edit self, drafts: [Draft], limits: Limits) {
@@ -539,6 +546,20 @@ fn Draft.with_gap_in_next_message(self, gap: Gap, kind: Kind, limits: Limits) ->
   if end == gap.span.end { return none }
   rest = Gap { ..gap, span: Span { first: end, end: gap.span.end } }
   filled.closed().in_next_message(limits).with_gap(rest, kind, limits)
+}
+
+// Adds a range for each of the gaps after its last entry, for as long as they fit.
+fn Draft.with_later_ranges(self, gaps: [Gap], limits: Limits) -> Draft {
+  var draft = @closed()
+  for gap in gaps {
+    if gap.span.first < (draft.last?.span.end else 0) { continue }
+    grown = draft.with_gap(gap, :range, limits)
+      else draft.with_gap_in_next_message(gap, :range, limits)
+      else break
+    draft = grown.closed()
+  }
+
+  draft
 }
 
 fn Draft.in_next_message(self, limits: Limits) -> Draft {

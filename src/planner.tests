@@ -513,6 +513,26 @@ test "a burst that's too costly to bridge doesn't hide a cheap one" {
   expect requested_of(gaps, incoming: each(9_000_000, 0), limits) >= 1_010_000
 }
 
+test "capacity that's too little to bridge the next hole still goes to another range" {
+  holes = [102, 1, 3, 4, 9, 11, 10, 8, 6, 4, 9, 1, 10, 8, 10, 11, 8, 6, 8, 8, 2]
+  sizes = [12, 9, 6, 4, 1, 4, 2, 4, 5, 11, 7, 12, 9, 9, 9, 6, 2, 12, 8, 6, 10]
+  var gaps: List<Span> = [Span { first: 0, end: 1_000_000 }]
+  for at, hole in holes {
+    first = gaps[at].end + hole
+    gaps.push(Span { first, end: first + sizes[at] })
+  }
+
+  missing = BlockSet.of(gaps)
+  recorder = Recorder { slots: 9_000_000, next_block: 9_000_000, incoming: 9_000_000 }
+  limits = Limits { messages: 2, message_bytes: 28, capacity: 1_000_223, bridge: 16 }
+  replayed = plan(missing, recorder, limits).sum(entry => {
+    blocks = BlockSet.of([entry.span])
+    if entry.kind is :range { blocks.size() } else { blocks.intersection(missing).size() }
+  })
+
+  expect replayed == limits.capacity
+}
+
 // The most missing blocks that ranges alone can request. Its tables have the most for each count of
 // ranges and of good blocks, and `open` is for plans whose last range ends on the latest gap.
 fn most_by_ranges(gaps: [Span], limits: Limits) -> Int {
