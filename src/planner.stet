@@ -105,6 +105,11 @@ pub spec fn at_risk_in(entries: [Entry], missing: BlockSet, recorder: Recorder) 
   )
 }
 
+// How many missing blocks they request in all.
+pub spec fn missing_in(entries: [Entry], missing: BlockSet) -> Int {
+  entries.sum(entry => missing.count_between(entry.span.first, entry.span.end))
+}
+
 // Returns the entries of the whole pass, which `message.pack` shares out among its messages.
 pub fn plan(
   missing: BlockSet,
@@ -123,11 +128,23 @@ pub fn plan(
   claim at_risk_in(result, missing, recorder)
     == Searches.of_urgent(urgent_gaps(missing, recorder), limits, effort).best().requested.at_risk
 
+  // It saves at least as much as the search with one message.
+  claim {
+    single = Search.of_urgent(urgent_gaps(missing, recorder), limits.with_one_message(), effort)
+      .finish(
+        urgent_gaps(missing, recorder),
+        waiting_gaps(missing, recorder),
+        limits.with_one_message(),
+        effort,
+      )
+    saved = (at_risk_in(result, missing, recorder), missing_in(result, missing))
+    if limits.messages == 1 { saved == single.saved() } else { saved >= single.saved() }
+  }
+
   urgent = urgent_gaps(missing, recorder)
   waiting = waiting_gaps(missing, recorder)
   spec ground = Ground { missing, recorder }
-  prove ground.has_gaps(urgent, from: 0)
-  prove ground.has_gaps(waiting, from: end_of(urgent, from: 0))
+  proof waiting_gaps_follow(missing, recorder)
 
   Searches { single, several } = Searches.of_urgent(urgent, limits, effort)
   var best = single.finish(urgent, waiting, limits.with_one_message(), effort)
@@ -160,15 +177,34 @@ pub proof fn waiting_blocks_cost_nothing(
   same_urgent_gaps(a, b, recorder)
 }
 
+// Counting blocks at risk first, a plan never saves less than it would with one message.
+pub proof fn more_messages_cost_nothing(missing: BlockSet, recorder: Recorder, limits: Limits) {
+  claim if plan(missing, recorder, limits) returns ours
+      and plan(missing, recorder, Limits { ..limits, messages: 1 }) returns theirs {
+    (at_risk_in(ours, missing, recorder), missing_in(ours, missing))
+      >= (at_risk_in(theirs, missing, recorder), missing_in(theirs, missing))
+  }
+
+  prove limits.with_one_message() == Limits { ..limits, messages: 1 }.with_one_message()
+}
+
 fn urgent_gaps(missing: BlockSet, recorder: Recorder) -> List<Gap> {
   claim Ground { missing, recorder }.has_gaps(result, from: 0)
-  claim are_after(result, from: 0)
+  claim are_after(result, from: 0) and end_of(result, from: 0) <= recorder.first_safe()
+  claim every block in end_of(result, from: 0)..recorder.first_safe() {
+    not (missing.has(block) and recorder.holds(block))
+  }
 
   missing.intersection(recorder.at_risk()).spans.map(span => Gap { span, is_at_risk: true })
 }
 
 fn waiting_gaps(missing: BlockSet, recorder: Recorder) -> List<Gap> {
-  missing.intersection(recorder.safe()).spans.map(span => Gap { span, is_at_risk: false })
+  claim Ground { missing, recorder }.has_gaps(result, from: recorder.first_safe())
+  claim every gap in result { not gap.is_at_risk }
+
+  waiting = missing.intersection(recorder.safe())
+  prove every span in waiting.spans { waiting.has(span.first) and waiting.has(span.end - 1) }
+  waiting.spans.map(span => Gap { span, is_at_risk: false })
 }
 
 // Bands this wide keep a search of this many gaps within the effort, or else are the fewest.
@@ -206,6 +242,16 @@ fn Searches.best(self) -> Draft { @several?.best else @single.best }
 
 fn Searches.of_urgent(gaps: [Gap], limits: Limits, effort: Effort) -> Searches {
   proved require are_after(gaps, from: 0)
+  claim identical(result.single, Search.of_urgent(gaps, limits.with_one_message(), effort))
+  claim (result.several is none) == (limits.messages == 1)
+  claim if result.several is some(search) {
+    search.fits(limits)
+      and search.reached == end_of(gaps, from: 0)
+      and search.best.requested.at_risk >= result.single.best.requested.at_risk
+      and every ground: Ground {
+        if ground.has_gaps(gaps, from: 0) { search.is_true(ground, limits) }
+      }
+  }
 
   single = Search.of_urgent(gaps, limits.with_one_message(), effort)
   if limits.messages == 1 { return Searches { single, several: none } }
@@ -225,7 +271,7 @@ fn Search.of_urgent(
 ) -> Search {
   proved require are_after(gaps, from: 0) and rival.fits(limits, end_of(gaps, from: 0))
   claim result.fits(limits) and result.reached == end_of(gaps, from: 0)
-  claim result.best.score() >= rival.score()
+  claim result.best.saved() >= rival.saved()
   claim every ground: Ground {
     if ground.has_gaps(gaps, from: 0) and rival.is_true(ground, limits) {
       result.is_true(ground, limits)
@@ -249,6 +295,16 @@ fn Search.finish(
 ) -> Draft {
   proved require @fits(limits) and are_after(waiting, @reached)
   proved require rival.fits(limits, end_of(waiting, @reached))
+  proved require every gap in waiting { not gap.is_at_risk }
+  claim result.fits(limits, end_of(waiting, old @reached)) and result.saved() >= rival.saved()
+  claim result.requested.at_risk == max(old @best.requested.at_risk, rival.requested.at_risk)
+  claim every ground: Ground {
+    if (old self).is_true(ground, limits)
+        and rival.is_true(ground, limits)
+        and ground.has_gaps(waiting, old @reached) {
+      result.is_true(ground, limits)
+    }
+  }
 
   bands = Bands.of(urgent + waiting, required: urgent.size, limits, effort)
   @take_in(waiting, limits, bands, beyond: 0, rival)
@@ -271,7 +327,7 @@ fn Search.take_in(
   proved require limits.capacity <= bands.width * default_effort
   proved require is_affordable(bands.width, gaps.size, limits)
   claim Search.go_through.calls.size <= 2
-  claim @best.score() >= rival.score()
+  claim @best.saved() >= rival.saved()
   claim if every gap in gaps { not gap.is_at_risk } {
     @best.requested.at_risk == max(old @best.requested.at_risk, rival.requested.at_risk)
   }
@@ -303,13 +359,17 @@ fn Search.take_in(
 
   // That search stops at a hole that it lacks the capacity to bridge, even with messages to spare.
   if limits.messages > 1 {
-    filled = @best.with_later_ranges(gaps, limits)
+    filled = @best.with_later_ranges(gaps, limits, from: start.reached)
     @consider([filled], limits)
     @drafts.push(filled)
   }
 }
 
 fn Search.consider(edit self, drafts: [Draft], limits: Limits) {
+  claim @best == old @best or drafts.has(@best)
+  claim @best.saved() >= old @best.saved()
+  claim every draft in drafts { @best.saved() >= draft.saved() }
+
   @best.improve_from(drafts)
   for draft in drafts {
     if draft.has_room(limits) { @beatable = max(@beatable, draft.requested.missing) }
@@ -380,7 +440,7 @@ fn Search.go_through(
 
 fn Draft.improve_from(edit self, drafts: [Draft]) {
   claim self == old self or drafts.has(self)
-  claim have_at_most(drafts, @requested.at_risk) and @requested.at_risk >= old @requested.at_risk
+  claim @saved() >= old @saved() and every draft in drafts { @saved() >= draft.saved() }
 
   for draft in drafts {
     if draft.score() >= @score() and draft.rank() > @rank() { self = draft }
@@ -549,10 +609,40 @@ fn Draft.with_gap_in_next_message(self, gap: Gap, kind: Kind, limits: Limits) ->
 }
 
 // Adds a range for each of the gaps after its last entry, for as long as they fit.
-fn Draft.with_later_ranges(self, gaps: [Gap], limits: Limits) -> Draft {
+fn Draft.with_later_ranges(self, gaps: [Gap], limits: Limits, from: ProofOnly<Int>) -> Draft {
+  spec end = end_of(gaps, from)
+  proved require are_after(gaps, from) and @fits(limits, end)
+  claim never panics
+  claim if every gap in gaps { not gap.is_at_risk } {
+    result.requested.at_risk == @requested.at_risk
+  }
+
+  claim result.fits(limits, end)
+  claim every ground: Ground {
+    if @is_true(ground, limits) and ground.has_gaps(gaps, from) {
+      result.is_ready(ground, limits, end)
+    }
+  }
+
+  proof gaps_end_by_the_last(gaps, from)
   var draft = @closed()
   for gap in gaps {
+    invariant not draft.is_open and draft.fits(limits, end)
+    invariant if every other in gaps { not other.is_at_risk } {
+      draft.requested.at_risk == @requested.at_risk
+    }
+
+    invariant every ground: Ground {
+      if @is_true(ground, limits) and ground.has_gaps(gaps, from) { draft.is_true(ground, limits) }
+    }
+
     if gap.span.first < (draft.last?.span.end else 0) { continue }
+    prove every ground: Ground {
+      if @is_true(ground, limits) and ground.has_gaps(gaps, from) {
+        draft.is_ready(ground, limits, gap.span.first) and ground.has_next(gap, gap.span.first)
+      }
+    }
+
     grown = draft.with_gap(gap, :range, limits)
       else draft.with_gap_in_next_message(gap, :range, limits)
       else break

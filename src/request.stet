@@ -103,14 +103,22 @@ pub fn Request.write(missing: BlockSet, recorder: Recorder, limits: Limits) -> R
 
   claim if succeeds { result.suits(recorder) }
 
+  proposals = propose(missing, recorder, limits)
   var messages = List<Message>(), spans = List<Span>()
-  for proposal in propose(missing, recorder, limits) {
+  for at, proposal in proposals {
+    invariant messages.size == at and every i in 0..at { messages[i].is_from(proposals[i]) }
+    invariant every block: Int {
+      covers(spans, block) == any sent in messages { sent.replay.blocks.has(block) }
+    }
+
     sent = proposal.checked(recorder)
     spans.extend(sent.replay.blocks.spans)
     messages.push(sent)
   }
 
   replayed = BlockSet.of(spans)
+  prove messages.sum(sent => sent.replay.count) == proposals.sum(proposal => proposal.load())
+  proof counts_bound_blocks(messages)
   Request { limits, messages, replayed, ledger: Ledger.of(missing, recorder, replayed) }
 }
 
@@ -122,13 +130,41 @@ fn propose(missing: BlockSet, recorder: Recorder, limits: Limits) -> List<Propos
   // hold at most 36.
   claim never panics except ["deep recursion"]
   claim terminates
+  claim 1 <= result.size <= limits.messages
+  claim result.sum(proposal => proposal.load()) <= limits.capacity
+  claim every proposal in result {
+    proposal.is_true(missing, recorder)
+      and proposal.bytes.size <= limits.message_bytes
+      and (proposal.bytes.size > 2 or result.size == 1)
+      and every entry in proposal.entries { planner.keeps_to_bridge(entry, missing, limits.bridge) }
+  }
 
-  message.pack(planner.plan(missing, recorder, limits), limits.message_bytes)
-    .map(entries => Proposal.of(entries, missing, recorder))
+  claim every i in 0..result.size {
+    every j in i + 1..result.size { are_before(result[i].entries, result[j].entries) }
+  }
+
+  planned = planner.plan(missing, recorder, limits)
+  batches = message.pack(planned, limits.message_bytes)
+  proof batches_follow_plan(batches, planned, missing)
+  var proposals = List<Proposal>()
+  for at, entries in batches {
+    invariant proposals.size == at and every i in 0..at {
+      proposals[i].entries == batches[i] and proposals[i].is_true(missing, recorder)
+    }
+
+    invariant proposals.sum(proposal => proposal.load())
+      <= batches[..at].sum(batch => message.load_of(batch, missing))
+
+    proposals.push(Proposal.of(entries, missing, recorder))
+  }
+
+  proposals
 }
 
 fn Proposal.of(entries: [Entry], missing: BlockSet, recorder: Recorder) -> Proposal {
   proved require message.lie_within(entries, recorder) and message.size_of(entries) <= 255
+  claim result.entries == entries and result.is_true(missing, recorder)
+  claim result.load() <= message.load_of(entries, missing)
 
   bytes = message.encode(entries, missing, recorder) else never
   proof load_bounds_blocks(entries, missing, Int.max_value())

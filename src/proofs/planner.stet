@@ -41,6 +41,8 @@ spec fn Draft.has_space_for(self, entries: [Entry], bits: Int, limits: Limits) -
     and (count < @messages() or (count == @messages() and 8 * size <= bits))
 }
 
+spec fn Draft.saved(self) -> (Int, Int) { (@requested.at_risk, @requested.missing) }
+
 spec fn all_fit(drafts: [Draft], limits: Limits, end: Int) -> Bool {
   every draft in drafts { draft.fits(limits, end) }
 }
@@ -69,6 +71,13 @@ proof fn gaps_fit_the_ring(gaps: [Gap], from: Int) {
   prove every count in 1..=gaps.size {
     gaps[..count].sum(gap => gap.span.size()) <= gaps[count - 1].span.end - gaps[0].span.first
   }
+}
+
+proof fn gaps_end_by_the_last(gaps: [Gap], from: Int) {
+  require are_after(gaps, from)
+  claim every gap in gaps { gap.span.end <= end_of(gaps, from) }
+
+  if gaps.size > 0 { gaps_end_by_the_last(gaps[..gaps.size - 1], from) }
 }
 
 // What the gaps were taken from. The search never sees it, so its claims are about any that suits.
@@ -103,6 +112,7 @@ spec fn Draft.is_true(self, ground: Ground, limits: Limits) -> Bool {
   entries = @planned()
   message.load_of(entries, ground.missing) == @requested.missing + @resent
     and at_risk_in(entries, ground.missing, ground.recorder) == @requested.at_risk
+    and missing_in(entries, ground.missing) == @requested.missing
     and message.lie_within(entries, ground.recorder)
     and are_in_order(entries)
     and every entry in entries { keeps_to_bridge(entry, ground.missing, limits.bridge) }
@@ -153,6 +163,12 @@ proof fn hole_adds_nothing(missing: BlockSet, first: Int, hole: Int, gap: Int, e
     prove missing.count_between(hole, gap) == 0
     prove missing.count_between(gap, end) == end - gap
   }
+}
+
+proof fn waiting_gaps_follow(missing: BlockSet, recorder: Recorder) {
+  spec waiting = waiting_gaps(missing, recorder)
+  spec from = end_of(urgent_gaps(missing, recorder), from: 0)
+  claim Ground { missing, recorder }.has_gaps(waiting, from) and are_after(waiting, from)
 }
 
 proof fn same_urgent_gaps(a: BlockSet, b: BlockSet, recorder: Recorder) {

@@ -155,6 +155,29 @@ proof fn account_reads_back(account: Account, block: Int) {
   lists_each_once("overwritten", account.overwritten.spans, "", block)
 }
 
+proof fn messages_are_right(request: Request, recorder: Recorder) {
+  require request.suits(recorder)
+
+  spec messages = bytes_of(request.messages)
+  claim reading.are_fit_to_send(messages, request.limits)
+  claim reading.go_oldest_first(messages, recorder)
+  claim every block: Int {
+    reading.is_sent_by_any(messages, recorder, block) == request.replayed.has(block)
+  }
+
+  prove every at, sent in request.messages {
+    every block: Int {
+      reading.is_sent(messages[at], recorder, block) == sent.replay.blocks.has(block)
+    }
+  }
+}
+
+proof fn account_has_no_message(account: Account, before: [Line]) {
+  claim reading.messages_in(before + account.listing()) == reading.messages_in(before)
+
+  prove every line in account.listing() { line.word != "message" }
+}
+
 proof fn report_is_right(request: Request, recorder: Recorder, account: Account, comparison: [u8]) {
   require request.suits(recorder), account == Account.of(request, recorder)
   require request.ledger.missing.is_below(recorder.next_block)
@@ -168,6 +191,8 @@ proof fn report_is_right(request: Request, recorder: Recorder, account: Account,
   )
 
   messages_read_back(request.messages, recorder)
+  messages_are_right(request, recorder)
+  account_has_no_message(account, messages_listing(request.messages, recorder))
   text_reads_back(lines, comparison)
   prove range_list(0, Int.max_value())
       .count(block => reading.is_sent_by_any(bytes_of(request.messages), recorder, block))
