@@ -184,8 +184,6 @@ pub proof fn more_messages_cost_nothing(missing: BlockSet, recorder: Recorder, l
     (at_risk_in(ours, missing, recorder), missing_in(ours, missing))
       >= (at_risk_in(theirs, missing, recorder), missing_in(theirs, missing))
   }
-
-  prove limits.with_one_message() == Limits { ..limits, messages: 1 }.with_one_message()
 }
 
 fn urgent_gaps(missing: BlockSet, recorder: Recorder) -> List<Gap> {
@@ -628,10 +626,6 @@ fn Draft.with_later_ranges(self, gaps: [Gap], limits: Limits, from: ProofOnly<In
   var draft = @closed()
   for gap in gaps {
     invariant not draft.is_open and draft.fits(limits, end)
-    invariant if every other in gaps { not other.is_at_risk } {
-      draft.requested.at_risk == @requested.at_risk
-    }
-
     invariant every ground: Ground {
       if @is_true(ground, limits) and ground.has_gaps(gaps, from) { draft.is_true(ground, limits) }
     }

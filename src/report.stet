@@ -45,11 +45,7 @@ fn all_message_lines(messages: [Message], recorder: Recorder) -> Text {
   claim result == text_of(messages_listing(messages, recorder))
 
   var text = ""
-  for at, sent in messages {
-    invariant text == text_of(messages_listing(messages[..at], recorder))
-
-    text.add(message_lines(sent, recorder))
-  }
+  for sent in messages { text.add(message_lines(sent, recorder)) }
 
   text
 }

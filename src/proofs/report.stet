@@ -174,8 +174,6 @@ proof fn messages_are_right(request: Request, recorder: Recorder) {
 
 proof fn account_has_no_message(account: Account, before: [Line]) {
   claim reading.messages_in(before + account.listing()) == reading.messages_in(before)
-
-  prove every line in account.listing() { line.word != "message" }
 }
 
 proof fn report_is_right(request: Request, recorder: Recorder, account: Account, comparison: [u8]) {
@@ -194,9 +192,6 @@ proof fn report_is_right(request: Request, recorder: Recorder, account: Account,
   messages_are_right(request, recorder)
   account_has_no_message(account, messages_listing(request.messages, recorder))
   text_reads_back(lines, comparison)
-  prove range_list(0, Int.max_value())
-      .count(block => reading.is_sent_by_any(bytes_of(request.messages), recorder, block))
-    == request.replayed.count_between(0, Int.max_value())
   prove every block: Int {
     reading.fates(lines, block)
       == reading.true_fates(bytes_of(request.messages), request.ledger.missing, recorder, block)

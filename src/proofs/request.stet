@@ -60,10 +60,7 @@ proof fn batches_follow_plan(batches: [List<Entry>], planned: [Entry], missing: 
 
   if batches.last() is some(last) {
     earlier = batches[..batches.size - 1]
-    theirs = earlier.flat_map(batch => batch)
-    prove planned == theirs + last
-    prove are_before(theirs, last)
-    batches_follow_plan(earlier, theirs, missing)
+    batches_follow_plan(earlier, earlier.flat_map(batch => batch), missing)
   }
 }
 
