@@ -1,7 +1,10 @@
 # Notes
 
 ## Open questions
-None.
+- **May the output for one message change, to use the last of the capacity?** A repeated search can
+  stop at a hole that it lacks the capacity to bridge, and defer up to `--bridge` blocks that a range
+  could take. With several messages that range is added. With one it isn't, since that output has to
+  stay as it was. No pass with one message has been found that this affects.
 
 ## Rules that must always hold
 A *request* is all the messages of one pass.
@@ -43,7 +46,7 @@ A *request* is all the messages of one pass.
   only the gaps at risk count toward that.
 - Above that, a nearly best plan is enough. The search may miss the best, even by some at-risk
   blocks, but never does worse than the best that resends nothing, or leaves room for a range that it
-  defers.
+  defers. It may resend good blocks that a message it leaves unused would have made needless.
 - A real pass has up to 5,000 gaps, and its request is needed within a minute, even with eight
   messages of 255 bytes. There's no limit on gaps, and larger passes may be slow.
 - The old encoder knows nothing of age. It takes gaps from the lowest slot up, and is given only the

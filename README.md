@@ -1,9 +1,9 @@
 # replay
 
 Writes the request that asks a weather satellite to resend missing blocks from its circular
-recorder. It mixes ranges and bitmaps, puts first the blocks that will be overwritten before the next
-pass, and resends a few good blocks when that makes room for more missing ones. It also runs the
-older, ranges-only C encoder, and compares the two through the old C decoder.
+recorder, in one message or several. It mixes ranges and bitmaps, puts first the blocks that will be
+overwritten before the next pass, and resends a few good blocks when that makes room for more missing
+ones. It also runs the older, ranges-only C encoder, and compares the two through the old C decoder.
 
 ## Running it
 
@@ -38,19 +38,24 @@ prints
 | `--slots` | How many blocks the recorder holds |
 | `--next-block` | The first block that isn't yet recorded when the replay ends |
 | `--incoming` | How many more will be recorded before the next pass. The blocks that they overwrite are *at risk* |
-| `--message-bytes` | The longest request that can be sent, from 2 to 255 |
-| `--capacity` | The most blocks that this pass can replay, good ones included |
+| `--message-bytes` | The longest message that can be sent, from 2 to 255 |
+| `--messages` | The most messages that this pass can send, from 1 to 8, and 1 by default |
+| `--capacity` | The most blocks that this pass can replay, for all its messages, good ones included |
 | `--bridge` | The most good blocks in a row to resend, 16 by default |
 
-The message is in hex, and legacy/replay.h gives its format. A deferred gap that won't last until the
-next pass is marked `# at risk`. Piping the output through `sed -n 's/^deferred //p'` gives the gaps
-for that pass.
+A message is in hex, and legacy/replay.h gives its format. Each is followed by its own `range` and
+`bitmap` lines. Send them in the order printed, which is oldest first, so that an uplink that fails
+early costs only the newest blocks. The other lines and the comparison cover the whole pass, and the
+old encoder gets as many messages.
+
+A deferred gap that won't last until the next pass is marked `# at risk`. Piping the output through
+`sed -n 's/^deferred //p'` gives the gaps for that pass.
 
 It exits with 1 for a bad line, 2 for a bad option or an unreadable file, 3 if output was lost, and 4
-if the old decoder misreads a request. Deferring blocks isn't an error.
+if the old decoder misreads any message, and then none is printed. Deferring blocks isn't an error.
 
-With the largest message, 10,000 gaps take up to about 10 seconds, and 100,000 about 100. A search
-that leaves room in the message is repeated once, which can double that.
+A real pass has up to 5,000 gaps. With messages of 255 bytes, the slowest such passes that were tried
+took about 13 seconds for one message, and 30 for eight. Larger passes take longer in proportion.
 
 ## How sure it is
 
@@ -58,32 +63,37 @@ that leaves room in the message is repeated once, which can double that.
 format in src/message.stet, and not by the C code. What the output says is judged by src/reading.stet,
 which reads its text as far as the blank line.
 - Every missing block is on exactly one `requested`, `deferred` or `overwritten` line. It's requested
-  exactly when the printed message asks for it, and overwritten exactly when a newer block has taken
+  exactly when a printed message asks for it, and overwritten exactly when a newer block has taken
   its slot. A deferred block is marked `# at risk` exactly when it won't last until the next pass.
-  The `resent` lines have just the good blocks that the message asks for.
-- The printed message fits `--message-bytes`, and asks for at most `--capacity` of the recorder's
-  blocks, good ones included.
+  The `resent` lines have just the good blocks that the messages ask for.
+- At most `--messages` are printed. Each fits `--message-bytes`, and only one that's alone can be a
+  bare header. Together they ask for at most `--capacity` of the recorder's blocks, good ones
+  included.
+- Every block that a message asks for is older than every block of the next, so none is in two.
 - Of the blocks that the recorder holds, a message asks for exactly those that the planner chose,
   even across the recorder's end. Its entries cover only blocks that are held, and don't overlap.
 - No range is planned with more than `--bridge` good blocks in a row.
 - Once its options are accepted, the command only exits with 0 if it has printed all of this.
-- Planning and encoding always finish with a message, and can't panic. That leaves out running out of
+- Planning and encoding always finish with a request, and can't panic. That leaves out running out of
   memory or stack. A search keeps to a fixed effort or the fewest bands, and is repeated at most
   once, but how long that takes is only measured.
 - Adding or removing blocks that can wait never changes how many at-risk blocks are requested.
+- A plan requests at least as many at-risk blocks as it would with one message, and if they tie on
+  those, at least as many missing blocks in all.
 
 **Checked on every run,** and it's proved that no request can be made without this check:
-- The old decoder reads exactly the intended blocks from the message, each once. It's also proved
-  that the check passes whenever the decoder's reading agrees with the format's description.
+- The old decoder reads exactly the intended blocks from each message alone, each once. It's also
+  proved that the check passes whenever the decoder's reading agrees with the format's description.
 
 **Only tested**
 - That the plan is a good one, since the proofs would also allow one that requested nothing. On
   passes of up to ten gaps, the planner is compared with trying every plan, by the whole ranking in
   NOTES.md. On larger ones, it does at least as well as resending nothing, defers nothing while
   there's room for another range, and spends no entry on blocks that can wait while one at risk is
-  deferred. On 24 passes of 1,000 gaps, it comes within 2% of the best plan that has only ranges.
-- The new encoder saves at least as many at-risk blocks as the old, and if they tie on those, at least
-  as many in all.
+  deferred, except to keep the messages in order. On 24 passes of 1,000 gaps, it comes within 2% of
+  the best plan that has only ranges, and on 16 with eight short messages, within 5%.
+- The new encoder saves at least as many at-risk blocks as the old does with as many messages, and if
+  they tie on those, at least as many in all.
 - The `range` and `bitmap` lines, and the comparison's figures. On generated passes, the whole output
   is compared with a model that works block by block.
 - The C code, reading the options and gaps, the exit codes, and that nothing outside planning and
