@@ -103,6 +103,16 @@ test "a bitmap starts a new message if splitting it would take more bytes" {
     == [(:range, 1200, 1270), (:bitmap, 1400, 1464)]
 }
 
+test "room that a block at risk can't use in order goes to as many newer blocks as it can" {
+  // Each burst fills a message, which leaves out block 1,150. Those from 1,700 on can wait.
+  bursts = [1000, 1200, 1400].flat_map(first => numbers(0, 38).map(at => first + 3 * at))
+  missing = set_of(bursts + [1150, 1800, 1950] + numbers(1550, 1620) + numbers(1621, 1700))
+  recorder = Recorder { slots: 1000, next_block: 2000, incoming: 700 }
+  limits = Limits { messages: 4, message_bytes: 23, capacity: 500, bridge: 1 }
+  expect plan(missing, recorder, limits).map(entry => Int(entry.span.first))
+    == [1000, 1200, 1400, 1550, 1800, 1950]
+}
+
 // These compare the search with trying every plan.
 
 type Length = Int where 1 <= it <= 12
