@@ -1,10 +1,14 @@
 # Notes
 
 ## Open questions
-- **May the output for one message change, to use the last of the capacity?** A repeated search can
-  stop at a hole that it lacks the capacity to bridge, and defer up to `--bridge` blocks that a range
-  could take. With several messages that range is added. With one it isn't, since that output has to
-  stay as it was. No pass with one message has been found that this affects.
+- **Should `--defer-over` leave blocks that are at risk?** Its ticket leaves every long gap for a
+  later pass, but a block at risk has no later pass, and leaving it would break rule 5. So those
+  blocks are planned as usual, by both encoders, and only the rest of a long gap is left. An outage
+  that's at risk can therefore still swallow a pass.
+- **May a range bridge the short end of a long gap?** When most of a long gap is at risk, what's left
+  can be shorter than `--bridge`. If it weren't in the list, a range could take it for good blocks
+  and resend it, which would break rule 9. So no range crosses it. Only there can the messages differ
+  from those for a list without what's left.
 
 ## Rules that must always hold
 A *request* is all the messages of one pass.
@@ -25,6 +29,7 @@ A *request* is all the messages of one pass.
 8. Every block of a message is older than every block of the next. This outranks the rules on spare
    room and on entries for blocks that can wait: room that a deferred block could only use by
    breaking the order may stay empty, or go to newer blocks.
+9. What's left for a later pass takes none of this pass's capacity.
 
 ## Other rules
 - The format is the one in legacy/replay.h, which limits a message to 255 bytes and a recorder to
@@ -32,6 +37,13 @@ A *request* is all the messages of one pass.
 - A block is *at risk* if the recorder will overwrite it before the next pass.
 - The recorder keeps writing during the replay, so `--next-block` is its position when the replay
   ends. A block that's overwritten by then isn't requested, even if it might have been sent in time.
+- With `--defer-over N`, the blocks that can wait in a gap of more than N blocks are *left for a later
+  pass*, even if there's room for them. They go on an ordinary `deferred` line. N is a whole number,
+  and at least `--bridge`. Without the option, no gap is too long.
+- That gap is a run of missing blocks that are still held, at risk or not, once overlapping and
+  neighboring lines are joined. One good block ends it, and the recorder's end doesn't.
+- The messages are those for a list without what's left, so far as rule 9 allows, and the rules below
+  on plans are about that list. So a bitmap may span what's left, with those bits clear.
 - No entry runs from the newest block on to the oldest, though their slots are neighbors.
 - No message is empty, except that with nothing to request there's one bare header.
 - Plans are ranked by at-risk blocks requested, missing blocks requested, the fewest good blocks
@@ -46,15 +58,17 @@ A *request* is all the messages of one pass.
   only the gaps at risk count toward that.
 - Above that, a nearly best plan is enough. The search may miss the best, even by some at-risk
   blocks, but never does worse than the best that resends nothing, or leaves room for a range that it
-  defers. It may resend good blocks that a message it leaves unused would have made needless.
+  defers, with one message or several. It may resend good blocks that a message it leaves unused
+  would have made needless.
 - A real pass has up to 5,000 gaps, and its request is needed within a minute, even with eight
   messages of 255 bytes. There's no limit on gaps, and larger passes may be slow.
 - The old encoder knows nothing of age. It takes gaps from the lowest slot up, and is given only the
-  blocks that are still held. It gets as many messages, each time with the gaps that it hasn't
-  requested and the capacity that's left.
+  blocks that are still held and aren't left for a later pass. It gets as many messages, each time
+  with the gaps that it hasn't requested and the capacity that's left.
 - Each row of the comparison covers the whole pass. `bytes` adds up the messages that request
   something, headers included, or is 2 if none does.
-- Coverage is a share of the missing blocks that are still held, and is rounded down.
+- Coverage is a share of the missing blocks that are still held, including those left for a later
+  pass, and is rounded down.
 - Gaps may be in any order, and may overlap or repeat. Blank lines, and anything after `#`, are
   ignored. A gap that reaches `--next-block` is refused, as is a CR in the middle of a line, and no
   request is printed.
