@@ -355,12 +355,10 @@ fn Search.take_in(
   @go_through(gaps, limits, bands, beyond, quotas: guide.resent_up_to_each(gaps))
   @consider([guide], limits)
 
-  // That search stops at a hole that it lacks the capacity to bridge, even with messages to spare.
-  if limits.messages > 1 {
-    filled = @best.with_later_ranges(gaps, limits, from: start.reached)
-    @consider([filled], limits)
-    @drafts.push(filled)
-  }
+  // That search stops at a hole that it lacks the capacity to bridge, even with space to spare.
+  filled = @best.with_later_ranges(gaps, limits, from: start.reached)
+  @consider([filled], limits)
+  @drafts.push(filled)
 }
 
 fn Search.consider(edit self, drafts: [Draft], limits: Limits) {

@@ -523,16 +523,21 @@ test "a burst that's too costly to bridge doesn't hide a cheap one" {
   expect requested_of(gaps, incoming: each(9_000_000, 0), limits) >= 1_010_000
 }
 
-test "capacity that's too little to bridge the next hole still goes to another range" {
-  holes = [102, 1, 3, 4, 9, 11, 10, 8, 6, 4, 9, 1, 10, 8, 10, 11, 8, 6, 8, 8, 2]
-  sizes = [12, 9, 6, 4, 1, 4, 2, 4, 5, 11, 7, 12, 9, 9, 9, 6, 2, 12, 8, 6, 10]
-  var gaps: List<Span> = [Span { first: 0, end: 1_000_000 }]
+// An outage from block 0, and then a gap of each size, after a hole of each size.
+fn after_an_outage(outage: Size, holes: [Int], sizes: [Int]) -> BlockSet {
+  var gaps: List<Span> = [Span { first: 0, end: outage }]
   for at, hole in holes {
     first = gaps[at].end + hole
     gaps.push(Span { first, end: first + sizes[at] })
   }
 
-  missing = BlockSet.of(gaps)
+  BlockSet.of(gaps)
+}
+
+test "capacity that's too little to bridge the next hole still goes to another range" {
+  holes = [102, 1, 3, 4, 9, 11, 10, 8, 6, 4, 9, 1, 10, 8, 10, 11, 8, 6, 8, 8, 2]
+  sizes = [12, 9, 6, 4, 1, 4, 2, 4, 5, 11, 7, 12, 9, 9, 9, 6, 2, 12, 8, 6, 10]
+  missing = after_an_outage(1_000_000, holes, sizes)
   recorder = Recorder { slots: 9_000_000, next_block: 9_000_000, incoming: 9_000_000 }
   limits = Limits { messages: 2, message_bytes: 28, capacity: 1_000_223, bridge: 16 }
   replayed = plan(missing, recorder, limits).sum(entry => {
@@ -541,6 +546,20 @@ test "capacity that's too little to bridge the next hole still goes to another r
   })
 
   expect replayed == limits.capacity
+}
+
+test "one message gets that range too" {
+  holes = [519, 5, 16, 12, 10, 14, 15, 7, 8, 14, 4, 11, 13, 13, 12, 16, 13, 13, 11, 2, 16, 3, 6, 12]
+  sizes = [2, 1, 2, 4, 10, 1, 3, 7, 2, 4, 7, 3, 4, 8, 3, 3, 10, 2, 1, 10, 6, 1, 2, 3]
+  recorder = Recorder { slots: 9_000_000, next_block: 9_000_000, incoming: each(9_000_000, 0) }
+  limits = Limits { message_bytes: 40, capacity: 8_000_270, bridge: 16 }
+  entries = plan(after_an_outage(8_000_000, holes, sizes), recorder, limits)
+  expect entries.map(entry => (entry.kind, Int(entry.span.first), Int(entry.span.end))) == [
+    (:range, 0, 8_000_000),
+    (:bitmap, 8_000_519, 8_000_596),
+    (:range, 8_000_611, 8_000_849),
+    (:range, 8_000_861, 8_000_864),  // The repeated search stops before this one.
+  ]
 }
 
 // The most missing blocks that ranges alone can request. Its tables have the most for each count of
