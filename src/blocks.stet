@@ -86,6 +86,12 @@ pub fn BlockSet.contains(self, block: Int) -> Bool {
   at < @spans.size and @spans[at].first <= block
 }
 
+// Returns the end of the last span that starts before a block, or 0 if none does.
+pub fn BlockSet.end_before(self, block: Int) -> Block {
+  count = @spans.partition_point(span => span.first < block)
+  if count == 0 { 0 } else { @spans[count - 1].end }
+}
+
 pub fn BlockSet.intersection(self, other: BlockSet) -> BlockSet {
   claim every block: Int { result.has(block) == (@has(block) and other.has(block)) }
 

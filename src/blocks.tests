@@ -17,6 +17,11 @@ test "the first and the last block can be kept or removed" {
   expect ends.without(BlockSet.between(5, 5)) == ends
 }
 
+test "the span before a block is the nearest one, if there is any" {
+  set = BlockSet.of([span(3, 5), span(9, 12)])
+  expect [2, 5, 8, 20].map(block => set.end_before(block)) == [0, 5, 5, 12]
+}
+
 test "sets agree with plain lists" (left: List<Small>, right: List<Small>) {
   a = set_of(left.map(block => Int(block)))
   b = set_of(right.map(block => Int(block)))

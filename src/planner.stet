@@ -16,6 +16,7 @@ part proofs/planner
 
 import ./blocks { BlockSet, Span }
 import ./legacy { MessageSize, header_bytes, max_message_bytes, max_slots }
+import ./long_gaps
 import ./message { Entry, Kind, entry_bytes }
 import ./pricing
 import ./recorder { Recorder }
@@ -38,8 +39,9 @@ pub type MessageCount = Int where 1 <= it <= max_messages
 pub data Limits {
   messages: MessageCount = 1,
   message_bytes: MessageSize,
-  capacity: Size,    // the most blocks that the pass can replay
-  bridge: Size = 0,  // the most good blocks in a row that a range may resend
+  capacity: Size,           // the most blocks that the pass can replay
+  bridge: Size = 0,         // the most good blocks in a row that a range may resend
+  defer_over: Int? = none,  // the longest gap that isn't left for a later pass
 }
 
 fn Limits.with_one_message(self) -> Limits { Limits { ..self, messages: 1 } }
@@ -67,7 +69,11 @@ data Draft {
 }
 
 // A run of missing blocks that's only partly at risk counts as two gaps, with no hole between them.
-data Gap { span: Span, is_at_risk: Bool }
+data Gap {
+  span: Span,
+  is_at_risk: Bool,
+  fence: Int = 0,  // a range from before here would cross blocks that are left for a later pass
+}
 
 fn Gap.at_risk(self) -> Int {
   if @is_at_risk { @span.size() } else { 0 }
@@ -130,10 +136,11 @@ pub fn plan(
 
   // It saves at least as much as the search with one message.
   claim {
+    later = long_gaps.left(missing, recorder, limits.defer_over)
     single = Search.of_urgent(urgent_gaps(missing, recorder), limits.with_one_message(), effort)
       .finish(
         urgent_gaps(missing, recorder),
-        waiting_gaps(missing, recorder),
+        waiting_gaps(missing.without(later), recorder, later),
         limits.with_one_message(),
         effort,
       )
@@ -141,10 +148,11 @@ pub fn plan(
     if limits.messages == 1 { saved == single.saved() } else { saved >= single.saved() }
   }
 
+  left = long_gaps.left(missing, recorder, limits.defer_over)
   urgent = urgent_gaps(missing, recorder)
-  waiting = waiting_gaps(missing, recorder)
+  waiting = waiting_gaps(missing.without(left), recorder, left)
   spec ground = Ground { missing, recorder }
-  proof waiting_gaps_follow(missing, recorder)
+  proof waiting_gaps_follow(missing, recorder, left)
 
   Searches { single, several } = Searches.of_urgent(urgent, limits, effort)
   var best = single.finish(urgent, waiting, limits.with_one_message(), effort)
@@ -196,13 +204,13 @@ fn urgent_gaps(missing: BlockSet, recorder: Recorder) -> List<Gap> {
   missing.intersection(recorder.at_risk()).spans.map(span => Gap { span, is_at_risk: true })
 }
 
-fn waiting_gaps(missing: BlockSet, recorder: Recorder) -> List<Gap> {
+fn waiting_gaps(missing: BlockSet, recorder: Recorder, left: BlockSet) -> List<Gap> {
   claim Ground { missing, recorder }.has_gaps(result, from: recorder.first_safe())
   claim every gap in result { not gap.is_at_risk }
 
   waiting = missing.intersection(recorder.safe())
   prove every span in waiting.spans { waiting.has(span.first) and waiting.has(span.end - 1) }
-  waiting.spans.map(span => Gap { span, is_at_risk: false })
+  waiting.spans.map(span => Gap { span, is_at_risk: false, fence: left.end_before(span.first) })
 }
 
 // Bands this wide keep a search of this many gaps within the effort, or else are the fewest.
@@ -685,6 +693,8 @@ fn Draft.with_gap(self, gap: Gap, kind: Kind, limits: Limits) -> Draft? {
 
   if count <= 0 or bits > 8 * limits.message_bytes { return none }
   span = Span { first: open?.span.first else gap.span.first, end: gap.span.first + count }
+  if kind is :range and span.first < gap.fence { return none }
+
   proof stretching_counts(span, gap.span.first - hole, gap)
   Draft {
     last: Entry { kind, span },

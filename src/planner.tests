@@ -113,6 +113,20 @@ test "room that a block at risk can't use in order goes to as many newer blocks 
     == [1000, 1200, 1400, 1550, 1800, 1950]
 }
 
+test "a long gap's blocks at risk still come first, and the rest of it is left" {
+  limits = Limits { message_bytes: 16, capacity: 85, defer_over: 50 }
+  expect planned([(1020, each(1100, 1101, 1400)), (1500, 1510)], limits)
+    == [(:range, 1020, 1100), (:range, 1500, 1505)]
+}
+
+test "a range doesn't bridge the short end of a long gap, though a bitmap may span it" {
+  gaps = [(1080, 1103), (1104, 1110)]
+  limits = Limits { message_bytes: 9, capacity: 500, bridge: 16, defer_over: 16 }
+  expect planned(gaps, limits) == [(:range, 1080, 1100)]
+  expect planned(gaps, Limits { ..limits, message_bytes: 13, capacity: 26 })
+    == [(:bitmap, 1080, 1110)]
+}
+
 // These compare the search with trying every plan.
 
 type Length = Int where 1 <= it <= 12
@@ -136,7 +150,8 @@ data Case {
 }
 
 // A case spelled out block by block, which shares no code with the planner or the recorder.
-data Model { recoverable: Set<Int>, at_risk: Set<Int>, limits: Limits }
+// Blocks that are left for a later pass aren't recoverable in this one.
+data Model { recoverable: Set<Int>, at_risk: Set<Int>, left: Set<Int> = Set(), limits: Limits }
 
 // The order in NOTES.md: blocks at risk, missing blocks, the fewest resent, the fewest messages,
 // the oldest ending and the fewest bytes.
@@ -161,7 +176,11 @@ fn Model.of(missing: [Int], recorder: Recorder, limits: Limits) -> Model {
   Recorder { slots, next_block, incoming } = recorder
   recoverable = missing.filter(block => block + slots >= next_block)
   at_risk = recoverable.filter(block => block + slots < next_block + incoming)
-  Model { recoverable: Set.of(recoverable), at_risk: Set.of(at_risk), limits }
+  whole = Model { recoverable: Set.of(recoverable), at_risk: Set.of(at_risk), limits }
+  longest = limits.defer_over else return whole
+  too_long = whole.gaps().filter(gap => gap.end - gap.first > longest)
+  left = Set.of(too_long.flat_map(gap => numbers(gap.first, gap.end))).difference(whole.at_risk)
+  Model { ..whole, recoverable: whole.recoverable.difference(left), left }
 }
 
 fn Model.gaps(self) -> List<Span> {
@@ -192,7 +211,7 @@ fn Model.rank(self, entries: [Entry]) -> Rank? {
       } else if entry.kind is :range {
         resent += 1
         good_in_a_row += 1
-        if good_in_a_row > @limits.bridge { return none }
+        if good_in_a_row > @limits.bridge or @left.has(block) { return none }
       }
     }
   }
@@ -259,12 +278,18 @@ fn Model.best_rank(self) -> Rank {
 }
 
 // Returns the rank of the plan that's found, and the best of any plan that bridges up to `bridge`.
-fn Case.found_and_best(self, effort: Effort, bridge: Size) -> (Rank, Rank) {
+fn Case.found_and_best(
+  self,
+  effort: Effort,
+  bridge: Size,
+  defer_over: Int? = none,
+) -> (Rank, Rank) {
   limits = Limits {
     messages: @messages,
     message_bytes: @message_bytes,
     capacity: @capacity,
     bridge: @bridge,
+    defer_over,
   }
 
   model = Model.of(@missing(), @recorder(), limits)
@@ -323,6 +348,22 @@ test "they also hold when those gaps need several short messages" (seed: u64) {
   expect found == best
 
   (hasty, unbridged) = case.found_and_best(effort: 0, bridge: 0)
+  expect hasty >= unbridged
+}
+
+test "and they hold when long gaps are left, even one that's partly at risk" (seed: u64) {
+  var rng = random.new(seed)
+  var case = Case { ..crowded_case(edit rng), messages: 1 + rng.below(2), bridge: rng.below(9) }
+  case.layout = case.layout.map(((distance, length)) => (1 + distance % 6, length))
+  case.message_bytes = 9 + rng.below(10)
+  first_safe = rng.choice(case.missing()) else never
+  case.incoming = (first_safe - case.oldest).clamp(0, 150)
+  defer_over = case.bridge + rng.below(2)
+
+  (found, best) = case.found_and_best(effort: default_effort, bridge: case.bridge, defer_over)
+  expect found == best
+
+  (hasty, unbridged) = case.found_and_best(effort: 0, bridge: 0, defer_over)
   expect hasty >= unbridged
 }
 
@@ -495,6 +536,23 @@ test "with several messages, wide bands still do as well as resending nothing" (
   pass = pass_with_messages(seed)
   unbridged = Pass { ..pass, limits: Limits { ..pass.limits, bridge: 0 } }
   expect pass.saved(pass.limits.messages) >= unbridged.saved(pass.limits.messages)
+}
+
+test "a large pass is planned as if what's left weren't missing, unless that would replay it" (
+  seed: u64,
+) {
+  pass = pass_with_messages(seed)
+  limits = Limits { ..pass.limits, defer_over: 16 + Int(seed % 16) }
+  model = Model.of(pass.missing, pass.recorder, limits)
+  entries = plan(set_of(pass.missing), pass.recorder, limits, effort: 0)
+  expect model.rank(entries)?.0 == pass.saved(limits.messages).0
+
+  gaps = model.gaps()
+  could_bridge = numbers(1, max(gaps.size, 1)).any(at => {
+    model.left.has(gaps[at - 1].end) and gaps[at].first - gaps[at - 1].end <= limits.bridge
+  })
+
+  expect could_bridge or entries == plan(BlockSet.of(gaps), pass.recorder, pass.limits, effort: 0)
 }
 
 // These are about how much a large pass loses by its bands. They count by gaps, to afford millions

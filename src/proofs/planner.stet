@@ -165,8 +165,8 @@ proof fn hole_adds_nothing(missing: BlockSet, first: Int, hole: Int, gap: Int, e
   }
 }
 
-proof fn waiting_gaps_follow(missing: BlockSet, recorder: Recorder) {
-  spec waiting = waiting_gaps(missing, recorder)
+proof fn waiting_gaps_follow(missing: BlockSet, recorder: Recorder, left: BlockSet) {
+  spec waiting = waiting_gaps(missing, recorder, left)
   spec from = end_of(urgent_gaps(missing, recorder), from: 0)
   claim Ground { missing, recorder }.has_gaps(waiting, from) and are_after(waiting, from)
 }
