@@ -3,6 +3,7 @@
 import ./blocks { BlockSet }
 import ./ledger { Ledger }
 import ./legacy { Legacy, Run, header_bytes }
+import ./long_gaps
 import ./planner { Limits }
 import ./recorder { Recorder }
 import ./replay { Misread, Replay }
@@ -32,11 +33,12 @@ pub fn Coverage.of(messages: [List<u8>], missing: BlockSet, recorder: Recorder) 
   }
 }
 
-// The old encoder knows only slots, so it isn't told of blocks that are already overwritten. It
-// writes one message at a time, from the gaps and the capacity that are left.
+// The old encoder knows only slots, so it isn't told of blocks that are already overwritten, or
+// left for a later pass. It writes one message at a time, from the gaps and capacity that remain.
 pub fn Coverage.of_old_encoder(missing: BlockSet, recorder: Recorder, limits: Limits) -> Coverage {
   var messages = List<List<u8>>()
-  var wanted = missing.intersection(recorder.held()), capacity = limits.capacity
+  var wanted = long_gaps.wanted(missing, recorder, limits.defer_over).intersection(recorder.held())
+  var capacity = limits.capacity
   for _ in 0..limits.messages {
     gaps = wanted.spans.map(gap => Run { slot: recorder.slot_of(gap.first), count: gap.size() })
     message = Legacy.encode(gaps, limits.message_bytes, capacity)

@@ -32,6 +32,20 @@ test "the old encoder's later messages get what's left, and those that are empty
   expect Coverage.of_old_encoder(missing, recorder, Limits { ..limits, capacity: 0 }).bytes == 2
 }
 
+test "the old encoder leaves the same blocks of a long gap, and they count against its coverage" {
+  missing = set_of(numbers(1590, 1650) + numbers(1700, 1705) + numbers(2010, 2070))
+  recorder = Recorder { slots: 1000, next_block: 2500, incoming: 100 }
+  limits = Limits { message_bytes: 255, capacity: 500, defer_over: 50 }
+  expect Coverage.of_old_encoder(missing, recorder, limits) == Coverage {
+    bytes: 16,
+    resent: 0,
+    requested: 15,
+    deferred: 110,
+    at_risk_requested: 10,
+    at_risk_deferred: 0,
+  }
+}
+
 // A pass with up to a few hundred gaps, on a recorder that may be new or may have wrapped.
 data Pass { recorder: Recorder, limits: Limits, missing: List<Int> }
 
@@ -58,8 +72,13 @@ fn random_pass(seed: u64) -> Pass {
   Pass { recorder, limits, missing }
 }
 
+fn Pass.leaving_long_gaps(self) -> Pass {
+  Pass { ..self, limits: Limits { ..@limits, defer_over: @limits.bridge } }
+}
+
 test "the new encoder never does worse than the old" (seed: u64) {
-  Pass { recorder, limits, missing } = random_pass(seed)
+  pass = random_pass(seed)
+  Pass { recorder, limits, missing } = each(pass, pass.leaving_long_gaps())
   set = set_of(missing)
   messages = Request.write(set, recorder, limits).messages.map(message => message.bytes)
   ours = Coverage.of(messages, set, recorder)
@@ -68,7 +87,8 @@ test "the new encoder never does worse than the old" (seed: u64) {
 }
 
 test "a request's account matches what a satellite would send, block by block" (seed: u64) {
-  Pass { recorder, limits, missing } = random_pass(seed)
+  pass = random_pass(seed)
+  Pass { recorder, limits, missing } = each(pass, pass.leaving_long_gaps())
   request = Request.write(set_of(missing), recorder, limits)
 
   var in_slot = Map<Int, Int>()

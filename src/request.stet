@@ -4,6 +4,7 @@ part proofs/request
 
 import ./blocks { BlockSet, Span, covers }
 import ./ledger { Ledger }
+import ./long_gaps
 import ./message { Entry }
 import ./planner { Limits }
 import ./recorder { Recorder }
@@ -144,6 +145,7 @@ fn propose(missing: BlockSet, recorder: Recorder, limits: Limits) -> List<Propos
   }
 
   planned = planner.plan(missing, recorder, limits)
+  wanted = long_gaps.wanted(missing, recorder, limits.defer_over)
   batches = message.pack(planned, limits.message_bytes)
   proof batches_follow_plan(batches, planned, missing)
   var proposals = List<Proposal>()
@@ -155,7 +157,7 @@ fn propose(missing: BlockSet, recorder: Recorder, limits: Limits) -> List<Propos
     invariant proposals.sum(proposal => proposal.load())
       <= batches[..at].sum(batch => message.load_of(batch, missing))
 
-    proposals.push(Proposal.of(entries, missing, recorder))
+    proposals.push(Proposal.of(entries, wanted, recorder))
   }
 
   proposals
