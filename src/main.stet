@@ -1,5 +1,5 @@
 // replay --slots N --next-block N --incoming N --message-bytes N --capacity N [--bridge N]
-//   [--messages N] [GAPS]
+//   [--messages N] [--defer-over N] [GAPS]
 //
 // Reads the missing blocks, and prints a replay request, what becomes of each block, and how the
 // old encoder would have done.
@@ -27,7 +27,8 @@ data Options {
   capacity: Size,              // the most blocks that this pass can replay
   bridge: Size = 16,           // the most good blocks in a row to resend to save space
   messages: MessageCount = 1,  // the most messages that this pass can send
-}
+  defer_over: Int?,            // leave any longer gap for a later pass, except its blocks at risk
+} where (defer_over else bridge) >= bridge, "--defer-over has to be at least --bridge"
 
 Options is cli.Cli { gaps as "GAPS" }
 
@@ -84,7 +85,7 @@ fn answer(options: Options) -> Text {
   Options { slots, next_block, incoming, message_bytes, capacity, bridge, messages, .. } = options
   recorder = Recorder { slots, next_block, incoming }
   missing = read_missing(options.gaps, next_block)
-  limits = Limits { messages, message_bytes, capacity, bridge }
+  limits = Limits { messages, message_bytes, capacity, bridge, defer_over: options.defer_over }
   request = Request.write(missing, recorder, limits)
   comparison = report.comparison(
     new_encoder: Coverage.of(request.messages.map(sent => sent.bytes), missing, recorder),

@@ -356,6 +356,191 @@ test "if the old decoder misreads the last message, none is printed" with scenar
   })
 }
 
+test "a long gap is deferred, and the short ones get the capacity" with scenarios {
+  expected = """
+    message 5217010001f400000a0100000000000a010000c8000014
+    range 1500-1509 # slots 500 to 509
+    range 2000-2009 # slots 0 to 9
+    range 2200-2219 # slots 200 to 219
+    requested 1500-1509
+    requested 2000-2009
+    requested 2200-2219
+    deferred 1700-1899
+
+    encoder  bytes  resent  requested  coverage  at risk  coverage
+    new         23       0     40/240     16.6%    10/10    100.0%
+    old         23       0     40/240     16.6%    10/10    100.0%
+
+    """
+  check_request(
+    "--incoming 100 --message-bytes 23 --capacity 100 --bridge 16 --defer-over 50",
+    "1500-1509\n1700-1899\n2000-2009\n2200-2219\n",
+    expected,
+  )
+}
+
+test "a gap of exactly --defer-over blocks is requested, and a longer one isn't, even with room"
+    with scenarios {
+  expected = """
+    message 5209010002bc000032
+    range 1700-1749 # slots 700 to 749
+    requested 1700-1749
+    deferred 1900-1950
+
+    encoder  bytes  resent  requested  coverage  at risk  coverage
+    new          9       0     50/101     49.5%      0/0         -
+    old          9       0     50/101     49.5%      0/0         -
+
+    """
+  check_request(
+    "--incoming 100 --message-bytes 30 --capacity 500 --bridge 16 --defer-over 50",
+    "1700-1749\n1900-1950\n",
+    expected,
+  )
+}
+
+test "lines that overlap or touch make one long gap, and one good block makes two short ones"
+    with scenarios {
+  expected = """
+    message 52090100006400003d
+    range 2100-2160 # slots 100 to 160
+    requested 2100-2129
+    requested 2131-2160
+    resent 2130
+    deferred 1700-1759
+
+    encoder  bytes  resent  requested  coverage  at risk  coverage
+    new          9       1     60/120     50.0%      0/0         -
+    old          9       0     30/120     25.0%      0/0         -
+
+    """
+  check_request(
+    "--incoming 100 --message-bytes 9 --capacity 500 --bridge 16 --defer-over 50",
+    "1730-1759\n1700-1729\n1710-1715\n2100-2129\n2131-2160\n",
+    expected,
+  )
+}
+
+test "a bitmap spans a long gap with its bits clear" with scenarios {
+  expected = """
+    message 520d020002bc00001ca00000b0
+    bitmap 1700-1727 # slots 700 to 727
+    requested 1700
+    requested 1702
+    requested 1724
+    requested 1726-1727
+    deferred 1705-1721
+
+    encoder  bytes  resent  requested  coverage  at risk  coverage
+    new         13       0       5/22     22.7%      0/0         -
+    old          9       0       1/22      4.5%      0/0         -
+
+    """
+  check_request(
+    "--incoming 100 --message-bytes 13 --capacity 100 --bridge 16 --defer-over 16",
+    "1700\n1702\n1705-1721\n1724\n1726-1727\n",
+    expected,
+  )
+}
+
+test "if only a long gap is held, the request is a bare header" with scenarios {
+  expected = """
+    message 5202
+    deferred 2100-2299
+    overwritten 1490-1499
+
+    encoder  bytes  resent  requested  coverage  at risk  coverage
+    new          2       0      0/200      0.0%      0/0         -
+    old          2       0      0/200      0.0%      0/0         -
+
+    """
+  check_request(
+    "--incoming 100 --message-bytes 20 --capacity 100 --bridge 16 --defer-over 50",
+    "1490-1499\n2100-2299\n",
+    expected,
+  )
+}
+
+test "a gap's length is counted from its oldest block that's still held" with scenarios {
+  expected = """
+    message 5209010001f400001e
+    range 1500-1529 # slots 500 to 529
+    requested 1500-1529
+    deferred 2400-2499
+    overwritten 1400-1499
+
+    encoder  bytes  resent  requested  coverage  at risk  coverage
+    new          9       0     30/130     23.0%      0/0         -
+    old          9       0     30/130     23.0%      0/0         -
+
+    """
+  check_request(
+    "--incoming 0 --message-bytes 20 --capacity 100 --bridge 16 --defer-over 50",
+    "1400-1529\n2400-2499\n",
+    expected,
+  )
+}
+
+test "a long gap across the recorder's end is left out of every message" with scenarios {
+  expected = """
+    message 52090100020800000a
+    range 1520-1529 # slots 520 to 529
+    message 52090100012c000023
+    range 2300-2334 # slots 300 to 334
+    requested 1520-1529
+    requested 2300-2334
+    deferred 1970-2029
+    deferred 2335-2339
+
+    encoder  bytes  resent  requested  coverage  at risk  coverage
+    new         18       0     45/110     40.9%    10/10    100.0%
+    old         18       0     45/110     40.9%     5/10     50.0%
+
+    """
+  check_request(
+    "--incoming 100 --message-bytes 9 --capacity 45 --bridge 16 --messages 2 --defer-over 50",
+    "1520-1529\n1970-2029\n2300-2339\n",
+    expected,
+  )
+}
+
+test "a long gap's blocks at risk are requested by both encoders, and only the rest is left"
+    with scenarios {
+  expected = """
+    message 521001000230000028010002bc00000a
+    range 1560-1599 # slots 560 to 599
+    range 1700-1709 # slots 700 to 709
+    requested 1560-1599
+    requested 1700-1709
+    deferred 1600-1619
+
+    encoder  bytes  resent  requested  coverage  at risk  coverage
+    new         16       0      50/70     71.4%    40/40    100.0%
+    old         16       0      50/70     71.4%    40/40    100.0%
+
+    """
+  check_request(
+    "--incoming 100 --message-bytes 30 --capacity 500 --defer-over 50",
+    "1560-1619\n1700-1709\n",
+    expected,
+  )
+}
+
+test "--defer-over has to be a whole number that's at least --bridge" with scenarios {
+  options = "{ring} --message-bytes 20 --capacity 100"
+  with_tool(() => {
+    for bad in ["15 --bridge 16", "15", "39 --bridge 40", "-1 --bridge 0", "20.5", "many"] {
+      result = run_command("{options} --defer-over {bad}", input: "1700\n")
+      expect result.exit_code == 2 and result.stdout == ""
+      expect result.stderr.lines()[0].contains("--defer-over")
+    }
+
+    for good in ["16", "0 --bridge 0", "9223372036854775807"] {
+      expect run_command("{options} --defer-over {good}", input: "1700\n").exit_code == 0
+    }
+  })
+}
+
 // The rest of this file works out the whole output from the input and the printed messages, block
 // by block. It uses none of the program's code, in Stet or in C.
 
@@ -367,6 +552,7 @@ data Pass {
   message_bytes: Int,
   capacity: Int,
   bridge: Int,
+  defer_over: Int? = none,
   gaps: List<(Int, Int)>,  // the first and last block of each, in any order
 }
 
@@ -392,9 +578,10 @@ fn random_pass(seed: u64) -> Pass {
 }
 
 fn Pass.run(self) -> CommandResult {
+  defer_over = if @defer_over is some(longest) { " --defer-over {longest}" } else { "" }
   run_command(
     "--slots {@slots} --next-block {@next_block} --incoming {@incoming} --messages {@messages} "
-      + "--message-bytes {@message_bytes} --capacity {@capacity} --bridge {@bridge}",
+      + "--message-bytes {@message_bytes} --capacity {@capacity} --bridge {@bridge}{defer_over}",
     input: @gaps.map(((first, last)) => "{spelled(first, last)}\n").join(""),
   )
 }
@@ -406,6 +593,13 @@ fn Pass.missing(self) -> List<Int> {
 fn Pass.holds(self, block: Int) -> Bool { @next_block - block <= @slots }
 
 fn Pass.is_at_risk(self, block: Int) -> Bool { @next_block - block + @incoming > @slots }
+
+fn Pass.left_for_later(self) -> List<Int> {
+  longest = @defer_over else return []
+  runs_of(@missing().filter(block => @holds(block)))
+    .filter(run => run.size > longest)
+    .flat_map(run => run.filter(block => not @is_at_risk(block)))
+}
 
 fn Pass.block_in(self, slot: Int) -> Int {
   @next_block - 1 - (@next_block - 1 - slot).floor_mod(@slots)
@@ -455,8 +649,10 @@ fn Pass.read_message(self, message: [u8]) -> (Text, List<Int>) {
 // Returns the size of the old encoder's messages, and the blocks that they ask for.
 fn Pass.old_request(self) -> (Int, List<Int>) {
   per_message = (@message_bytes - 2) / 7
+  left = @left_for_later()
+  wanted = @missing().filter(block => @holds(block) and not left.has(block))
   var ranges = 0, sent = List<Int>()
-  for run in runs_of(@missing().filter(block => @holds(block))).sorted_by(run => run[0] % @slots) {
+  for run in runs_of(wanted).sorted_by(run => run[0] % @slots) {
     if ranges == @messages * per_message or sent.size == @capacity { break }
     ranges += 1
     sent.extend(run.first_items(@capacity - sent.size))
@@ -493,6 +689,7 @@ fn check_output(pass: Pass, output: Str) {
 
   expect 1 <= in_hex.size <= pass.messages and sent.size <= pass.capacity
   expect sent.is_sorted() and Set.of(sent).size == sent.size
+  expect not pass.left_for_later().any(block => sent.has(block))
 
   missing = pass.missing()
   resent = sent.filter(block => not missing.has(block))
@@ -515,7 +712,8 @@ fn check_output(pass: Pass, output: Str) {
 
 test "every printed line follows from the input and the printed messages" (seed: u64)
     with scenarios {
-  pass = Pass { ..random_pass(seed), messages: each(1, 2 + Int(seed % 7)) }
+  var pass = Pass { ..random_pass(seed), messages: each(1, 2 + Int(seed % 7)) }
+  if each(false, true) { pass.defer_over = pass.bridge + Int(seed % 11) }
   with_tool(() => {
     result = pass.run()
     expect result.exit_code == 0 and result.stderr == ""
