@@ -88,6 +88,8 @@ pub fn BlockSet.contains(self, block: Int) -> Bool {
 
 // Returns the end of the last span that starts before a block, or 0 if none does.
 pub fn BlockSet.end_before(self, block: Int) -> Block {
+  claim result >= 0 and every other in result..block { not @has(other) }
+
   count = @spans.partition_point(span => span.first < block)
   if count == 0 { 0 } else { @spans[count - 1].end }
 }

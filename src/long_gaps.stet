@@ -31,6 +31,10 @@ pub fn left(missing: BlockSet, recorder: Recorder, defer_over: Int?) -> BlockSet
 
 // Returns the missing blocks that aren't left.
 pub fn wanted(missing: BlockSet, recorder: Recorder, defer_over: Int?) -> BlockSet {
+  claim every block: Int {
+    result.has(block) == (missing.has(block) and not is_left(missing, recorder, defer_over, block))
+  }
+
   missing.without(left(missing, recorder, defer_over))
 }
 

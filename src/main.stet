@@ -68,6 +68,7 @@ fn answer(options: Options) -> Text {
           messages: options.messages,
           message_bytes: options.message_bytes,
           capacity: options.capacity,
+          defer_over: options.defer_over,
         },
       )
     }

@@ -104,6 +104,13 @@ pub spec fn keeps_to_bridge(entry: Entry, missing: BlockSet, bridge: Int) -> Boo
   }
 }
 
+// No range has a block that's left for a later pass. A bitmap may, with its bit clear.
+pub spec fn ranges_avoid(entries: [Entry], left: BlockSet) -> Bool {
+  every entry in entries {
+    entry.kind is :bitmap or every block in entry.span.first..entry.span.end { not left.has(block) }
+  }
+}
+
 // How many missing blocks at risk these entries request.
 pub spec fn at_risk_in(entries: [Entry], missing: BlockSet, recorder: Recorder) -> Int {
   entries.sum(
@@ -123,9 +130,12 @@ pub fn plan(
   limits: Limits,
   effort: Effort = default_effort,
 ) -> List<Entry> {
+  spec later = long_gaps.left(missing, recorder, limits.defer_over)
+  spec wanted = missing.without(later)
   claim message.each_fits(result, limits.message_bytes)
   claim message.space_for(result, limits.message_bytes).0 <= limits.messages
-  claim message.load_of(result, missing) <= limits.capacity
+  claim message.load_of(result, wanted) <= limits.capacity
+  claim ranges_avoid(result, later)
   claim message.lie_within(result, recorder)
   claim are_in_order(result)
   claim every entry in result { keeps_to_bridge(entry, missing, limits.bridge) }
@@ -136,23 +146,22 @@ pub fn plan(
 
   // It saves at least as much as the search with one message.
   claim {
-    later = long_gaps.left(missing, recorder, limits.defer_over)
     single = Search.of_urgent(urgent_gaps(missing, recorder), limits.with_one_message(), effort)
       .finish(
         urgent_gaps(missing, recorder),
-        waiting_gaps(missing.without(later), recorder, later),
+        waiting_gaps(wanted, recorder, later),
         limits.with_one_message(),
         effort,
       )
-    saved = (at_risk_in(result, missing, recorder), missing_in(result, missing))
+    saved = (at_risk_in(result, missing, recorder), missing_in(result, wanted))
     if limits.messages == 1 { saved == single.saved() } else { saved >= single.saved() }
   }
 
   left = long_gaps.left(missing, recorder, limits.defer_over)
   urgent = urgent_gaps(missing, recorder)
   waiting = waiting_gaps(missing.without(left), recorder, left)
-  spec ground = Ground { missing, recorder }
-  proof waiting_gaps_follow(missing, recorder, left)
+  spec ground = Ground { missing: wanted, left, recorder }
+  proof waiting_gaps_follow(missing, ground)
 
   Searches { single, several } = Searches.of_urgent(urgent, limits, effort)
   var best = single.finish(urgent, waiting, limits.with_one_message(), effort)
@@ -161,6 +170,7 @@ pub fn plan(
   }
 
   prove best.is_true(ground, limits)
+  proof same_at_risk_in(best.planned(), missing, ground)
   best.entries()
 }
 
@@ -185,27 +195,44 @@ pub proof fn waiting_blocks_cost_nothing(
   same_urgent_gaps(a, b, recorder)
 }
 
+// Nor does leaving long gaps change how many blocks at risk are requested.
+pub proof fn leaving_gaps_costs_nothing(missing: BlockSet, recorder: Recorder, limits: Limits) {
+  claim if plan(missing, recorder, limits) returns ours
+      and plan(missing, recorder, Limits { ..limits, defer_over: none }) returns theirs {
+    at_risk_in(ours, missing, recorder) == at_risk_in(theirs, missing, recorder)
+  }
+}
+
 // Counting blocks at risk first, a plan never saves less than it would with one message.
 pub proof fn more_messages_cost_nothing(missing: BlockSet, recorder: Recorder, limits: Limits) {
+  spec wanted = long_gaps.wanted(missing, recorder, limits.defer_over)
   claim if plan(missing, recorder, limits) returns ours
       and plan(missing, recorder, Limits { ..limits, messages: 1 }) returns theirs {
-    (at_risk_in(ours, missing, recorder), missing_in(ours, missing))
-      >= (at_risk_in(theirs, missing, recorder), missing_in(theirs, missing))
+    (at_risk_in(ours, missing, recorder), missing_in(ours, wanted))
+      >= (at_risk_in(theirs, missing, recorder), missing_in(theirs, wanted))
   }
 }
 
 fn urgent_gaps(missing: BlockSet, recorder: Recorder) -> List<Gap> {
-  claim Ground { missing, recorder }.has_gaps(result, from: 0)
+  claim every ground: Ground {
+    if ground.recorder == recorder and ground.has_at_risk_of(missing) {
+      ground.has_gaps(result, from: 0)
+    }
+  }
+
   claim are_after(result, from: 0) and end_of(result, from: 0) <= recorder.first_safe()
   claim every block in end_of(result, from: 0)..recorder.first_safe() {
     not (missing.has(block) and recorder.holds(block))
   }
 
-  missing.intersection(recorder.at_risk()).spans.map(span => Gap { span, is_at_risk: true })
+  urgent = missing.intersection(recorder.at_risk())
+  prove every span in urgent.spans { urgent.has(span.first) and urgent.has(span.end - 1) }
+  urgent.spans.map(span => Gap { span, is_at_risk: true })
 }
 
 fn waiting_gaps(missing: BlockSet, recorder: Recorder, left: BlockSet) -> List<Gap> {
-  claim Ground { missing, recorder }.has_gaps(result, from: recorder.first_safe())
+  proved require every block: Int { not (missing.has(block) and left.has(block)) }
+  claim Ground { missing, left, recorder }.has_gaps(result, from: recorder.first_safe())
   claim every gap in result { not gap.is_at_risk }
 
   waiting = missing.intersection(recorder.safe())
@@ -663,8 +690,8 @@ fn Draft.in_next_message(self, limits: Limits) -> Draft {
 }
 
 // Requests as much of the gap as fits, in the open entry or else a new one. Returns none if nothing
-// fits, or if the open entry is of another kind. An entry that a limit cuts short can't be
-// stretched again, so the hole before a gap never has a missing block in it.
+// fits, if the open entry is of another kind, or if a range would cross the gap's fence. An entry
+// that a limit cuts short can't be stretched again, so a hole never has part of a gap in it.
 fn Draft.with_gap(self, gap: Gap, kind: Kind, limits: Limits) -> Draft? {
   proved require @fits(limits, gap.span.first)
   claim never panics

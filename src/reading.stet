@@ -2,6 +2,7 @@
 // with the code that prints.
 import codec
 import ./blocks { BlockSet }
+import ./long_gaps
 import ./message
 import ./planner { Limits }
 import ./recorder { Recorder }
@@ -96,8 +97,8 @@ pub spec fn are_fit_to_send(messages: [[u8]], limits: Limits) -> Bool {
   }
 }
 
-// The output begins with a message. Its messages keep to the limits and go oldest first, and its
-// other lines tell the truth about every block.
+// The output begins with a message. Its messages keep to the limits, go oldest first and ask for
+// nothing that's left for a later pass, and its other lines tell the truth about every block.
 pub spec fn is_right(output: [u8], missing: BlockSet, recorder: Recorder, limits: Limits) -> Bool {
   lines = lines_in(output)
   messages = messages_in(lines)
@@ -107,6 +108,11 @@ pub spec fn is_right(output: [u8], missing: BlockSet, recorder: Recorder, limits
     and go_oldest_first(messages, recorder)
     and range_list(0, Int.max_value()).count(block => is_sent_by_any(messages, recorder, block))
       <= limits.capacity
+    and every block: Int {
+      if long_gaps.is_left(missing, recorder, limits.defer_over, block) {
+        not is_sent_by_any(messages, recorder, block)
+      }
+    }
     and every block: Int {
       fates(lines, block) == true_fates(messages, missing, recorder, block)
     }

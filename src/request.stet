@@ -19,6 +19,7 @@ pub type Message {
 pub type Request {
   pub readonly limits: Limits,
   pub readonly messages: List<Message>,
+  pub readonly wanted: BlockSet,  // the missing blocks that aren't left for a later pass
   pub readonly replayed: BlockSet,
   pub readonly ledger: Ledger,
 }
@@ -35,7 +36,7 @@ pub type Request {
   // The old decoder finds exactly the blocks that each message's entries were meant to replay.
   claim every sent in @messages {
     every block: Int {
-      sent.replay.blocks.has(block) == is_replayed(sent.entries, @ledger.missing, block)
+      sent.replay.blocks.has(block) == is_replayed(sent.entries, @wanted, block)
     }
   }
 
@@ -63,7 +64,8 @@ pub spec fn are_before(earlier: [Entry], later: [Entry]) -> Bool {
   }
 }
 
-// What Ledger.of and message.encode promise is true of this request and this recorder.
+// What Ledger.of and message.encode promise is true of this request and this recorder, and nothing
+// that's left for a later pass is replayed.
 pub spec fn Request.suits(self, recorder: Recorder) -> Bool {
   every sent in @messages {
     is_faithful(sent.replay, sent.bytes, recorder)
@@ -75,6 +77,20 @@ pub spec fn Request.suits(self, recorder: Recorder) -> Bool {
       @ledger.overwritten.has(block)
         == (@ledger.missing.has(block) and block + recorder.slots < recorder.next_block)
     }
+    and spares_long_gaps(@replayed, @ledger.missing, recorder, @limits)
+}
+
+spec fn spares_long_gaps(
+  replayed: BlockSet,
+  missing: BlockSet,
+  recorder: Recorder,
+  limits: Limits,
+) -> Bool {
+  every block: Int {
+    if replayed.has(block) {
+      not long_gaps.is_left(missing, recorder, limits.defer_over, block)
+    }
+  }
 }
 
 // The old decoder read what the format's description says, and each block just once.
@@ -94,6 +110,10 @@ pub fn Request.write(missing: BlockSet, recorder: Recorder, limits: Limits) -> R
   }
 
   claim if succeeds { result.limits == limits and result.ledger.missing == missing }
+  claim if succeeds {
+    result.wanted == long_gaps.wanted(missing, recorder, limits.defer_over)
+  }
+
   claim if succeeds {
     every sent in result.messages {
       any Replay.of(decoded, ring) returned replay {
@@ -120,7 +140,8 @@ pub fn Request.write(missing: BlockSet, recorder: Recorder, limits: Limits) -> R
   replayed = BlockSet.of(spans)
   prove messages.sum(sent => sent.replay.count) == proposals.sum(proposal => proposal.load())
   proof counts_bound_blocks(messages)
-  Request { limits, messages, replayed, ledger: Ledger.of(missing, recorder, replayed) }
+  wanted = long_gaps.wanted(missing, recorder, limits.defer_over)
+  Request { limits, messages, wanted, replayed, ledger: Ledger.of(missing, recorder, replayed) }
 }
 
 // A message that the old decoder has yet to read.
@@ -134,7 +155,8 @@ fn propose(missing: BlockSet, recorder: Recorder, limits: Limits) -> List<Propos
   claim 1 <= result.size <= limits.messages
   claim result.sum(proposal => proposal.load()) <= limits.capacity
   claim every proposal in result {
-    proposal.is_true(missing, recorder)
+    proposal.is_true(long_gaps.wanted(missing, recorder, limits.defer_over), recorder)
+      and spares_long_gaps(proposal.intended, missing, recorder, limits)
       and proposal.bytes.size <= limits.message_bytes
       and (proposal.bytes.size > 2 or result.size == 1)
       and every entry in proposal.entries { planner.keeps_to_bridge(entry, missing, limits.bridge) }
@@ -147,15 +169,15 @@ fn propose(missing: BlockSet, recorder: Recorder, limits: Limits) -> List<Propos
   planned = planner.plan(missing, recorder, limits)
   wanted = long_gaps.wanted(missing, recorder, limits.defer_over)
   batches = message.pack(planned, limits.message_bytes)
-  proof batches_follow_plan(batches, planned, missing)
+  proof batches_follow_plan(batches, planned, wanted)
   var proposals = List<Proposal>()
   for at, entries in batches {
     invariant proposals.size == at and every i in 0..at {
-      proposals[i].entries == batches[i] and proposals[i].is_true(missing, recorder)
+      proposals[i].entries == batches[i] and proposals[i].is_true(wanted, recorder)
     }
 
     invariant proposals.sum(proposal => proposal.load())
-      <= batches[..at].sum(batch => message.load_of(batch, missing))
+      <= batches[..at].sum(batch => message.load_of(batch, wanted))
 
     proposals.push(Proposal.of(entries, wanted, recorder))
   }

@@ -81,9 +81,20 @@ proof fn gaps_end_by_the_last(gaps: [Gap], from: Int) {
 }
 
 // What the gaps were taken from. The search never sees it, so its claims are about any that suits.
-data Ground { missing: BlockSet, recorder: Recorder }
+// Here the blocks that are left for a later pass don't count as missing.
+data Ground { missing: BlockSet, left: BlockSet, recorder: Recorder }
 
-// The gap is missing and held, and is the first such at or after `from`.
+// It misses the same blocks of those that can't wait, and leaves none of them.
+spec fn Ground.has_at_risk_of(self, missing: BlockSet) -> Bool {
+  every block: Int {
+    if block < @recorder.first_safe() {
+      @missing.has(block) == missing.has(block) and not @left.has(block)
+    }
+  }
+}
+
+// The gap is missing and held, and is the first such at or after `from`. Nothing is left
+// between it and its fence.
 spec fn Ground.has_next(self, gap: Gap, from: Int) -> Bool {
   Span { first, end } = gap.span
   from <= first
@@ -94,6 +105,7 @@ spec fn Ground.has_next(self, gap: Gap, from: Int) -> Bool {
     } else {
       @recorder.first_safe() <= first
     })
+    and every block in gap.fence..end { not @left.has(block) }
     and every block: Int {
       if from <= block < end and @recorder.holds(block) { @missing.has(block) == (block >= first) }
     }
@@ -115,6 +127,7 @@ spec fn Draft.is_true(self, ground: Ground, limits: Limits) -> Bool {
     and missing_in(entries, ground.missing) == @requested.missing
     and message.lie_within(entries, ground.recorder)
     and are_in_order(entries)
+    and ranges_avoid(entries, ground.left)
     and every entry in entries { keeps_to_bridge(entry, ground.missing, limits.bridge) }
 }
 
@@ -165,10 +178,19 @@ proof fn hole_adds_nothing(missing: BlockSet, first: Int, hole: Int, gap: Int, e
   }
 }
 
-proof fn waiting_gaps_follow(missing: BlockSet, recorder: Recorder, left: BlockSet) {
-  spec waiting = waiting_gaps(missing, recorder, left)
-  spec from = end_of(urgent_gaps(missing, recorder), from: 0)
-  claim Ground { missing, recorder }.has_gaps(waiting, from) and are_after(waiting, from)
+proof fn waiting_gaps_follow(missing: BlockSet, ground: Ground) {
+  require ground.has_at_risk_of(missing)
+  require every block: Int { not (ground.missing.has(block) and ground.left.has(block)) }
+
+  spec waiting = waiting_gaps(ground.missing, ground.recorder, ground.left)
+  spec from = end_of(urgent_gaps(missing, ground.recorder), from: 0)
+  claim ground.has_gaps(waiting, from) and are_after(waiting, from)
+}
+
+proof fn same_at_risk_in(entries: [Entry], missing: BlockSet, ground: Ground) {
+  require ground.has_at_risk_of(missing)
+  claim at_risk_in(entries, missing, ground.recorder)
+    == at_risk_in(entries, ground.missing, ground.recorder)
 }
 
 proof fn same_urgent_gaps(a: BlockSet, b: BlockSet, recorder: Recorder) {
