@@ -49,7 +49,6 @@ proof fn gaps_are_whole_runs(gaps: BlockSet, missing: BlockSet, recorder: Record
       any gap in gaps.spans { gap.first <= run.first and run.end <= gap.end }
     }
   } by {
-    prove gaps.has(run.first)
     prove every gap in gaps.spans { not gaps.has(gap.end) }
   }
 }
