@@ -42,6 +42,7 @@ prints
 | `--messages` | The most messages that this pass can send, from 1 to 8, and 1 by default |
 | `--capacity` | The most blocks that this pass can replay, for all its messages, good ones included |
 | `--bridge` | The most good blocks in a row to resend, 16 by default |
+| `--defer-over` | A gap of more blocks than this is left for a later pass, except those at risk. It's at least `--bridge`, and by default no gap is too long |
 
 A message is in hex, and legacy/replay.h gives its format. Each is followed by its own `range` and
 `bitmap` lines. Send them in the order printed, which is oldest first, so that an uplink that fails
@@ -50,6 +51,11 @@ old encoder gets as many messages.
 
 A deferred gap that won't last until the next pass is marked `# at risk`. Piping the output through
 `sed -n 's/^deferred //p'` gives the gaps for that pass.
+
+`--defer-over` keeps a long outage from crowding out the short gaps. What it leaves goes on a
+`deferred` line even if there's room for it, and takes no capacity. The old encoder leaves the same
+blocks. Blocks at risk are never left, since no later pass could fetch them. They count toward their
+gap's length, and are planned as usual, so an outage that's at risk can still fill a pass.
 
 It exits with 1 for a bad line, 2 for a bad option or an unreadable file, 3 if output was lost, and 4
 if the old decoder misreads any message, and then none is printed. Deferring blocks isn't an error.
@@ -72,12 +78,15 @@ which reads its text as far as the blank line.
 - Every block that a message asks for is older than every block of the next, so none is in two.
 - Of the blocks that the recorder holds, a message asks for exactly those that the planner chose,
   even across the recorder's end. Its entries cover only blocks that are held, and don't overlap.
-- No range is planned with more than `--bridge` good blocks in a row.
+- With `--defer-over N`, no message asks for a block that can wait and is one of more than N in a
+  row that are missing and held.
+ with more than `--bridge` good blocks in a row.
 - Once its options are accepted, the command only exits with 0 if it has printed all of this.
 - Planning and encoding always finish with a request, and can't panic. That leaves out running out of
   memory or stack. A search keeps to a fixed effort or the fewest bands, and is repeated at most
   once, but how long that takes is only measured.
-- Adding or removing blocks that can wait never changes how many at-risk blocks are requested.
+- Adding or removing blocks that can wait never changes how many at-risk blocks are requested. Nor
+  does `--defer-over`.
 - A plan requests at least as many at-risk blocks as it would with one message, and if they tie on
   those, at least as many missing blocks in all.
 
@@ -94,6 +103,8 @@ which reads its text as far as the blank line.
   the best plan that has only ranges, and on 16 with eight short messages, within 5%.
 - The new encoder saves at least as many at-risk blocks as the old does with as many messages, and if
   they tie on those, at least as many in all.
+- With `--defer-over`, the messages are those for a list without what's left, unless a range could
+  then bridge it. The old encoder leaves the same blocks.
 - The `range` and `bitmap` lines, and the comparison's figures. On generated passes, the whole output
   is compared with a model that works block by block.
 - The C code, reading the options and gaps, the exit codes, and that nothing outside planning and
