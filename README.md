@@ -65,30 +65,32 @@ took about 13 seconds for one message, and 30 for eight. Larger passes take long
 
 ## How sure it is
 
-**Proved,** for whatever gaps were read. What a message asks for is judged by a description of the
-format in src/message.stet, and not by the C code. What the output says is judged by src/reading.stet,
-which reads its text as far as the blank line.
+**Proved of the output,** for whatever gaps were read. This covers the lines above the comparison.
+What a message asks for is judged by a description of the format in src/message.stet, and not by the
+C code.
 - Every missing block is on exactly one `requested`, `deferred` or `overwritten` line. It's requested
   exactly when a printed message asks for it, and overwritten exactly when a newer block has taken
-  its slot. A deferred block is marked `# at risk` exactly when it won't last until the next pass.
-  The `resent` lines have just the good blocks that the messages ask for.
-- At most `--messages` are printed. Each fits `--message-bytes`, and only one that's alone can be a
-  bare header. Together they ask for at most `--capacity` of the recorder's blocks, good ones
-  included.
+  its slot.
+- A deferred block is marked `# at risk` exactly when it won't last until the next pass.
+- The `resent` lines have just the good blocks that the messages ask for.
+- At most `--messages` are printed. Each fits `--message-bytes`, and none is empty unless it's the
+  only one. Together they ask for at most `--capacity` of the recorder's blocks, good ones included.
 - Every block that a message asks for is older than every block of the next, so none is in two.
-- Of the blocks that the recorder holds, a message asks for exactly those that the planner chose,
-  even across the recorder's end. Its entries cover only blocks that are held, and don't overlap.
-- With `--defer-over N`, no message asks for a block that can wait and is one of more than N in a
-  row that are missing and held.
- with more than `--bridge` good blocks in a row.
+- With `--defer-over N`, no message asks for any part of a gap of more than N blocks, except the part
+  that's at risk. Blocks that are already overwritten don't count toward a gap's length.
 - Once its options are accepted, the command only exits with 0 if it has printed all of this.
-- Planning and encoding always finish with a request, and can't panic. That leaves out running out of
-  memory or stack. A search keeps to a fixed effort or the fewest bands, and is repeated at most
-  once, but how long that takes is only measured.
-- Adding or removing blocks that can wait never changes how many at-risk blocks are requested. Nor
-  does `--defer-over`.
-- A plan requests at least as many at-risk blocks as it would with one message, and if they tie on
-  those, at least as many missing blocks in all.
+
+**Proved of the plan,** which is the list of ranges and bitmaps that the program chooses. That the
+command prints the whole of that plan is only tested.
+- Its ranges and bitmaps cover only blocks that the recorder holds, and don't overlap.
+- Once encoded, they ask for exactly the intended blocks, even across the recorder's end.
+- No range has more than `--bridge` good blocks in a row.
+- Adding or removing blocks that can wait never changes how many at-risk blocks the plan requests.
+  Nor does `--defer-over`.
+- With several messages, the plan requests at least as many at-risk blocks as it would with one, and
+  if they tie on those, at least as many missing blocks in all.
+- Making a plan and encoding it always finish, and can't crash, short of running out of memory or
+  stack. How long they take is only measured.
 
 **Checked on every run,** and it's proved that no request can be made without this check:
 - The old decoder reads exactly the intended blocks from each message alone, each once. It's also
