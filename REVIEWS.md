@@ -57,3 +57,48 @@ The rules allow each of these, but each can cost data. Unless others are given, 
 - Odd text (a byte-order mark, CR LF, NUL, signs, huge numbers), the largest and smallest options,
   bad values of `--defer-over`, a link, a pipe, a folder, closed streams, a full disk, and piping the
   program into itself.
+
+## 2027-01-08, at f722a75
+The code is as it was above, so that review's bug and questions still stand. This one looked where
+that one didn't, mostly at how good a plan is when a pass has more than a dozen gaps.
+
+### Bug: evenly spaced gaps lose 18% of the at-risk blocks that would fit
+This writes 5,000 gaps, all at risk: interference that takes 48 blocks of every 64, and then 250
+dropouts of 880.
+
+    python3 - > gaps <<'END'
+    for i in range(4750): print(f"{64 * i}-{64 * i + 47}")
+    for i in range(250): print(f"{310000 + 2000 * i}-{310879 + 2000 * i}")
+    END
+    options="--slots 1000000 --next-block 1000000 --incoming 1000000 --message-bytes 255"
+    tmp/main $options --messages 8 --capacity 300000 gaps
+    sed 1251,4750d gaps | tmp/main $options --messages 8 --capacity 300000
+
+- **Right answer:** about 280,000 at-risk blocks, since NOTES.md asks for "a nearly best plan". The
+  range 0-79983 and a range for each dropout get that many, and keep to every limit. The program
+  saves as many itself in the second run, which only has 3,500 lines fewer. A separate decoder
+  confirmed that those messages are valid for the whole list.
+- **What it did:** it requested 228,592, resent 71,408 good blocks, and exited with 0. So 51,408
+  blocks that would have fit are lost for good. NOTES.md allows a miss of "some at-risk blocks", but
+  this is far from the 2% and 5% that README.md gives for the passes that are tested.
+- **One message loses 7%.** Write `{12 * i}-{12 * i + 10}` for `i` below 4,999, and then
+  `70000-119999`. With the same `$options` and `--capacity 59900`, it requests 55,057. After
+  `sed 826,4999d`, it requests 59,075.
+- **It takes a steady pattern.** Lists like the first lost 18% with one gap in a hundred a block
+  longer, 11% with a period of 63.7 blocks, and 13% with 12 of every 16 and `--capacity 75000`. The
+  loss was under 2% once every gap's length varied at random, or one gap in 500 was absent.
+
+### What else was tried, with no bug found
+- About 2,350 passes of up to 200 gaps, within the size that NOTES.md calls exact, against an exact
+  search that may cut any gap anywhere. They agreed on at-risk, requested and resent blocks, and on
+  the number of messages. So did 60 passes of 1,000 to 5,000 gaps with `--bridge 0`.
+- About 2,500 passes of up to 5,000 gaps, in bursts of different kinds, with outages and `--bridge`
+  up to 1,000, against a separate planner that isn't exact. It never saved over 1.2% more.
+- The time for 825 passes of 20 to 1,200 gaps, with `--bridge` up to a million. With four running at
+  once, the slowest took 21 seconds, and none used over 125 MB. The most gaps possible, 8.4 million,
+  took 100 seconds with eight messages and 5,000 of them at risk.
+- Starting it through a link or the PATH, with no environment, a small stack, few file descriptors,
+  SIGCHLD ignored, or no main.foreign. It either ran, or said why not and exited with 2.
+- Two files, odd file names, input that stalls in mid-number, a 200 MB line, UTF-16, and near misses
+  such as `1500,1502`, `1_500` and `0x5dc`. Each was read correctly or refused. An option that's given
+  twice takes its last value.
