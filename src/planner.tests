@@ -701,3 +701,93 @@ test "eight short messages, whose odd bytes no range can use, get within 5%" {
   best = most_by_ranges(gaps + [outage], limits)
   expect 100 * (requested - outage.size()) >= 95 * (best - outage.size())
 }
+
+// These are about lists whose gaps are alike, so that many holes are equally worth bridging.
+
+data Interference { bursts: List<List<Span>>, dropouts: List<Span>, limits: Limits }
+
+// One or two bursts of evenly spaced gaps, with dropouts before, between or after them. There's a
+// range for each burst and each dropout, and capacity for the dropouts and some of the rest.
+fn steady_interference(edit rng: random.Rng) -> Interference {
+  messages = 1 + rng.below(3)
+  message_bytes = 23 + rng.below(30)
+  burst_count = 1 + rng.below(2)
+  dropout_count = 1 + rng.below(messages * ((message_bytes - 2) / 7) - burst_count)
+  size = 1 + rng.below(20)
+  hole = 1 + rng.below(4)
+  burst_span = 150 * (size + hole)
+  dropout_size = burst_span * (2 + rng.below(10)) / 10 / dropout_count + size
+  uneven = [0, 0, 2][rng.below(3)]  // how many gaps in a hundred are a block longer
+  dropouts_at = rng.below(burst_count + 1)
+
+  var bursts = List<List<Span>>(), dropouts = List<Span>(), end = 0
+  for part in 0..=burst_count {
+    var gaps = List<Span>()
+    end += 100
+    for _ in 0..if part == dropouts_at { dropout_count } else { 150 } {
+      first = end + if part == dropouts_at { 100 } else { hole }
+      end = first
+        + if part == dropouts_at { dropout_size } else { size + Int(rng.below(100) < uneven) }
+      gaps.push(Span { first, end })
+    }
+
+    if part == dropouts_at { dropouts = gaps } else { bursts.push(gaps) }
+  }
+
+  capacity = dropout_count * dropout_size + burst_count * burst_span * (10 + rng.below(90)) / 100
+  Interference {
+    bursts,
+    dropouts,
+    limits: Limits { messages, message_bytes, capacity, bridge: hole },
+  }
+}
+
+fn Interference.missing(self) -> BlockSet {
+  BlockSet.of(@bursts.flat_map(gaps => gaps) + @dropouts)
+}
+
+// A range for each dropout, and ranges over as much of the bursts as the capacity allows.
+fn Interference.simple_plan(self) -> List<Span> {
+  var spans = copy @dropouts, spare = @limits.capacity - @dropouts.sum(gap => gap.size())
+  for gaps in @bursts {
+    size = min(gaps[gaps.size - 1].end - gaps[0].first, spare)
+    if size > 0 {
+      spans.push(Span { first: gaps[0].first, end: gaps[0].first + size })
+    }
+
+    spare -= size
+  }
+
+  spans
+}
+
+// The missing blocks at risk in these spans, and the missing blocks in all.
+fn Interference.saved_by(self, spans: [Span], incoming: Size) -> (Int, Int) {
+  requested = @missing().intersection(BlockSet.of(spans))
+  (requested.intersection(BlockSet.between(0, incoming)).size(), requested.size())
+}
+
+// With the fewest bands, a few hundred gaps are searched as roughly as a real pass.
+fn Interference.saved(self, incoming: Size) -> (Int, Int) {
+  recorder = Recorder { slots: 9_000_000, next_block: 9_000_000, incoming }
+  @saved_by(plan(@missing(), recorder, @limits, effort: 0).map(entry => entry.span), incoming)
+}
+
+test "steady interference gets within 2% of the best ranges, at risk or not" {
+  set_time_limit(120s)
+  var rng = random.new(u64(each(0..40)))
+  pass = steady_interference(edit rng)
+  best = most_by_ranges(pass.missing().spans, pass.limits)
+  expect 100 * pass.saved(incoming: 0).1 >= 98 * best
+  expect 100 * pass.saved(incoming: 9_000_000).0 >= 98 * best
+}
+
+test "when only some of it is at risk, it gets within 2% of the simple plan" (seed: u64) {
+  var rng = random.new(seed)
+  pass = steady_interference(edit rng)
+  incoming = (rng.choice(pass.missing().spans) else never).end - rng.below(2)
+  found = pass.saved(incoming)
+  simple = pass.saved_by(pass.simple_plan(), incoming)
+  expect 100 * found.0 >= 98 * simple.0
+  expect found.0 > simple.0 or 100 * found.1 >= 98 * simple.1
+}
