@@ -13,7 +13,7 @@ const halvings = 20  // These find a price to within 0.01%.
 data Prices { good_block: F64, bit: F64 }
 
 // The highest price that was too low, and the lowest that was enough.
-data Bracket { low: F64, high: F64 }
+pub data Bracket { low: F64, high: F64 }
 
 // A plan's totals. `worth` is the missing blocks that it requests, less what it pays.
 data Sketch { worth: F64 = 0.0, bits: F64 = 0.0, load: F64 = 0.0 }
@@ -24,8 +24,8 @@ pub fn good_block_price(gaps: [Span], required: Size, limits: Limits) -> F64 {
   body_bytes = limits.message_bytes - header_bytes
   odd_bytes = body_bytes % entry_bytes
   room = F64(8 * (limits.messages * (body_bytes - odd_bytes) + odd_bytes))
-  bracket = Bracket.around(good_block => {
-    bit_price = Bracket.around(bit => {
+  bracket = Bracket.around(halvings, good_block => {
+    bit_price = Bracket.around(halvings, bit => {
       best_sketch(gaps, required, limits.bridge, Prices { good_block, bit }).bits <= room
     })
 
@@ -37,11 +37,11 @@ pub fn good_block_price(gaps: [Span], required: Size, limits: Limits) -> F64 {
   bracket.low
 }
 
-fn Bracket.around(is_enough: fn(F64) -> Bool) -> Bracket {
+pub fn Bracket.around(steps: Size, is_enough: fn(F64) -> Bool) -> Bracket {
   if is_enough(0.0) { return Bracket { low: 0.0, high: 0.0 } }
 
   var low = 1.0 / F64(max_slots), high = F64(max_slots)
-  for _ in 0..halvings {
+  for _ in 0..steps {
     middle = (low * high).sqrt()
     if is_enough(middle) { high = middle } else { low = middle }
   }
