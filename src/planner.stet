@@ -12,12 +12,17 @@
 // and each band keeps its own best. With a band for every count nothing is lost, and a small pass
 // can afford that. A large one gets wider bands, and the drafts in each pay a price for what they
 // resend. The gaps at risk get bands and a price of their own, however many others follow.
+//
+// A wide band keeps the drafts at one of its edges, so if the best plan resends an amount in
+// between, the search can miss it by far. Plans that are outlined to use up the capacity compete
+// with it too.
 part proofs/planner
 
 import ./blocks { BlockSet, Span }
 import ./legacy { MessageSize, header_bytes, max_message_bytes, max_slots }
 import ./long_gaps
 import ./message { Entry, Kind, entry_bytes }
+import ./outline { Choice }
 import ./pricing
 import ./recorder { Recorder }
 
@@ -379,10 +384,12 @@ fn Search.take_in(
   everything = @best.requested.missing + gaps.sum(gap => gap.span.size())
   @go_through(gaps, limits, bands, beyond)
   @consider([rival], limits)
-  if @best.requested.missing == everything or @best.requested.missing > @beatable { return }
 
   // An exact search only leaves room that can't be used in order, and a repeat would lose drafts.
-  if bands.width == 1 { return }
+  if @best.requested.missing == everything or bands.width == 1 { return }
+
+  if @best.requested.missing < limits.capacity { @try_outlines(start, gaps, limits) }
+  if @best.requested.missing == everything or @best.requested.missing > @beatable { return }
 
   // A rival that saves as much with room to spare is the one that can be bettered.
   guide = if rival.requested == @best.requested and rival.has_room(limits) { rival } else { @best }
@@ -394,6 +401,46 @@ fn Search.take_in(
   filled = @best.with_later_ranges(gaps, limits, from: start.reached)
   @consider([filled], limits)
   @drafts.push(filled)
+}
+
+// Goes through the gaps again from `start`, by one outline of ranges and one that has bitmaps too.
+fn Search.try_outlines(edit self, start: Search, gaps: [Gap], limits: Limits) {
+  proved require start.fits(limits) and are_after(gaps, start.reached)
+  proved require @fits(limits) and @reached == end_of(gaps, start.reached)
+  claim @fits(limits) and @reached == old @reached and @best.saved() >= old @best.saved()
+  claim if every gap in gaps { not gap.is_at_risk } {
+    @best.requested.at_risk <= max(old @best.requested.at_risk, start.best.requested.at_risk)
+  }
+
+  claim every ground: Ground {
+    if (old self).is_true(ground, limits)
+        and start.is_true(ground, limits)
+        and ground.has_gaps(gaps, start.reached) {
+      @is_true(ground, limits)
+    }
+  }
+
+  first = gaps.first() else return
+  resent = @best.resent_up_to_each(gaps).first() else return
+  for has_bitmaps in [false, true] {
+    // Ranges alone need all the space they can get. Bitmaps go on from where the best draft did.
+    base = start.drafts.max_by(
+      draft => (
+        draft.requested.at_risk,
+        if has_bitmaps { -max(draft.resent - resent, resent - draft.resent) } else { 0 },
+        draft.ranges_left(limits),
+        draft.can_bridge_to(first, limits),
+        -draft.resent,
+      )
+    ) else return
+
+    draft =
+      base.following(base.task(gaps, limits, has_bitmaps).outline(), gaps, limits, start.reached)
+    if draft.saved() > @best.saved() {
+      @consider([draft], limits)
+      @drafts.extend([draft, draft.closed()])
+    }
+  }
 }
 
 fn Search.consider(edit self, drafts: [Draft], limits: Limits) {
@@ -482,6 +529,8 @@ fn Draft.improve_from(edit self, drafts: [Draft]) {
 // number that can wait, and a good block is only resent if that gets more missing ones requested.
 type Score = (Int, Int, Int, Int)
 
+fn Draft.saved(self) -> (Int, Int) { (@requested.at_risk, @requested.missing) }
+
 fn Draft.score(self) -> Score {
   (@requested.at_risk, @requested.missing, -@resent, -@messages())
 }
@@ -526,6 +575,18 @@ fn Draft.has_room(self, limits: Limits) -> Bool {
 
 fn Draft.has_room_in_latest(self, limits: Limits) -> Bool {
   @bytes() + entry_bytes <= limits.message_bytes
+}
+
+fn Draft.ranges_left(self, limits: Limits) -> Int {
+  per_message = (limits.message_bytes - header_bytes) / entry_bytes
+  (limits.message_bytes - @bytes()) / entry_bytes + (limits.messages - @messages()) * per_message
+}
+
+// Whether it has an open range that can be stretched to this gap.
+fn Draft.can_bridge_to(self, gap: Gap, limits: Limits) -> Bool {
+  proved require @fits(limits, gap.span.first)
+
+  @is_open and @with_gap(gap, :range, limits) is not none
 }
 
 // How many good blocks it resends before each of these gaps, which are the last that it has seen.
@@ -677,6 +738,99 @@ fn Draft.with_later_ranges(self, gaps: [Gap], limits: Limits, from: ProofOnly<In
   }
 
   draft
+}
+
+// The task of outlining how it goes on through these gaps.
+fn Draft.task(self, gaps: [Gap], limits: Limits, has_bitmaps: Bool) -> outline.Task {
+  proved require gaps.size > 0 and @fits(limits, gaps[0].span.first)
+  claim result.gaps.size == gaps.size
+
+  outline.Task {
+    gaps: List.filled_by(gaps.size, at => {
+      hole = gaps[at].span.first
+        - if at == 0 { @last?.span.end else 0 } else { gaps[at - 1].span.end }
+      can_bridge = if at == 0 { @can_bridge_to(gaps[0], limits) } else { hole <= limits.bridge }
+      outline.Gap { size: F64(gaps[at].span.size()), hole: F64(hole), can_bridge }
+    }),
+    capacity: F64(@spare_capacity(limits)),
+    bits: F64(8 * (limits.message_bytes - @bytes())),
+    messages: limits.messages - @messages(),
+    message_bits: F64(8 * (limits.message_bytes - header_bytes)),
+    has_bitmaps,
+  }
+}
+
+// Requests each gap as the outline has it, so far as the limits allow.
+fn Draft.following(
+  self,
+  choices: [Choice?],
+  gaps: [Gap],
+  limits: Limits,
+  from: ProofOnly<Int>,
+) -> Draft {
+  proved require are_after(gaps, from) and @fits(limits, from) and choices.size == gaps.size
+  claim never panics
+  claim if every gap in gaps { not gap.is_at_risk } {
+    result.requested.at_risk <= @requested.at_risk
+  }
+
+  claim result.fits(limits, end_of(gaps, from))
+  claim every ground: Ground {
+    if @is_ready(ground, limits, from) and ground.has_gaps(gaps, from) {
+      result.is_ready(ground, limits, end_of(gaps, from))
+    }
+  }
+
+  var draft = self
+  for at, gap in gaps {
+    invariant draft.fits(limits, end_of(gaps[..at], from))
+    invariant if every other in gaps { not other.is_at_risk } {
+      draft.requested.at_risk <= @requested.at_risk
+    }
+
+    invariant every ground: Ground {
+      if @is_ready(ground, limits, from) and ground.has_gaps(gaps, from) {
+        draft.is_ready(ground, limits, end_of(gaps[..at], from))
+      }
+    }
+
+    draft = draft.with_choice(gap, choices[at], limits) else draft.closed()
+  }
+
+  draft
+}
+
+// A gap that its entry has no space for starts another, in the next message.
+fn Draft.with_choice(self, gap: Gap, choice: Choice?, limits: Limits) -> Draft? {
+  proved require @fits(limits, gap.span.first)
+  claim never panics
+  claim if result is some(grown) {
+    grown.fits(limits, gap.span.end)
+      and grown.requested.at_risk <= @requested.at_risk + gap.at_risk()
+  }
+
+  claim every ground: Ground {
+    every from: Int {
+      if result is some(grown) and @is_ready(ground, limits, from) and ground.has_next(gap, from) {
+        grown.is_ready(ground, limits, gap.span.end)
+      }
+    }
+  }
+
+  Choice { kind, is_stretch } = try choice
+  closed = @closed()
+  chosen = if is_stretch {
+    @with_gap(gap, kind, limits)
+  } else {
+    closed.with_gap(gap, kind, limits)
+  }
+
+  if chosen is some(grown)
+      and (grown.last?.span.end == gap.span.end or grown.spare_capacity(limits) == 0) {
+    return grown
+  }
+
+  closed.with_gap_in_next_message(gap, kind, limits) else closed.with_gap(gap, kind, limits)
 }
 
 fn Draft.in_next_message(self, limits: Limits) -> Draft {
