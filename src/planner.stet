@@ -624,14 +624,22 @@ fn successors(drafts: [Draft], gap: Gap, limits: Limits) -> List<Draft> {
   }
 
   var next = drafts.filter(draft => not draft.is_open)
+  var closings = Closings.of(next, limits)
+  next.reserve(2 * drafts.size)
   for draft in drafts {
     for kind in Kind.all {
+      if draft.is_open and draft.last?.kind != kind { continue }
+
       // A bitmap for just one gap would be longer than a range.
       may_end = draft.is_open or kind is :range
       if draft.with_gap(gap, kind, limits) is some(grown) {
-        if may_end { next.push(grown.closed()) }
+        if may_end and closings.admit(grown) { next.push(grown.closed()) }
         next.push(grown)
-        if draft.is_open and kind is :bitmap { next.append(draft.bitmaps_into(gap, limits)) }
+        if draft.is_open and kind is :bitmap {
+          next.append(draft.bitmaps_into(gap, limits, edit closings))
+        }
+
+        if draft.is_open and grown.last?.span.end == gap.span.end { continue }
       }
 
       if draft.with_gap_in_next_message(gap, kind, limits) is some(grown) {
@@ -646,7 +654,7 @@ fn successors(drafts: [Draft], gap: Gap, limits: Limits) -> List<Draft> {
 
 // Ends its open bitmap at each byte inside the gap, which leaves space for later entries. It stops
 // where a range for the whole gap would be no longer.
-fn Draft.bitmaps_into(self, gap: Gap, limits: Limits) -> List<Draft> {
+fn Draft.bitmaps_into(self, gap: Gap, limits: Limits, edit closings: Closings) -> List<Draft> {
   proved require @fits(limits, gap.span.first)
   claim never panics
   claim all_fit(result, limits, gap.span.end)
@@ -662,11 +670,50 @@ fn Draft.bitmaps_into(self, gap: Gap, limits: Limits) -> List<Draft> {
   hole = gap.span.first - (@last?.span.end else gap.span.first)
   var cut = List<Draft>()
   for count in 8 - (@bits + hole % 8) % 8..min(gap.span.size(), 8 * entry_bytes + 1) by 8 {
+    if closings.outdo(self, more_bits: hole + count, more_missing: count) { continue }
     grown = @with_gap(gap.first_blocks(count), :bitmap, limits) else break
-    cut.push(grown.closed())
+    if closings.admit(grown) { cut.push(grown.closed()) }
   }
 
   cut
+}
+
+// Dozens of open bitmaps can end on the same byte, and most would only be dropped again. So for one
+// count of good blocks, this keeps the standing of the best closed draft that ends on each byte.
+data Closings { resent: Int, message_bytes: MessageSize, best: List<(Int, Int)> }
+
+// The first drafts resend the fewest. They're never thinned out, so they're the most numerous.
+fn Closings.of(closed: [Draft], limits: Limits) -> Closings {
+  var closings = Closings {
+    resent: closed.first()?.resent else 0,
+    message_bytes: limits.message_bytes,
+    best: List.filled(limits.messages * limits.message_bytes + 1, (-1, 0)),
+  }
+
+  for draft in closed { _ = closings.admit(draft) }
+  closings
+}
+
+// Whether one of them does as well as this draft would, if it grew by this much and then closed.
+inline fn Closings.outdo(self, draft: Draft, more_bits: Int = 0, more_missing: Int = 0) -> Bool {
+  draft.resent == @resent
+    and @best.get(@byte_of(draft, more_bits)) is some(best)
+    and best >= (draft.requested.missing + more_missing, -Int(draft.finished.bytes))
+}
+
+// Returns whether the draft is worth closing, and counts it if so.
+inline fn Closings.admit(edit self, draft: Draft) -> Bool {
+  if @outdo(draft) { return false }
+  byte = @byte_of(draft, more_bits: 0)
+  if draft.resent == @resent and edit @best.get(byte) is some(best) {
+    best = (draft.requested.missing, -Int(draft.finished.bytes))
+  }
+
+  true
+}
+
+fn Closings.byte_of(self, draft: Draft, more_bits: Int) -> Int {
+  @message_bytes * Int(draft.finished.messages) + (draft.bits + more_bits + 7) / 8
 }
 
 fn Draft.closed(self) -> Draft { Draft { ..self, is_open: false, bits: 8 * @bytes() } }
@@ -946,7 +993,7 @@ fn leaders(drafts: [Draft], limits: Limits, bands: Bands) -> List<List<Int>> {
     group = draft.group(bands.width)
     space = draft.space(limits)
     groups.grow_to(group + 1, [])
-    groups[group].grow_to(space + 1, -1)
+    if space >= groups[group].size { groups[group].grow_to(space + 64, -1) }
     edit leader = groups[group][space]
     if drafts.get(leader) is some(rival) and rival.dominates(draft, bands.price) { continue }
     leader = at
