@@ -393,6 +393,11 @@ fn Search.take_in(
 
   // A rival that saves as much with room to spare is the one that can be bettered.
   guide = if rival.requested == @best.requested and rival.has_room(limits) { rival } else { @best }
+
+  // The drafts that resend nothing were searched exactly, so there's no more to find among them.
+  if guide.resent == 0 { return }
+  unbridged = @drafts.filter(draft => draft.resent == 0)
+
   self = start
   @go_through(gaps, limits, bands, beyond, quotas: guide.resent_up_to_each(gaps))
   @consider([guide], limits)
@@ -401,6 +406,7 @@ fn Search.take_in(
   filled = @best.with_later_ranges(gaps, limits, from: start.reached)
   @consider([filled], limits)
   @drafts.push(filled)
+  @drafts.extend(unbridged)
 }
 
 // Goes through the gaps again from `start`, by one outline of ranges and one that has bitmaps too.
@@ -455,7 +461,7 @@ fn Search.consider(edit self, drafts: [Draft], limits: Limits) {
 }
 
 // Up to `beyond` more blocks may follow these gaps, none of them at risk. If there's a quota for
-// each gap, a draft has to have resent exactly that many blocks by then, or none.
+// each gap, a draft has to have resent exactly that many blocks by then.
 fn Search.go_through(
   edit self,
   gaps: [Gap],
@@ -505,9 +511,7 @@ fn Search.go_through(
     }
 
     var drafts = successors(@drafts, gap, limits)
-    if quotas.get(at) is some(quota) {
-      drafts.retain(draft => draft.resent == quota or draft.resent == 0)
-    }
+    if quotas.get(at) is some(quota) { drafts.retain(draft => draft.resent == quota) }
 
     @consider(drafts, limits)
     drafts.retain(draft => draft.best_case(ahead, beyond, limits) > @best.score())
