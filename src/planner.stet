@@ -35,7 +35,10 @@ type Effort = Int where 0 <= it <= default_effort  // Tests use less, to get wid
 type BandWidth = Int where it >= 1
 
 // How drafts compete. The price is that of a good block, in missing blocks.
-data Bands { width: BandWidth, price: F64 }
+data Bands { width: BandWidth, price: F64, effort: Effort }
+
+const real_pass_gaps = 5000  // A larger pass may take longer.
+const thinning_steps = 32    // Thinning keeps a draft for about each such step of a pass's space.
 
 const max_messages = 8
 
@@ -259,7 +262,15 @@ fn Bands.of(gaps: [Gap], required: Size, limits: Limits, effort: Effort) -> Band
   claim is_affordable(result.width, gaps.size, limits)
 
   width = band_width_for(gaps.size, limits, effort)
-  Bands { width, price: pricing.good_block_price(gaps.map(gap => gap.span), required, limits) }
+  price = pricing.good_block_price(gaps.map(gap => gap.span), required, limits)
+  Bands { width, price, effort }
+}
+
+// Whether keeping this many drafts through every gap would pass the effort. Bands alone don't rule
+// that out, since there are always a few, and each has three groups. An exact search keeps them
+// all.
+fn Bands.are_crowded(self, draft_count: Size, gap_count: Size) -> Bool {
+  @width > 1 and draft_count > @effort / gap_count.clamp(1, real_pass_gaps)
 }
 
 fn band_width_for(gap_count: Size, limits: Limits, effort: Effort) -> BandWidth {
@@ -515,7 +526,10 @@ fn Search.go_through(
 
     @consider(drafts, limits)
     drafts.retain(draft => draft.best_case(ahead, beyond, limits) > @best.score())
-    @drafts = undominated(drafts, limits, bands)
+
+    // A search with quotas has just one band, and has to be exact to use all the room.
+    may_thin = quotas.is_empty() and bands.are_crowded(@drafts.size, gaps.size)
+    @drafts = undominated(drafts, limits, bands, may_thin)
     @reached = proof_only(gap.span.end)
   }
 }
@@ -952,11 +966,14 @@ fn Draft.group(self, band_width: BandWidth) -> Int {
   @resent.ceil_div(band_width) * (Kind.all.size + 1) + ending
 }
 
-// Orders a group's drafts by how far they've got through the pass's messages. Only an open bitmap
-// can be partway through a byte.
+// How many bits it has got through the pass's messages.
+fn Draft.position(self, limits: Limits) -> Int {
+  8 * limits.message_bytes * Int(@finished.messages) + @bits
+}
+
+// Orders a group's drafts by position. Only an open bitmap can be partway through a byte.
 fn Draft.space(self, limits: Limits) -> Int {
-  bits = 8 * limits.message_bytes * Int(@finished.messages) + @bits
-  if @is_open and @last?.kind == :bitmap { bits } else { bits / 8 }
+  if @is_open and @last?.kind == :bitmap { @position(limits) } else { @position(limits) / 8 }
 }
 
 // Whether it will do as well as another draft of its group that takes at least as much space. One
@@ -967,18 +984,42 @@ fn Draft.dominates(self, other: Draft, price: F64) -> Bool {
     and 8 * Int(@finished.bytes) + @bits <= 8 * Int(other.finished.bytes) + other.bits
 }
 
+// Whether it's worth no more than the straight line between two drafts close by. Whatever space
+// turns out to be worth, one of those two is then as good, except in how it fits the end of a
+// message.
+fn Draft.adds_little(self, before: Draft, after: Draft, limits: Limits, price: F64) -> Bool {
+  whole = after.position(limits) - before.position(limits)
+  if whole * thinning_steps > 8 * limits.messages * limits.message_bytes { return false }
+
+  part = @position(limits) - before.position(limits)
+  missing = F64(@requested.missing - before.requested.missing) * F64(whole)
+    - F64(after.requested.missing - before.requested.missing) * F64(part)
+  resent = F64(@resent - before.resent) * F64(whole) - F64(after.resent - before.resent) * F64(part)
+  (missing - price * resent, -resent) <= (0.0, 0.0)
+}
+
 // Keeps the drafts that no other in their group dominates, in order of group and then of space.
-fn undominated(drafts: [Draft], limits: Limits, bands: Bands) -> List<Draft> {
+// Thinning also drops those that add little, unless they resend nothing.
+fn undominated(drafts: [Draft], limits: Limits, bands: Bands, may_thin: Bool) -> List<Draft> {
   proved require every draft in drafts { draft.resent <= bands.width * default_effort }
   claim never panics
   claim every draft in result { drafts.has(draft) }
 
   var kept = List<Draft>()
   for group in leaders(drafts, limits, bands) {
+    group_start = kept.size
     var previous = -1
     for at in group {
       draft = drafts.get(at) else continue
       if drafts.get(previous) is some(rival) and rival.dominates(draft, bands.price) { continue }
+      while may_thin and draft.resent > 0 and kept.size >= group_start + 2 {
+        if not kept[kept.size - 1].adds_little(kept[kept.size - 2], draft, limits, bands.price) {
+          break
+        }
+
+        _ = kept.pop()
+      }
+
       kept.push(draft)
       previous = at
     }

@@ -555,6 +555,23 @@ test "a large pass is planned as if what's left weren't missing, unless that wou
   expect could_bridge or entries == plan(BlockSet.of(gaps), pass.recorder, pass.limits, effort: 0)
 }
 
+// Twenty closed drafts, a byte apart, with the missing blocks that `missing` gives for each.
+fn thinned(resent: Size, missing: fn(Int) -> Int) -> List<Int> {
+  drafts = List.filled_by(20, at => {
+    Draft { bits: 8 * (10 + at), requested: Tally { missing: missing(at) }, resent }
+  })
+
+  limits = Limits { messages: 1, message_bytes: 255, capacity: 1000 }
+  undominated(drafts, limits, Bands { width: 100, price: 0.5, effort: 0 }, may_thin: true)
+    .map(draft => draft.bytes() - 10)
+}
+
+test "thinning keeps a draft every few bytes, each that stands out, and all that resend nothing" {
+  expect thinned(resent: 5, at => 10 * at) == [0, 7, 14, 19]
+  expect thinned(resent: 5, at => 10 * at + if at == 3 { 5 } else { 0 }) == [0, 3, 10, 17, 19]
+  expect thinned(resent: 0, at => 10 * at) == numbers(0, 20)
+}
+
 // These are about how much a large pass loses by its bands. They count by gaps, to afford millions
 // of blocks.
 
