@@ -153,6 +153,41 @@ test "a comment doesn't hide the gaps in a file whose lines end in a bare CR" wi
   })
 }
 
+const cut_short = "the line doesn't end in a newline, so the list may have been cut short"
+
+test "a list that stops in the middle of a line gives no request" with scenarios {
+  options = "{ring} --message-bytes 20 --capacity 100 --bridge 16"
+  with_tool(() => {
+    expect run_command(options, input: "1950-1997\n20") == refusal(1, "line 2: {cut_short}")
+    expect run_command(options, input: "1510-1519\r\n\r\n1950-1997\r")
+      == refusal(1, "line 3: {cut_short}")
+    expect run_command(options, input: "1510-1519 # at r") == refusal(1, "line 1: {cut_short}")
+
+    scenarios.write_file("cut", "1950-1997\n2000-20")
+    expect run_command("{options} cut") == refusal(1, "line 2: {cut_short}")
+  })
+}
+
+test "a whole list may have CR LF, comments and a byte-order mark" with scenarios {
+  expected = """
+    message 5210010001fe00000a010003b6000030
+    range 1510-1519 # slots 510 to 519
+    range 1950-1997 # slots 950 to 997
+    requested 1510-1519
+    requested 1950-1997
+
+    encoder  bytes  resent  requested  coverage  at risk  coverage
+    new         16       0      58/58    100.0%    10/10    100.0%
+    old         16       0      58/58    100.0%    10/10    100.0%
+
+    """
+  check_request(
+    "--incoming 100 --message-bytes 20 --capacity 100 --bridge 16",
+    each("", "\u{feff}") + "1510-1519 # at risk\r\n\r\n1950-1997\r\n",
+    expected,
+  )
+}
+
 test "lost output is reported" with scenarios {
   with_tool(() => {
     process = start_command("{ring} --message-bytes 20 --capacity 130 gaps")
