@@ -613,11 +613,15 @@ fn random_pass(seed: u64) -> Pass {
 }
 
 fn Pass.run(self) -> CommandResult {
+  @run_on(@gaps.map(((first, last)) => "{spelled(first, last)}\n").join(""))
+}
+
+fn Pass.run_on(self, input: Str) -> CommandResult {
   defer_over = if @defer_over is some(longest) { " --defer-over {longest}" } else { "" }
   run_command(
     "--slots {@slots} --next-block {@next_block} --incoming {@incoming} --messages {@messages} "
       + "--message-bytes {@message_bytes} --capacity {@capacity} --bridge {@bridge}{defer_over}",
-    input: @gaps.map(((first, last)) => "{spelled(first, last)}\n").join(""),
+    input: input,
   )
 }
 
@@ -753,5 +757,27 @@ test "every printed line follows from the input and the printed messages" (seed:
     result = pass.run()
     expect result.exit_code == 0 and result.stderr == ""
     check_output(pass, result.stdout)
+  })
+}
+
+test "wherever a list is cut, it's refused or has only lines that were sent whole" (seed: u64)
+    with scenarios {
+  var rng = random.new(seed)
+  pass = random_pass(seed)
+  lines = pass.gaps.map(((first, last)) => {
+    ["", "  "][rng.below(2)] + spelled(first, last) + ["", " # a fade", "\r"][rng.below(3)] + "\n"
+  })
+
+  whole = rng.below(lines.size + 1)
+  next = lines.get(whole) else ["# the end\n", "   \n", "9-8\n", "x\ry\n"][rng.below(4)]
+  rest = next.first_bytes(rng.below(next.size))
+  with_tool(() => {
+    result = pass.run_on(lines[..whole].join("") + rest)
+    if rest.is_empty() {
+      expect result.exit_code == 0
+      check_output(Pass { ..pass, gaps: pass.gaps[..whole] }, result.stdout)
+    } else {
+      expect result == refusal(1, "line {whole + 1}: {cut_short}")
+    }
   })
 }
