@@ -6,6 +6,7 @@ pub table Problem | message: LogLine {
   backwards       | "the gap ends before it starts"
   not_recorded    | "the gap reaches --next-block, so it hasn't all been recorded"
   bare_return     | "lines have to end in LF or CR LF"
+  cut_short       | "the line doesn't end in a newline, so the list may have been cut short"
 }
 
 // Returns none for a line that's blank, or only has a comment.

@@ -32,20 +32,29 @@ data Options {
 
 Options is cli.Cli { gaps as "GAPS" }
 
+const byte_order_mark = "\u{feff}"
+
 fn read_missing(file: cli.File?, next_block: Block) -> BlockSet {
   claim if succeeds { result.is_below(next_block) }
 
-  var gaps = List<Span>(), line_number = 0
-  io.reader_or_stdin(file?.path()).each_line(line => {
+  var input = io.reader_or_stdin(file?.path()), gaps = List<Span>(), line_number = 0
+  loop {
     invariant every span in gaps { span.end <= next_block }
 
+    start = input.position()
+    line = input.read_until('\n') else break
     line_number += 1
-    gap = gap_list.parse_line(line, next_block) catch problem {
+
+    // The reader drops the LF, so only its position shows whether there was one.
+    if input.position() - start == line.size { fail BadLine { line_number, problem: :cut_short } }
+
+    text = if start == 0 { line.strip_prefix(byte_order_mark) else line[..] } else { line[..] }
+    gap = gap_list.parse_line(text, next_block) catch problem {
       fail BadLine { line_number, problem }
     }
 
     if gap is some(span) { gaps.push(span) }
-  })
+  }
 
   BlockSet.of(gaps)
 }

@@ -17,6 +17,7 @@ const gaps = """
   1950-1997
   2000-2060
   1520
+
   """
 
 fn with_tool(scene: fn()) {
@@ -67,7 +68,7 @@ test "a deferred gap is marked as far as it's at risk" with scenarios {
 
     """
   with_tool(() => {
-    expect run_command("{ring} --message-bytes 20 --capacity 1", input: "1590-1610")
+    expect run_command("{ring} --message-bytes 20 --capacity 1", input: "1590-1610\n")
       == CommandResult { stdout: expected }
   })
 }
@@ -92,7 +93,7 @@ test "with nothing missing, the request is only a header" with scenarios {
 fn across_a_hole(hole: Int, bridge_option: Str) -> List<Text> {
   result = run_command(
     "{ring} --message-bytes 9 --capacity 500 {bridge_option}",
-    input: "1700-1799\n{1800 + hole}-1899",
+    input: "1700-1799\n{1800 + hole}-1899\n",
   )
   expect result.exit_code == 0
   result.stdout.lines()
@@ -127,7 +128,7 @@ test "a negative --bridge is refused" with scenarios {
 test "a request that the old decoder misreads isn't printed" with scenarios {
   with_tool(() => {
     Legacy.decode.answer_next([Run { slot: 998, count: 2 }])  // It stops at the recorder's end.
-    expect run_command("{ring} --message-bytes 20 --capacity 130", input: "1998-2002")
+    expect run_command("{ring} --message-bytes 20 --capacity 130", input: "1998-2002\n")
       == refusal(4, "the old decoder misread a request, so none is given")
   })
 }
@@ -148,7 +149,10 @@ test "bad input gives no request" with scenarios {
 
 test "a comment doesn't hide the gaps in a file whose lines end in a bare CR" with scenarios {
   with_tool(() => {
-    expect run_command("{ring} --message-bytes 20 --capacity 130", input: "# pass 7\r1500\r1502\r")
+    options = "{ring} --message-bytes 20 --capacity 130"
+    expect run_command(options, input: "# pass 7\r1500\r1502\r")
+      == refusal(1, "line 1: {cut_short}")
+    expect run_command(options, input: "# pass 7\r1500\r1502\r\n")
       == refusal(1, "line 1: lines have to end in LF or CR LF")
   })
 }
@@ -165,6 +169,13 @@ test "a list that stops in the middle of a line gives no request" with scenarios
 
     scenarios.write_file("cut", "1950-1997\n2000-20")
     expect run_command("{options} cut") == refusal(1, "line 2: {cut_short}")
+  })
+}
+
+test "a bad line is reported before a later one that's cut short" with scenarios {
+  with_tool(() => {
+    expect run_command("{ring} --message-bytes 20 --capacity 100", input: "9-8\n20")
+      == refusal(1, "line 1: the gap ends before it starts")
   })
 }
 
@@ -386,7 +397,7 @@ test "if the old decoder misreads the last message, none is printed" with scenar
   with_tool(() => {
     Legacy.decode.answer_next([Run { slot: 500, count: 1 }])
     Legacy.decode.answer_next([Run { slot: 998, count: 2 }])
-    expect run_command(options, input: "1500\n1998-2002")
+    expect run_command(options, input: "1500\n1998-2002\n")
       == refusal(4, "the old decoder misread a request, so none is given")
   })
 }

@@ -19,7 +19,8 @@ def run(missing, *options):
     return subprocess.run(
         [os.environ["PROGRAM"], f"--slots={end}", f"--next-block={end}", "--incoming=5000",
          "--message-bytes=255", "--messages=2", "--capacity=20000", *options],
-        input="\n".join(missing), stdout=subprocess.PIPE, text=True, check=True, timeout=60,
+        input="".join(f"{gap}\n" for gap in missing),
+        stdout=subprocess.PIPE, text=True, check=True, timeout=60,
     ).stdout.split("\n\n")[0].splitlines()
 
 
