@@ -572,6 +572,46 @@ test "a long gap's blocks at risk are requested by both encoders, and only the r
   )
 }
 
+test "an outage that's at risk can fill the pass, even with --defer-over" with scenarios {
+  expected = """
+    message 5209010001f4000064
+    range 1500-1599 # slots 500 to 599
+    requested 1500-1599
+    deferred 1600-1799
+    deferred 1900-1904
+
+    encoder  bytes  resent  requested  coverage  at risk  coverage
+    new          9       0    100/305     32.7%  100/100    100.0%
+    old          9       0    100/305     32.7%  100/100    100.0%
+
+    """
+  check_request(
+    "--incoming 100 --message-bytes 20 --capacity 100 --bridge 16 --defer-over 50",
+    "1500-1799\n1900-1904\n",
+    expected,
+  )
+}
+
+test "no range bridges the short end of a long gap, though that shuts out the next" with scenarios {
+  expected = """
+    message 520901000230000028
+    range 1560-1599 # slots 560 to 599
+    requested 1560-1599
+    deferred 1600-1602
+    deferred 1604-1640
+
+    encoder  bytes  resent  requested  coverage  at risk  coverage
+    new          9       0      40/80     50.0%    40/40    100.0%
+    old          9       0      40/80     50.0%    40/40    100.0%
+
+    """
+  check_request(
+    "--incoming 100 --message-bytes 9 --capacity 100 --bridge 16 --defer-over 40",
+    "1560-1602\n1604-1640\n",
+    expected,
+  )
+}
+
 test "--defer-over has to be a whole number that's at least --bridge" with scenarios {
   options = "{ring} --message-bytes 20 --capacity 100"
   with_tool(() => {
