@@ -57,6 +57,8 @@ fn Task.at_price(self, price: F64) -> Outline {
 
 // Fills the space, with the holes that another outline bridges for free, and no others at all.
 fn Task.with_holes_of(self, other: Outline) -> Outline {
+  proved require other.size == @gaps.size
+
   @filling_space(other.map(choice => if choice == bridging { 0.0 } else { F64.infinity() }))
 }
 
@@ -164,12 +166,16 @@ fn Task.fits_space(self, outline: Outline) -> Bool {
 }
 
 fn Task.fits_capacity(self, outline: Outline) -> Bool {
+  proved require outline.size == @gaps.size
+
   (missing, good) = @replayed(outline)
   missing + good <= @capacity
 }
 
 // The missing blocks that it requests, at least, once it's cut short at the capacity.
 fn Task.saved(self, outline: Outline) -> F64 {
+  proved require outline.size == @gaps.size
+
   (missing, good) = @replayed(outline)
   min(missing, @capacity - good)
 }

@@ -444,7 +444,7 @@ fn Search.try_outlines(edit self, start: Search, gaps: [Gap], limits: Limits) {
     base = start.drafts.max_by(
       draft => (
         draft.requested.at_risk,
-        if has_bitmaps { -max(draft.resent - resent, resent - draft.resent) } else { 0 },
+        if has_bitmaps { -(F64(draft.resent) - F64(resent)).abs() } else { 0.0 },
         draft.ranges_left(limits),
         draft.can_bridge_to(first, limits),
         -draft.resent,
@@ -686,6 +686,8 @@ fn Draft.bitmaps_into(self, gap: Gap, limits: Limits, edit closings: Closings) -
   }
 
   hole = gap.span.first - (@last?.span.end else gap.span.first)
+  if hole >= 8 * limits.message_bytes { return [] }
+
   var cut = List<Draft>()
   for count in 8 - (@bits + hole % 8) % 8..min(gap.span.size(), 8 * entry_bytes + 1) by 8 {
     if closings.outdo(self, more_bits: hole + count, more_missing: count) { continue }
