@@ -18,7 +18,7 @@
 // with it too.
 part proofs/planner
 
-import ./blocks { BlockSet, Span }
+import ./blocks { Block, BlockSet, Span }
 import ./legacy { MessageSize, header_bytes, max_message_bytes, max_slots }
 import ./long_gaps
 import ./message { Entry, Kind, entry_bytes }
@@ -440,7 +440,8 @@ fn Search.try_outlines(edit self, start: Search, gaps: [Gap], limits: Limits) {
   first = gaps.first() else return
   resent = @best.resent_up_to_each(gaps).first() else return
   for has_bitmaps in [false, true] {
-    // Ranges alone need all the space they can get. Bitmaps go on from where the best draft did.
+    // Ranges alone start from the draft with the most space left. With bitmaps there's more of a
+    // balance to strike, so they start from one that has resent as much as the best had by then.
     base = start.drafts.max_by(
       draft => (
         draft.requested.at_risk,
@@ -451,8 +452,8 @@ fn Search.try_outlines(edit self, start: Search, gaps: [Gap], limits: Limits) {
       )
     ) else return
 
-    draft =
-      base.following(base.task(gaps, limits, has_bitmaps).outline(), gaps, limits, start.reached)
+    choices = base.task(gaps, limits, has_bitmaps).outline()
+    draft = base.following(choices, gaps, limits, from: start.reached)
     if draft.saved() > @best.saved() {
       @consider([draft], limits)
       @drafts.extend([draft, draft.closed()])
@@ -812,13 +813,16 @@ fn Draft.task(self, gaps: [Gap], limits: Limits, has_bitmaps: Bool) -> outline.T
   proved require gaps.size > 0 and @fits(limits, gaps[0].span.first)
   claim result.gaps.size == gaps.size
 
+  var measured = List<outline.Gap>(), end: Block = @last?.span.end else 0
+  for at, gap in gaps {
+    hole = gap.span.first - end
+    can_bridge = if at == 0 { @can_bridge_to(gap, limits) } else { hole <= limits.bridge }
+    measured.push(outline.Gap { size: F64(gap.span.size()), hole: F64(hole), can_bridge })
+    end = gap.span.end
+  }
+
   outline.Task {
-    gaps: List.filled_by(gaps.size, at => {
-      hole = gaps[at].span.first
-        - if at == 0 { @last?.span.end else 0 } else { gaps[at - 1].span.end }
-      can_bridge = if at == 0 { @can_bridge_to(gaps[0], limits) } else { hole <= limits.bridge }
-      outline.Gap { size: F64(gaps[at].span.size()), hole: F64(hole), can_bridge }
-    }),
+    gaps: measured,
     capacity: F64(@spare_capacity(limits)),
     bits: F64(8 * (limits.message_bytes - @bytes())),
     messages: limits.messages - @messages(),
