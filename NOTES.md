@@ -1,14 +1,7 @@
 # Notes
 
 ## Open questions
-- **Should `--defer-over` leave blocks that are at risk?** Its ticket leaves every long gap for a
-  later pass, but a block at risk has no later pass, and leaving it would break rule 5. So those
-  blocks are planned as usual, by both encoders, and only the rest of a long gap is left. An outage
-  that's at risk can therefore still swallow a pass.
-- **May a range bridge the short end of a long gap?** When most of a long gap is at risk, what's left
-  can be shorter than `--bridge`. If it weren't in the list, a range could take it for good blocks
-  and resend it, which would break rule 9. So no range crosses it. Only there can the messages differ
-  from those for a list without what's left.
+None.
 
 ## Rules that must always hold
 A *request* is all the messages of one pass.
@@ -30,6 +23,7 @@ A *request* is all the messages of one pass.
    room and on entries for blocks that can wait: room that a deferred block could only use by
    breaking the order may stay empty, or go to newer blocks.
 9. What's left for a later pass takes none of this pass's capacity.
+10. No request is printed for a list that stops in the middle of a line.
 
 ## Other rules
 - The format is the one in legacy/replay.h, which limits a message to 255 bytes and a recorder to
@@ -40,7 +34,9 @@ A *request* is all the messages of one pass.
 - With `--defer-over N`, the blocks that can wait in a gap of more than N blocks are *left for a later
   pass*, even if there's room for them. They go on an ordinary `deferred` line. N is a whole number,
   and at least `--bridge`. Without the option, no gap is too long.
-- That gap is a run of missing blocks that are still held, at risk or not, once overlapping and
+- A block at risk is never left, so an outage that's at risk can fill a pass. No range bridges what's
+  left, even if that's shorter than `--bridge` because the rest of its gap is at risk.
+- A long gap is a run of missing blocks that are still held, at risk or not, once overlapping and
   neighboring lines are joined. One good block ends it, and the recorder's end doesn't.
 - The messages are those for a list without what's left, so far as rule 9 allows, and the rules below
   on plans are about that list. So a bitmap may span what's left, with those bits clear.
@@ -60,6 +56,9 @@ A *request* is all the messages of one pass.
   blocks, but never does worse than the best that resends nothing, or leaves room for a range that it
   defers, with one message or several. It may resend good blocks that a message it leaves unused
   would have made needless.
+- With evenly spaced gaps and longer dropouts, in either order and at risk or not, a request comes
+  within 2% of a simple plan, or beats it: a range for each dropout, and one over as many of the other
+  gaps as the capacity allows.
 - A real pass has up to 5,000 gaps, and its request is needed within a minute, even with eight
   messages of 255 bytes. There's no limit on gaps, and larger passes may be slow.
 - The old encoder knows nothing of age. It takes gaps from the lowest slot up, and is given only the
@@ -72,3 +71,6 @@ A *request* is all the messages of one pass.
 - Gaps may be in any order, and may overlap or repeat. Blank lines, and anything after `#`, are
   ignored. A gap that reaches `--next-block` is refused, as is a CR in the middle of a line, and no
   request is printed.
+- A last line that doesn't end in LF is a bad line, even if it has only a comment, spaces or a
+  byte-order mark. Its message says `newline`, whatever else is wrong with it, but an earlier bad line
+  is reported first.

@@ -10,7 +10,9 @@ ones. It also runs the older, ranges-only C encoder, and compares the two throug
 `stet build` needs a C compiler, and writes tmp/main. Keep tmp/main.foreign beside it.
 
 Give it the missing blocks in a file or on standard input, with a number or a range on each line.
-Blocks are numbered from 0 as they're recorded, and block `n` is in slot `n % slots`.
+Blocks are numbered from 0 as they're recorded, and block `n` is in slot `n % slots`. Every line has
+to end in a newline, so that a list that's cut short in the middle of one is refused. A cut between
+two lines can't be noticed: what's left looks like a whole list, and empty input is one with no gaps.
 
     printf '%s\n' 1490-1509 1520 1523-1524 1950-1997 2000-2060 2400-2409 |
       tmp/main --slots 1000 --next-block 2500 --incoming 100 --message-bytes 20 --capacity 130
@@ -57,11 +59,19 @@ A deferred gap that won't last until the next pass is marked `# at risk`. Piping
 blocks. Blocks at risk are never left, since no later pass could fetch them. They count toward their
 gap's length, and are planned as usual, so an outage that's at risk can still fill a pass.
 
+**Leaving `--defer-over` on can lose data.** It leaves an outage until its blocks are at risk, and by
+then there may be more of them than a pass can carry. The program can't know what later passes will
+carry, so it gives no warning. Run without the option while enough passes remain to fetch the outage.
+For example, with `--slots 100000 --next-block 110000 --incoming 25000 --capacity 20000`, three passes
+fetch all of `60000-109999`. With `--defer-over 1000`, the first two request nothing, and 10,000
+blocks are lost.
+
 It exits with 1 for a bad line, 2 for a bad option or an unreadable file, 3 if output was lost, and 4
 if the old decoder misreads any message, and then none is printed. Deferring blocks isn't an error.
 
-A real pass has up to 5,000 gaps. With messages of 255 bytes, the slowest such passes that were tried
-took about 13 seconds for one message, and 30 for eight. Larger passes take longer in proportion.
+A real pass has up to 5,000 gaps. The slowest such passes that were tried took about 7 seconds with
+several messages, and 4 with one. A slower machine has taken four times as long. Larger passes take
+longer in proportion.
 
 ## How sure it is
 
@@ -102,12 +112,14 @@ command prints the whole of that plan is only tested.
   NOTES.md. On larger ones, it does at least as well as resending nothing, defers nothing while
   there's room for another range, and spends no entry on blocks that can wait while one at risk is
   deferred, except to keep the messages in order. On 24 passes of 1,000 gaps, it comes within 2% of
-  the best plan that has only ranges, and on 16 with eight short messages, within 5%.
+  the best plan that has only ranges, and on 16 with eight short messages, within 5%. On lists of
+  evenly spaced gaps and longer dropouts, it comes within 2% of a range for each dropout and one over
+  as many of the rest as fit.
 - The new encoder saves at least as many at-risk blocks as the old does with as many messages, and if
   they tie on those, at least as many in all.
 - With `--defer-over`, the messages are those for a list without what's left, unless a range could
   then bridge it. The old encoder leaves the same blocks.
 - The `range` and `bitmap` lines, and the comparison's figures. On generated passes, the whole output
   is compared with a model that works block by block.
-- The C code, reading the options and gaps, the exit codes, and that nothing outside planning and
-  encoding panics.
+- The C code, reading the options and gaps, refusing a list that's cut short, the exit codes, and
+  that nothing outside planning and encoding panics.
