@@ -70,7 +70,7 @@ It exits with 1 for a bad line, 2 for a bad option or an unreadable file, 3 if o
 if the old decoder misreads any message, and then none is printed. Deferring blocks isn't an error.
 
 A real pass has up to 5,000 gaps. The slowest such passes that were tried took about 7 seconds with
-several messages, and 4 with one. A slower machine has taken four times as long. Larger passes take
+several messages, and 4 with one. A slower machine may take five times as long. Larger passes take
 longer in proportion.
 
 ## How sure it is

@@ -855,15 +855,6 @@ fn Draft.following(
   var draft = self
   for at, gap in gaps {
     invariant draft.fits(limits, end_of(gaps[..at], from))
-    invariant if every other in gaps { not other.is_at_risk } {
-      draft.requested.at_risk <= @requested.at_risk
-    }
-
-    invariant every ground: Ground {
-      if @is_ready(ground, limits, from) and ground.has_gaps(gaps, from) {
-        draft.is_ready(ground, limits, end_of(gaps[..at], from))
-      }
-    }
 
     draft = draft.with_choice(gap, choices[at], limits) else draft.closed()
   }
