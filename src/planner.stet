@@ -30,6 +30,7 @@ import ./recorder { Recorder }
 // a few seconds at worst.
 const default_effort = 16_000_000
 const min_bands = 4
+const max_wide_bands = 200  // If a search can't be exact, more than this gain next to nothing.
 
 type Effort = Int where 0 <= it <= default_effort  // Tests use less, to get wide bands cheaply.
 type BandWidth = Int where it >= 1
@@ -280,7 +281,7 @@ fn band_width_for(gap_count: Size, limits: Limits, effort: Effort) -> BandWidth 
   // One gap may only be the second half of another, so with several messages it isn't counted.
   rounds = max(max(gap_count, 1), (gap_count - 1) * limits.messages)
   bands = max(effort / rounds / limits.message_bytes, min_bands)
-  max(limits.capacity.ceil_div(bands), 1)
+  if limits.capacity <= bands { 1 } else { limits.capacity.ceil_div(min(bands, max_wide_bands)) }
 }
 
 // Wide bands could lose more than the other messages gain, so a pass that has several is searched

@@ -27,26 +27,28 @@ def seconds(gaps, *options):
     return resource.getrusage(resource.RUSAGE_CHILDREN).ru_utime - before
 
 
-def small_pass_seconds():
-    gaps = listed(200, lambda rng: rng.randint(1, 30), lambda _, at: 300 if at == 199 else 1)
-    return seconds(gaps, "--message-bytes=80", "--capacity=1000", "--bridge=30")
+SMALL_PASS = (
+    listed(200, lambda rng: rng.randint(1, 30), lambda _, at: 300 if at == 199 else 1),
+    "--message-bytes=80", "--capacity=1000", "--bridge=30",
+)
+LARGEST = "--message-bytes=255", "--messages=8"
 
 
 def check(name, gaps, *options):
     for attempt in range(3):  # A busy machine can spoil a timing.
-        unit = small_pass_seconds() if attempt else first_unit
-        ratio = seconds(gaps, "--message-bytes=255", "--messages=8", *options) / unit
+        unit = seconds(*SMALL_PASS) if attempt else first_unit
+        ratio = seconds(gaps, *options) / unit
         if ratio <= MAX_RATIO:
             return
     raise AssertionError(f"the pass of {name} took {ratio:.1f} times as long as the small one")
 
 
-first_unit = small_pass_seconds()
+first_unit = seconds(*SMALL_PASS)
 check(
     "single blocks",
     listed(5_000, lambda rng: rng.randint(1, 14),
            lambda rng, at: 2_000 if at == 4_999 else 100 if at % 1_000 == 0 else rng.randint(1, 1)),
-    "--capacity=12500",
+    *LARGEST, "--capacity=12500",
 )
 
 # A search is slowest when nearly every amount of space has a draft of its own. That takes gaps
@@ -54,11 +56,14 @@ check(
 check(
     "evenly spaced gaps",
     listed(5_000, lambda _: 6, lambda rng, at: 2_000 if at == 4_999 else rng.randint(1, 3)),
-    "--capacity=28000",
+    *LARGEST, "--capacity=28000",
 )
 check(
     "long gaps close together",
     listed(5_000, lambda rng: rng.randint(17, 60) if rng.random() < 0.1 else 1,
            lambda _, at: 50_000 if at == 4_999 else 20),
-    "--capacity=74000", "--bridge=4",
+    *LARGEST, "--capacity=74000", "--bridge=4",
 )
+
+# This is searched exactly with one message, and then again with two.
+check("just too many drafts to be exact", *SMALL_PASS, "--messages=2")
