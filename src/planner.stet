@@ -60,6 +60,8 @@ type Bits = Int where 0 <= it <= 8 * max_message_bytes
 // A count of missing blocks, and of how many of those are at risk.
 data Tally { at_risk: Size = 0, missing: Size = 0 }
 
+fn Tally.beats(self, other: Tally) -> Bool { (@at_risk, @missing) > (other.at_risk, other.missing) }
+
 // Entries from the last to the first. Drafts share the ones that they have in common.
 data Chain { entry: Entry, earlier: Frozen<Chain>? }
 
@@ -455,7 +457,7 @@ fn Search.try_outlines(edit self, start: Search, gaps: [Gap], limits: Limits) {
 
     choices = base.task(gaps, limits, has_bitmaps).outline()
     draft = base.following(choices, gaps, limits, from: start.reached)
-    if draft.saved() > @best.saved() {
+    if draft.requested.beats(@best.requested) {
       @consider([draft], limits)
       @drafts.extend([draft, draft.closed()])
     }
@@ -548,8 +550,6 @@ fn Draft.improve_from(edit self, drafts: [Draft]) {
 // More is better, and each part outweighs all that follow it. So one block at risk is worth any
 // number that can wait, and a good block is only resent if that gets more missing ones requested.
 type Score = (Int, Int, Int, Int)
-
-fn Draft.saved(self) -> (Int, Int) { (@requested.at_risk, @requested.missing) }
 
 fn Draft.score(self) -> Score {
   (@requested.at_risk, @requested.missing, -@resent, -@messages())

@@ -41,6 +41,8 @@ spec fn Draft.has_space_for(self, entries: [Entry], bits: Int, limits: Limits) -
     and (count < @messages() or (count == @messages() and 8 * size <= bits))
 }
 
+spec fn Draft.saved(self) -> (Int, Int) { (@requested.at_risk, @requested.missing) }
+
 spec fn all_fit(drafts: [Draft], limits: Limits, end: Int) -> Bool {
   every draft in drafts { draft.fits(limits, end) }
 }
