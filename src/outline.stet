@@ -40,7 +40,19 @@ pub fn Task.outline(self) -> Outline {
   larger = @at_price(price.low)
   if price.high == 0.0 { return larger }
 
-  smaller = @at_price(price.high)
+  blended = @filling_capacity(larger, smaller: @at_price(price.high))
+  if @has_bitmaps { return blended }
+
+  // The smaller plan's ranges can add to the larger one's, and crowd out a gap that needs its own.
+  shortened = @filling_capacity(larger, smaller: List.filled(@gaps.size, none))
+  if @saved(shortened) > @saved(blended) { shortened } else { blended }
+}
+
+// Bridges the holes of the larger outline as far as they fit, and then those of the smaller.
+fn Task.filling_capacity(self, larger: Outline, smaller: Outline) -> Outline {
+  proved require larger.size == @gaps.size and smaller.size == @gaps.size
+  claim result.size == @gaps.size
+
   split = last_split(@gaps.size, at => @fits_capacity(@with_holes_of(spliced(larger, smaller, at))))
   within = @with_holes_of(spliced(larger, smaller, split))
   over = @with_holes_of(spliced(larger, smaller, split + 1))

@@ -799,7 +799,7 @@ test "steady interference gets within 2% of the best ranges, at risk or not" {
   expect 100 * pass.saved(incoming: 9_000_000).0 >= 98 * best
 }
 
-test "when only some of it is at risk, it gets within 2% of the simple plan" (seed: u64) {
+fn check_against_simple_plan(seed: u64) {
   var rng = random.new(seed)
   pass = steady_interference(edit rng)
   incoming = (rng.choice(pass.missing().spans) else never).end - rng.below(2)
@@ -807,4 +807,12 @@ test "when only some of it is at risk, it gets within 2% of the simple plan" (se
   simple = pass.saved_by(pass.simple_plan(), incoming)
   expect 100 * found.0 >= 98 * simple.0
   expect found.0 > simple.0 or 100 * found.1 >= 98 * simple.1
+}
+
+test "when only some of it is at risk, it gets within 2% of the simple plan" (seed: u64) {
+  check_against_simple_plan(seed)
+}
+
+test "a stretch of slightly longer gaps doesn't take the range that a dropout needs" {
+  check_against_simple_plan(202_805)
 }
