@@ -1,12 +1,11 @@
 #!/usr/bin/env python3
-"""Times the slowest kinds of real pass. Machines differ, so each is measured against a small pass
-that's searched exactly."""
+"""Times the slowest kinds of real pass. Machines differ, so the time that's allowed is measured on
+this one."""
 import os
 import random
 import resource
 import subprocess
-
-MAX_RATIO = 2.2  # That's half of what the first pass here once took.
+import time
 
 
 def listed(count, hole, size):
@@ -34,16 +33,24 @@ SMALL_PASS = (
 LARGEST = "--message-bytes=255", "--messages=8"
 
 
+def allowed_seconds():
+    """Half of what the first pass below once took. That was 17 times as long as this loop, or 4.4
+    times as long as the small pass where other programs competed for the processor's cache."""
+    start = time.process_time()
+    sum(number * number % 7 for number in range(20_000_000))
+    return max(8.5 * (time.process_time() - start), 2.2 * seconds(*SMALL_PASS))
+
+
 def check(name, gaps, *options):
     for attempt in range(3):  # A busy machine can spoil a timing.
-        unit = seconds(*SMALL_PASS) if attempt else first_unit
-        ratio = seconds(gaps, *options) / unit
-        if ratio <= MAX_RATIO:
+        allowed = allowed_seconds() if attempt else first_allowed
+        taken = seconds(gaps, *options)
+        if taken <= allowed:
             return
-    raise AssertionError(f"the pass of {name} took {ratio:.1f} times as long as the small one")
+    raise AssertionError(f"the pass of {name} took {taken:.1f} s, where {allowed:.1f} are allowed")
 
 
-first_unit = seconds(*SMALL_PASS)
+first_allowed = allowed_seconds()
 check(
     "single blocks",
     listed(5_000, lambda rng: rng.randint(1, 14),
