@@ -816,3 +816,89 @@ test "when only some of it is at risk, it gets within 2% of the simple plan" (se
 test "a stretch of slightly longer gaps doesn't take the range that a dropout needs" {
   check_against_simple_plan(202_805)
 }
+
+// These are about lists whose older gaps are at risk, and are too many to request without
+// resending. How they're requested decides how much space and capacity is left for the outages that
+// follow.
+
+// Bitmaps fill each message but the last, from the oldest block. The last has a range over the
+// other blocks at risk.
+fn simple_start(blocks: [Int], incoming: Size, limits: Limits) -> List<Entry> {
+  var entries = List<Entry>(), next = 0
+  for _ in 1..limits.messages {
+    first = blocks.get(next) else break
+    next = blocks.partition_point(block => block < first + 8 * (limits.message_bytes - 9))
+    entries.push(Entry { kind: :bitmap, span: Span { first, end: blocks[next - 1] + 1 } })
+  }
+
+  rest = blocks[next..].filter(block => block < incoming)
+  if rest.last() is some(last) {
+    entries.push(Entry { kind: :range, span: Span { first: rest[0], end: last + 1 } })
+  }
+
+  entries
+}
+
+fn short_gaps(edit rng: random.Rng, count: Size) -> List<Int> {
+  longest_gap = 1 + rng.below(6)
+  longest_hole = 1 + rng.below(16)
+  shortest_hole = [1, 1 + rng.below(longest_hole)][rng.below(2)]
+  var blocks = List<Int>(), end = 0
+  for _ in 0..count {
+    first = end + shortest_hole + rng.below(longest_hole - shortest_hole + 1)
+    end = first + 1 + rng.below(longest_gap)
+    blocks.extend(numbers(first, end))
+  }
+
+  blocks
+}
+
+// The simple plan goes on with a range for each outage, of which there may be as many as its last
+// message has space for. The capacity is anything from just enough for its start to plenty.
+fn check_outages_after_blocks_at_risk(seed: u64, gap_count: Size, longest_message: Size) {
+  var rng = random.new(seed)
+  var missing = short_gaps(edit rng, gap_count)
+  incoming = (rng.choice(missing) else never) + 1
+  recorder = Recorder { slots: 9_000_000, next_block: 9_000_000, incoming }
+  var limits = Limits {
+    messages: 1 + rng.below(8),
+    message_bytes: 16 + rng.below(longest_message - 15),
+    capacity: recorder.slots,
+    bridge: 16,
+  }
+
+  var simple = simple_start(missing, incoming, limits)
+  start = Model.of(missing, recorder, limits).rank(simple) else panic("the start breaks a limit")
+  var spare = [0, rng.below(50), rng.below(1000), rng.below(incoming)][rng.below(4)]
+  limits.capacity = start.1 - start.2 + spare
+
+  outage_count = [1, 1 + rng.below((limits.message_bytes - 9) / 7)][rng.below(2)]
+  for _ in 0..outage_count {
+    first = missing[missing.size - 1] + 2 + rng.below(1000)
+    size = 20 + rng.below(1000 / outage_count)
+    missing.extend(numbers(first, first + size))
+    count = min(size, spare)
+    if count > 0 {
+      simple.push(Entry { kind: :range, span: Span { first, end: first + count } })
+    }
+
+    spare -= count
+  }
+
+  model = Model.of(missing, recorder, limits)
+  would_fit = model.rank(simple) else panic("the simple plan breaks a limit")
+  entries = plan(set_of(missing), recorder, limits, effort: 0)
+  found = model.rank(entries) else panic("the plan breaks a limit")
+  expect found.0 == model.at_risk.size
+  expect 100 * found.1 >= 98 * would_fit.1
+  expect not model.has_room_for(model.recoverable, entries)
+}
+
+test "all the older gaps are saved, and within 2% of the simple plan's blocks" (seed: u64) {
+  check_outages_after_blocks_at_risk(seed, gap_count: 200, longest_message: 40)
+}
+
+test "that holds with long messages too, whose drafts are thinned out the most" {
+  set_time_limit(120s)
+  check_outages_after_blocks_at_risk(u64(each(0..12)), gap_count: 2000, longest_message: 255)
+}
