@@ -16,6 +16,10 @@
 // A wide band keeps the drafts at one of its edges, so if the best plan resends an amount in
 // between, the search can miss it by far. Plans that are outlined to use up the capacity compete
 // with it too.
+//
+// A price also lets a draft that defers some blocks at risk push out one that saves them all, and
+// only the latter may go on to the gaps that can wait. So those that save them all are found again,
+// with no price, and get a rough search of their own.
 part proofs/planner
 
 import ./blocks { Block, BlockSet, Span }
@@ -40,6 +44,8 @@ data Bands { width: BandWidth, price: F64, effort: Effort }
 
 const real_pass_gaps = 5000  // A larger pass may take longer.
 const thinning_steps = 32    // Thinning keeps a draft for about each such step of a pass's space.
+
+type Thinning = off | even | sparing_last_ranges
 
 const max_messages = 8
 
@@ -333,7 +339,50 @@ fn Search.of_urgent(
   var search = Search { drafts: [Draft {}], best: Draft {}, beatable: -1 }
   bands = Bands.of(gaps, required: 0, limits, effort)
   search.take_in(gaps, limits, bands, beyond: limits.capacity, rival)
+  if bands.width > 1 and search.best.requested.missing < blocks_in(gaps) {
+    complete = complete_drafts(gaps, limits)
+    search.consider(complete, limits)
+    search.drafts.extend(complete)
+  }
+
   search
+}
+
+fn blocks_in(gaps: [Gap]) -> Int { gaps.sum(gap => gap.span.size()) }
+
+// Finds drafts that request the whole of every gap, and resend the fewest for the space they take.
+// They all save as much, so one band is enough.
+fn complete_drafts(gaps: [Gap], limits: Limits) -> List<Draft> {
+  proved require are_after(gaps, from: 0)
+  claim all_fit(result, limits, end_of(gaps, from: 0))
+  claim every draft in result { draft.requested.missing == blocks_in(gaps) }
+  claim every ground: Ground {
+    if ground.has_gaps(gaps, from: 0) { are_ready(result, ground, limits, end_of(gaps, from: 0)) }
+  }
+
+  proof gaps_fit_the_ring(gaps, from: 0)
+  if blocks_in(gaps) > limits.capacity { return [] }
+
+  one_band = Bands { width: max(limits.capacity, 1), price: 0.0, effort: 0 }
+  var drafts: List<Draft> = [Draft {}], missing = 0
+  for at, gap in gaps {
+    invariant missing == blocks_in(gaps[..at])
+    invariant every draft in drafts { draft.requested.missing == missing }
+    invariant all_fit(drafts, limits, end_of(gaps[..at], from: 0))
+    invariant every ground: Ground {
+      if ground.has_gaps(gaps, from: 0) {
+        are_ready(drafts, ground, limits, end_of(gaps[..at], from: 0))
+      }
+    }
+
+    missing += gap.span.size()
+    var next = successors(drafts, gap, limits)
+    next.retain(draft => draft.requested.missing == missing)
+    if next.is_empty() { return [] }
+    drafts = undominated(next, limits, one_band, :sparing_last_ranges)
+  }
+
+  drafts
 }
 
 // Goes on to the gaps that can wait, and returns the best draft of all.
@@ -345,6 +394,7 @@ fn Search.finish(
   effort: Effort,
   rival: Draft = Draft {},
 ) -> Draft {
+  proved require are_after(urgent, from: 0) and @reached == end_of(urgent, from: 0)
   proved require @fits(limits) and are_after(waiting, @reached)
   proved require rival.fits(limits, end_of(waiting, @reached))
   proved require every gap in waiting { not gap.is_at_risk }
@@ -353,6 +403,7 @@ fn Search.finish(
   claim every ground: Ground {
     if (old self).is_true(ground, limits)
         and rival.is_true(ground, limits)
+        and ground.has_gaps(urgent, from: 0)
         and ground.has_gaps(waiting, old @reached) {
       result.is_true(ground, limits)
     }
@@ -360,7 +411,77 @@ fn Search.finish(
 
   bands = Bands.of(urgent + waiting, required: urgent.size, limits, effort)
   @take_in(waiting, limits, bands, beyond: 0, rival)
-  @best
+
+  Tally { at_risk, missing } = @best.requested
+  has_the_most = missing == limits.capacity or missing - at_risk == blocks_in(waiting)
+  if bands.width == 1 or has_the_most or at_risk != blocks_in(urgent) { return @best }
+  best_from_complete_drafts(urgent, waiting, limits, rival: @best)
+}
+
+// Tries to better a rival that saves every block at risk, by leaving more for those that can wait.
+fn best_from_complete_drafts(urgent: [Gap], waiting: [Gap], limits: Limits, rival: Draft) -> Draft {
+  spec from = end_of(urgent, from: 0)
+  proved require are_after(urgent, from: 0) and are_after(waiting, from)
+  proved require rival.fits(limits, end_of(waiting, from))
+  proved require rival.requested.at_risk == blocks_in(urgent)
+  proved require every gap in waiting { not gap.is_at_risk }
+  claim result.fits(limits, end_of(waiting, from)) and result.saved() >= rival.saved()
+  claim result.requested.at_risk == rival.requested.at_risk
+  claim every ground: Ground {
+    if rival.is_true(ground, limits)
+        and ground.has_gaps(urgent, from: 0)
+        and ground.has_gaps(waiting, from) {
+      result.is_true(ground, limits)
+    }
+  }
+
+  // Those that resend nothing have been searched exactly.
+  drafts = complete_drafts(urgent, limits).filter(draft => draft.resent > 0)
+  var search = Search { drafts, best: Draft {}, beatable: -1, reached: proof_only(from) }
+  search.best.improve_from(drafts)
+
+  // Even this search can bridge short gaps with the capacity that a later outage needs.
+  var best = rival
+  best.improve_from([
+    with_largest_gaps(drafts, waiting, limits, from: search.reached) else return rival,
+  ])
+
+  fewest_bands = Bands.of(urgent + waiting, required: urgent.size, limits, effort: 0)
+  search.take_in(waiting, limits, fewest_bands, beyond: 0, rival: best)
+  search.best
+}
+
+// Spends the rest of a draft's space on a range for each of the largest gaps. It chooses the draft
+// that gets the most that way.
+fn with_largest_gaps(drafts: [Draft], gaps: [Gap], limits: Limits, from: ProofOnly<Int>) -> Draft? {
+  proved require are_after(gaps, from) and all_fit(drafts, limits, from)
+  proved require every gap in gaps { not gap.is_at_risk }
+  claim if result is some(grown) {
+    grown.fits(limits, end_of(gaps, from))
+      and any draft in drafts { grown.requested.at_risk <= draft.requested.at_risk }
+  }
+
+  claim every ground: Ground {
+    if result is some(grown)
+        and are_ready(drafts, ground, limits, from)
+        and ground.has_gaps(gaps, from) {
+      grown.is_true(ground, limits)
+    }
+  }
+
+  largest =
+    List.filled_by(gaps.size, at => (gaps[at].span.size(), at)).sorted_by(((size, _)) => -size)
+  base = try drafts.max_by(draft => {
+    blocks = largest.first_items(draft.ranges_left(limits)).sum(((size, _)) => F64(size))
+    (min(blocks, F64(draft.spare_capacity(limits))), -draft.resent)
+  })
+
+  var choices = List.filled<Choice?>(gaps.size, none)
+  for (_, at) in largest.first_items(base.ranges_left(limits)) {
+    choices[at] = Choice { kind: :range, is_stretch: false }
+  }
+
+  base.following(choices, gaps, limits, from)
 }
 
 // Extends the search to these gaps, and does at least as well as `rival`. Wide bands can lose so
@@ -395,7 +516,7 @@ fn Search.take_in(
 
   proof gaps_fit_the_ring(gaps, @reached)
   start = copy self
-  everything = @best.requested.missing + gaps.sum(gap => gap.span.size())
+  everything = @best.requested.missing + blocks_in(gaps)
   @go_through(gaps, limits, bands, beyond)
   @consider([rival], limits)
 
@@ -533,7 +654,7 @@ fn Search.go_through(
 
     // A search with quotas has just one band, and has to be exact to use all the room.
     may_thin = quotas.is_empty() and bands.are_crowded(@drafts.size, gaps.size)
-    @drafts = undominated(drafts, limits, bands, may_thin)
+    @drafts = undominated(drafts, limits, bands, if may_thin { :even } else { :off })
     @reached = proof_only(gap.span.end)
   }
 }
@@ -996,9 +1117,15 @@ fn Draft.adds_little(self, before: Draft, after: Draft, limits: Limits, price: F
   (missing - price * resent, -resent) <= (0.0, 0.0)
 }
 
+// Whether it leaves space for more ranges than a draft that's in the pass's last message. Each of
+// those few could be worth an outage.
+fn Draft.saves_a_last_range(self, after: Draft, limits: Limits) -> Bool {
+  after.messages() == limits.messages and @ranges_left(limits) > after.ranges_left(limits)
+}
+
 // Keeps the drafts that no other in their group dominates, in order of group and then of space.
 // Thinning also drops those that add little, unless they resend nothing.
-fn undominated(drafts: [Draft], limits: Limits, bands: Bands, may_thin: Bool) -> List<Draft> {
+fn undominated(drafts: [Draft], limits: Limits, bands: Bands, thinning: Thinning) -> List<Draft> {
   proved require every draft in drafts { draft.resent <= bands.width * default_effort }
   claim never panics
   claim every draft in result { drafts.has(draft) }
@@ -1010,11 +1137,10 @@ fn undominated(drafts: [Draft], limits: Limits, bands: Bands, may_thin: Bool) ->
     for at in group {
       draft = drafts.get(at) else continue
       if drafts.get(previous) is some(rival) and rival.dominates(draft, bands.price) { continue }
-      while may_thin and draft.resent > 0 and kept.size >= group_start + 2 {
-        if not kept[kept.size - 1].adds_little(kept[kept.size - 2], draft, limits, bands.price) {
-          break
-        }
-
+      while thinning is not :off and draft.resent > 0 and kept.size >= group_start + 2 {
+        middle = kept[kept.size - 1]
+        if not middle.adds_little(kept[kept.size - 2], draft, limits, bands.price) { break }
+        if thinning is :sparing_last_ranges and middle.saves_a_last_range(draft, limits) { break }
         _ = kept.pop()
       }
 

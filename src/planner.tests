@@ -556,20 +556,27 @@ test "a large pass is planned as if what's left weren't missing, unless that wou
 }
 
 // Twenty closed drafts, a byte apart, with the missing blocks that `missing` gives for each.
-fn thinned(resent: Size, missing: fn(Int) -> Int) -> List<Int> {
+fn thinned(resent: Size, thinning: Thinning, missing: fn(Int) -> Int) -> List<Int> {
   drafts = List.filled_by(20, at => {
     Draft { bits: 8 * (10 + at), requested: Tally { missing: missing(at) }, resent }
   })
 
   limits = Limits { messages: 1, message_bytes: 255, capacity: 1000 }
-  undominated(drafts, limits, Bands { width: 100, price: 0.5, effort: 0 }, may_thin: true)
+  undominated(drafts, limits, Bands { width: 100, price: 0.5, effort: 0 }, thinning)
     .map(draft => draft.bytes() - 10)
 }
 
 test "thinning keeps a draft every few bytes, each that stands out, and all that resend nothing" {
-  expect thinned(resent: 5, at => 10 * at) == [0, 7, 14, 19]
-  expect thinned(resent: 5, at => 10 * at + if at == 3 { 5 } else { 0 }) == [0, 3, 10, 17, 19]
-  expect thinned(resent: 0, at => 10 * at) == numbers(0, 20)
+  expect thinned(resent: 5, :even, at => 10 * at) == [0, 7, 14, 19]
+  expect thinned(resent: 5, :even, at => 10 * at + if at == 3 { 5 } else { 0 })
+    == [0, 3, 10, 17, 19]
+  expect thinned(resent: 0, :even, at => 10 * at) == numbers(0, 20)
+}
+
+test "thinning can spare the last draft with room for each number of ranges" {
+  // A draft of 10, 17 or 24 bytes leaves a whole number of them.
+  expect thinned(resent: 5, :sparing_last_ranges, at => 10 * at + if at == 3 { 5 } else { 0 })
+    == [0, 3, 7, 14, 19]
 }
 
 // These are about how much a large pass loses by its bands. They count by gaps, to afford millions
@@ -613,7 +620,7 @@ test "capacity that's too little to bridge the next hole still goes to another r
   holes = [102, 1, 3, 4, 9, 11, 10, 8, 6, 4, 9, 1, 10, 8, 10, 11, 8, 6, 8, 8, 2]
   sizes = [12, 9, 6, 4, 1, 4, 2, 4, 5, 11, 7, 12, 9, 9, 9, 6, 2, 12, 8, 6, 10]
   missing = after_an_outage(1_000_000, holes, sizes)
-  recorder = Recorder { slots: 9_000_000, next_block: 9_000_000, incoming: 9_000_000 }
+  recorder = Recorder { slots: 9_000_000, next_block: 9_000_000, incoming: 0 }
   limits = Limits { messages: 2, message_bytes: 28, capacity: 1_000_223, bridge: 16 }
   replayed = plan(missing, recorder, limits).sum(entry => {
     blocks = BlockSet.of([entry.span])
@@ -621,6 +628,9 @@ test "capacity that's too little to bridge the next hole still goes to another r
   })
 
   expect replayed == limits.capacity
+
+  // If they're at risk, it finds the plan that has them all.
+  expect requested_of(missing.spans, incoming: 9_000_000, limits) == missing.size()
 }
 
 test "one message gets that range too" {
