@@ -348,7 +348,13 @@ fn Search.of_urgent(
   search
 }
 
-fn blocks_in(gaps: [Gap]) -> Int { gaps.sum(gap => gap.span.size()) }
+fn blocks_in(gaps: [Gap]) -> Int {
+  proved require are_after(gaps, from: 0)
+  claim never panics
+
+  proof gaps_fit_the_ring(gaps, from: 0)
+  gaps.sum(gap => gap.span.size())
+}
 
 // Finds drafts that request the whole of every gap, and resend the fewest for the space they take.
 // They all save as much, so one band is enough.
@@ -366,7 +372,7 @@ fn complete_drafts(gaps: [Gap], limits: Limits) -> List<Draft> {
   one_band = Bands { width: max(limits.capacity, 1), price: 0.0, effort: 0 }
   var drafts: List<Draft> = [Draft {}], missing = 0
   for at, gap in gaps {
-    invariant missing == blocks_in(gaps[..at])
+    invariant missing == gaps[..at].sum(earlier => earlier.span.size())
     invariant every draft in drafts { draft.requested.missing == missing }
     invariant all_fit(drafts, limits, end_of(gaps[..at], from: 0))
     invariant every ground: Ground {
