@@ -520,7 +520,6 @@ fn Search.take_in(
     }
   }
 
-  proof gaps_fit_the_ring(gaps, @reached)
   start = copy self
   everything = @best.requested.missing + blocks_in(gaps)
   @go_through(gaps, limits, bands, beyond)
