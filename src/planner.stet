@@ -443,15 +443,16 @@ fn best_from_complete_drafts(urgent: [Gap], waiting: [Gap], limits: Limits, riva
 
   // Those that resend nothing have been searched exactly.
   drafts = complete_drafts(urgent, limits).filter(draft => draft.resent > 0)
+
+  // Any search can bridge short gaps with the capacity that an outage needs, but this plan can't.
+  plain = with_largest_gaps(drafts, waiting, limits, from: proof_only(from)) else return rival
+
+  // A rival that does as well as that, and has used up its space, isn't worth another search.
+  best = if plain.requested.beats(rival.requested) { plain } else { rival }
+  if best.requested == rival.requested and rival.ranges_left(limits) == 0 { return rival }
+
   var search = Search { drafts, best: Draft {}, beatable: -1, reached: proof_only(from) }
   search.best.improve_from(drafts)
-
-  // Even this search can bridge short gaps with the capacity that a later outage needs.
-  var best = rival
-  best.improve_from([
-    with_largest_gaps(drafts, waiting, limits, from: search.reached) else return rival,
-  ])
-
   fewest_bands = Bands.of(urgent + waiting, required: urgent.size, limits, effort: 0)
   search.take_in(waiting, limits, fewest_bands, beyond: 0, rival: best)
   search.best

@@ -72,5 +72,12 @@ check(
     *LARGEST, "--capacity=74000", "--bridge=4",
 )
 
+# The gaps that can wait are searched twice, since the first search resends too much of the rest.
+check(
+    "older gaps at risk",
+    "".join(f"{12 * at + at * at % 11}\n" for at in range(4_999)) + "100000-101999\n",
+    *LARGEST, "--capacity=14000", "--incoming=20000",
+)
+
 # This is searched exactly with one message, and then again with two.
 check("just too many drafts to be exact", *SMALL_PASS, "--messages=2")
