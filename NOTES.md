@@ -59,6 +59,11 @@ A *request* is all the messages of one pass.
 - With evenly spaced gaps and longer dropouts, in either order and at risk or not, a request comes
   within 2% of a simple plan, or beats it: a range for each dropout, and one over as many of the other
   gaps as the capacity allows.
+- With short gaps of which the older are at risk, and then an outage, there's another simple plan.
+  Each message but the last has one bitmap, as long as fits, going on from the oldest block. The last
+  has a range over the other blocks at risk, and one for as much of the outage as the capacity allows.
+  Wherever that keeps to the limits and saves every block at risk, a request saves them all too, and
+  has at least 98% as many missing blocks.
 - A real pass has up to 5,000 gaps, and its request is needed within a minute, even with eight
   messages of 255 bytes. There's no limit on gaps, and larger passes may be slow.
 - The old encoder knows nothing of age. It takes gaps from the lowest slot up, and is given only the

@@ -114,7 +114,8 @@ command prints the whole of that plan is only tested.
   deferred, except to keep the messages in order. On 24 passes of 1,000 gaps, it comes within 2% of
   the best plan that has only ranges, and on 16 with eight short messages, within 5%. On lists of
   evenly spaced gaps and longer dropouts, it comes within 2% of a range for each dropout and one over
-  as many of the rest as fit.
+  as many of the rest as fit. On lists of short gaps whose older ones are at risk, and then outages, it
+  saves every block at risk and comes within 2% of the simple plan in NOTES.md, if that plan fits.
 - The new encoder saves at least as many at-risk blocks as the old does with as many messages, and if
   they tie on those, at least as many in all.
 - With `--defer-over`, the messages are those for a list without what's left, unless a range could
