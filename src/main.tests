@@ -843,6 +843,134 @@ test "if the older gaps need the last range to fit the capacity, the outage gets
   check_older_gaps("--capacity 50 --messages 2", expected)
 }
 
+test "on a recorder that isn't full yet, the oldest blocks can be at risk" with scenarios {
+  expected = """
+    message 52100100000000000201000091000003
+    range 0-1 # slots 0 to 1
+    range 145-147 # slots 145 to 147
+    requested 0-1
+    requested 145-147
+    deferred 148-149 # at risk
+    deferred 150-154
+    deferred 590-599
+
+    encoder  bytes  resent  requested  coverage  at risk  coverage
+    new         16       0       5/22     22.7%      5/7     71.4%
+    old         16       0       5/22     22.7%      5/7     71.4%
+
+    """
+  options = "--incoming 550 --message-bytes 16 --capacity 5 --bridge 16"
+  with_tool(() => {
+    scenarios.write_file("new", "# a new recorder\n590-599\n145-154\n0-1\n")
+    expect run_command("--slots 1000 --next-block 600 {options} new")
+      == CommandResult { stdout: expected }
+  })
+}
+
+test "by default, a range bridges a hole of 16 blocks and stops at one of 17" with scenarios {
+  expected = """
+    message 5209010002bc000038
+    range 1700-1755 # slots 700 to 755
+    requested 1700-1719
+    requested 1736-1755
+    resent 1720-1735
+    deferred 1773-1802
+
+    encoder  bytes  resent  requested  coverage  at risk  coverage
+    new          9      16      40/70     57.1%      0/0         -
+    old          9       0      20/70     28.5%      0/0         -
+
+    """
+  check_request(
+    "--incoming 100 --message-bytes 9 --capacity 200",
+    "1700-1719\n1736-1755\n1773-1802\n",
+    expected,
+  )
+}
+
+test "with no capacity, every block that's held is deferred" with scenarios {
+  expected = """
+    message 5202
+    deferred 1500-1504 # at risk
+    deferred 1598-1599 # at risk
+    deferred 1600-1601
+    overwritten 1495-1499
+
+    encoder  bytes  resent  requested  coverage  at risk  coverage
+    new          2       0        0/9      0.0%      0/7      0.0%
+    old          2       0        0/9      0.0%      0/7      0.0%
+
+    """
+  check_request(
+    "--incoming 100 --message-bytes 20 --capacity 0 --bridge 16",
+    "1495-1504\n1598-1601\n",
+    expected,
+  )
+}
+
+test "messages that are too short for any entry make one bare header" with scenarios {
+  expected = """
+    message 5202
+    deferred 1510-1519 # at risk
+    deferred 2499
+
+    encoder  bytes  resent  requested  coverage  at risk  coverage
+    new          2       0       0/11      0.0%     0/10      0.0%
+    old          2       0       0/11      0.0%     0/10      0.0%
+
+    """
+  check_request(
+    "--incoming 100 --message-bytes 8 --capacity 100 --bridge 16 --messages 3",
+    "1510-1519\n2499\n",
+    expected,
+  )
+}
+
+test "of two gaps that are equally large, the older is requested" with scenarios {
+  expected = """
+    message 520901000384000014
+    range 1900-1919 # slots 900 to 919
+    requested 1900-1919
+    deferred 1700-1704
+    deferred 2100-2119
+
+    encoder  bytes  resent  requested  coverage  at risk  coverage
+    new          9       0      20/45     44.4%      0/0         -
+    old          9       0      20/45     44.4%      0/0         -
+
+    """
+  check_request(
+    "--incoming 100 --message-bytes 9 --capacity 100 --bridge 16",
+    "1700-1704\n1900-1919\n2100-2119\n",
+    expected,
+  )
+}
+
+test "a gap that ends before it starts is refused, and blank lines count toward its line number"
+    with scenarios {
+  options = "{ring} --message-bytes 20 --capacity 100 --bridge 16"
+  with_tool(() => {
+    expect run_command(options, input: "1510-1519\n\n1709-1700\n")
+      == refusal(1, "line 3: the gap ends before it starts")
+  })
+}
+
+test "a gap may end on the newest block, but is refused if it reaches --next-block" with scenarios {
+  options = "{ring} --message-bytes 20 --capacity 100 --bridge 16"
+  with_tool(() => {
+    expect run_command(options, input: "2499\n2490-2500\n")
+      == refusal(1, "line 2: the gap reaches --next-block, so it hasn't all been recorded")
+  })
+}
+
+test "a file that's absent is refused, even if standard input has a list" with scenarios {
+  options = "{ring} --message-bytes 20 --capacity 100 --bridge 16"
+  with_tool(() => {
+    expect run_command("{options} absent", input: "1510-1519\n")
+      == refusal(2, `"absent": no such file or folder`)
+  })
+}
+
 // The rest of this file works out the whole output from the input and the printed messages, block
 // by block. It uses none of the program's code, in Stet or in C.
 
