@@ -3,8 +3,8 @@
 import ./blocks { BlockSet }
 import ./ledger { Ledger }
 import ./legacy { Legacy, Run, header_bytes }
+import ./limits { Limits }
 import ./long_gaps
-import ./planner { Limits }
 import ./recorder { Recorder }
 import ./replay { Misread, Replay }
 

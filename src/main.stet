@@ -9,7 +9,8 @@ import ./blocks { Block, BlockSet, Span }
 import ./coverage { Coverage }
 import ./gap_list
 import ./legacy { MessageSize, SlotCount }
-import ./planner { Limits, MessageCount }
+import ./limits { Limits, MessageCount }
+import ./planner
 import ./reading
 import ./recorder { Recorder }
 import ./replay

@@ -24,6 +24,7 @@ part proofs/planner
 
 import ./blocks { Block, BlockSet, Span }
 import ./legacy { MessageSize, header_bytes, max_message_bytes, max_slots }
+import ./limits { Limits }
 import ./long_gaps
 import ./message { Entry, Kind, entry_bytes }
 import ./outline { Choice }
@@ -46,20 +47,6 @@ const real_pass_gaps = 5000  // A larger pass may take longer.
 const thinning_steps = 32    // Thinning keeps a draft for about each such step of a pass's space.
 
 type Thinning = off | even | sparing_last_ranges
-
-const max_messages = 8
-
-pub type MessageCount = Int where 1 <= it <= max_messages
-
-pub data Limits {
-  messages: MessageCount = 1,
-  message_bytes: MessageSize,
-  capacity: Size,           // the most blocks that the pass can replay
-  bridge: Size = 0,         // the most good blocks in a row that a range may resend
-  defer_over: Int? = none,  // the longest gap that isn't left for a later pass
-}
-
-fn Limits.with_one_message(self) -> Limits { Limits { ..self, messages: 1 } }
 
 type Bits = Int where 0 <= it <= 8 * max_message_bytes
 

@@ -5,8 +5,8 @@
 // answer only guides the planner's search, and a poor one can't make a request wrong.
 import ./blocks { Span }
 import ./legacy { header_bytes, max_slots }
+import ./limits { Limits }
 import ./message { entry_bytes }
-import ./planner { Limits }
 
 const halvings = 20  // These find a price to within 0.01%.
 

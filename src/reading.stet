@@ -2,9 +2,9 @@
 // with the code that prints.
 import codec
 import ./blocks { BlockSet }
+import ./limits { Limits }
 import ./long_gaps
 import ./message
-import ./planner { Limits }
 import ./recorder { Recorder }
 
 // In "deferred 5-9 # at risk", the value is "5-9", and the comment is " # at risk".

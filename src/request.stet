@@ -4,9 +4,10 @@ part proofs/request
 
 import ./blocks { BlockSet, Span, covers }
 import ./ledger { Ledger }
+import ./limits { Limits }
 import ./long_gaps
 import ./message { Entry }
-import ./planner { Limits }
+import ./planner
 import ./recorder { Recorder }
 import ./replay { Misread, Replay }
 
