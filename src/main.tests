@@ -1097,16 +1097,16 @@ fn Pass.old_request(self) -> (Int, List<Int>) {
 }
 
 fn Pass.row(self, encoder: Str, bytes: Int, sent: [Int]) -> Text {
-  wanted = @missing().filter(block => @holds(block))
-  at_risk = wanted.filter(block => @is_at_risk(block))
-  resent = sent.count(block => not wanted.has(block))
-  "{encoder} {bytes} {resent} {share_of(wanted, sent)} {share_of(at_risk, sent)}"
+  held = @missing().filter(block => @holds(block))
+  at_risk = held.filter(block => @is_at_risk(block))
+  resent = sent.count(block => not held.has(block))
+  "{encoder} {bytes} {resent} {share_of(held, sent)} {share_of(at_risk, sent)}"
 }
 
-fn share_of(wanted: [Int], sent: [Int]) -> Text {
-  if wanted.is_empty() { return "0/0 -" }
-  count = wanted.count(block => sent.has(block))
-  "{count}/{wanted.size} {100 * count / wanted.size}.{1000 * count / wanted.size % 10}%"
+fn share_of(blocks: [Int], sent: [Int]) -> Text {
+  if blocks.is_empty() { return "0/0 -" }
+  count = blocks.count(block => sent.has(block))
+  "{count}/{blocks.size} {100 * count / blocks.size}.{1000 * count / blocks.size % 10}%"
 }
 
 fn check_output(pass: Pass, output: Str) {

@@ -11,11 +11,12 @@ pub table Kind | tag: u8 {
   bitmap       | 2
 }
 
-// A range replays all of its span, and a bitmap only the blocks in it that are missing.
+// A range replays all of its span, and a bitmap only the blocks in it that are wanted, which are
+// the missing ones that aren't left for a later pass.
 pub data Entry { kind: Kind, span: Span }
 
-pub spec fn Entry.replays(self, missing: BlockSet, block: Int) -> Bool {
-  @span.has(block) and (@kind is :range or missing.has(block))
+pub spec fn Entry.replays(self, wanted: BlockSet, block: Int) -> Bool {
+  @span.has(block) and (@kind is :range or wanted.has(block))
 }
 
 pub spec fn Entry.bytes(self) -> Int {
@@ -26,12 +27,12 @@ pub spec fn Entry.bytes(self) -> Int {
 pub spec fn size_of(entries: [Entry]) -> Int { 2 + entries.sum(entry => entry.bytes()) }
 
 // The capacity that it takes, which is one for each block that it replays.
-pub spec fn Entry.load(self, missing: BlockSet) -> Int {
-  if @kind is :range { @span.size() } else { missing.count_between(@span.first, @span.end) }
+pub spec fn Entry.load(self, wanted: BlockSet) -> Int {
+  if @kind is :range { @span.size() } else { wanted.count_between(@span.first, @span.end) }
 }
 
-pub spec fn load_of(entries: [Entry], missing: BlockSet) -> Int {
-  entries.sum(entry => entry.load(missing))
+pub spec fn load_of(entries: [Entry], wanted: BlockSet) -> Int {
+  entries.sum(entry => entry.load(wanted))
 }
 
 // Whether the satellite replays a slot when it's sent these entries. This is read off the format's
@@ -105,7 +106,7 @@ pub fn pack(entries: [Entry], max_bytes: MessageSize) -> List<List<Entry>> {
 }
 
 // Returns none if the entries don't fit in the largest message.
-pub fn encode(entries: [Entry], missing: BlockSet, recorder: Recorder) -> List<u8>? {
+pub fn encode(entries: [Entry], wanted: BlockSet, recorder: Recorder) -> List<u8>? {
   proved require lie_within(entries, recorder)
   claim (result is none) == (size_of(entries) > 255)
   claim if result is some(message) { message.size == size_of(entries) }
@@ -118,32 +119,32 @@ pub fn encode(entries: [Entry], missing: BlockSet, recorder: Recorder) -> List<u
     every block: Int {
       if recorder.holds(block) {
         asks_for(message[2..], recorder.slots, block % recorder.slots)
-          == any entry in entries { entry.replays(missing, block) }
+          == any entry in entries { entry.replays(wanted, block) }
       }
     }
   }
 
-  body = encode_entries(entries, missing, recorder)
+  body = encode_entries(entries, wanted, recorder)
   size = header_bytes + body.size
   if size > max_message_bytes { return none }
   concat([[opcode, u8(size)], body])
 }
 
-fn encode_entries(entries: [Entry], missing: BlockSet, recorder: Recorder) -> List<u8> {
+fn encode_entries(entries: [Entry], wanted: BlockSet, recorder: Recorder) -> List<u8> {
   proved require lie_within(entries, recorder)
   claim result.size == entries.sum(entry => entry.bytes())
   claim every block: Int {
     if recorder.holds(block) {
       asks_for(result, recorder.slots, block % recorder.slots)
-        == any entry in entries { entry.replays(missing, block) }
+        == any entry in entries { entry.replays(wanted, block) }
     }
   }
 
   entry = entries.first() else return []
-  rest = encode_entries(entries[1..], missing, recorder)
+  rest = encode_entries(entries[1..], wanted, recorder)
   slot = be24(recorder.slot_of(entry.span.first))
   count = be24(entry.span.size())
-  bits = if entry.kind is :bitmap { bitmap_of(entry.span, missing) } else { [] }
+  bits = if entry.kind is :bitmap { bitmap_of(entry.span, wanted) } else { [] }
   concat([[entry.kind.tag], slot, count, bits, rest])
 }
 
@@ -154,17 +155,17 @@ fn be24(number: Int) -> [u8; 3] {
   [u8(number / 65_536), u8(number / 256 % 256), u8(number % 256)]
 }
 
-fn bitmap_of(span: Span, missing: BlockSet) -> List<u8> {
+fn bitmap_of(span: Span, wanted: BlockSet) -> List<u8> {
   claim result.size == (span.size() + 7) / 8
-  claim every index in 0..span.size() { is_set(result, index) == missing.has(span.first + index) }
+  claim every index in 0..span.size() { is_set(result, index) == wanted.has(span.first + index) }
 
   var bits = List.filled(span.size().ceil_div(8), u8(0))
   for index in 0..span.size() {
     invariant every other in 0..8 * bits.size {
-      is_set(bits, other) == (other < index and missing.has(span.first + other))
+      is_set(bits, other) == (other < index and wanted.has(span.first + other))
     }
 
-    if missing.contains(span.first + index) { bits[index / 8] |= 0x80 >> (index % 8) }
+    if wanted.contains(span.first + index) { bits[index / 8] |= 0x80 >> (index % 8) }
   }
 
   bits

@@ -11,12 +11,13 @@ import ./pricing { Bracket }
 const halvings = 12  // These find a price to within 1%.
 const entry_bits = F64(8 * entry_bytes)
 
-// A range can only bridge the first gap's hole by stretching one that's already planned.
-pub data Gap { size: F64, hole: F64, can_bridge: Bool }
+// The size of a gap, and of the hole before it. A range can only bridge the first gap's hole by
+// stretching one that's already planned.
+pub data GapSizes { size: F64, hole: F64, can_bridge: Bool }
 
 // The gaps to plan for, and what's left of the pass.
 pub data Task {
-  gaps: List<Gap>,
+  gaps: List<GapSizes>,
   capacity: F64,
   bits: F64,          // those that are left in the latest message
   messages: Int,      // how many more may follow it

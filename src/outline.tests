@@ -1,7 +1,7 @@
 // A hundred gaps of four blocks, two apart, and then a dropout of a hundred.
 fn steady_task(capacity: F64, bits: F64, has_bitmaps: Bool) -> Task {
-  steady = List.filled_by(100, at => Gap { size: 4.0, hole: 2.0, can_bridge: at > 0 })
-  gaps = steady + [Gap { size: 100.0, hole: 500.0, can_bridge: false }]
+  steady = List.filled_by(100, at => GapSizes { size: 4.0, hole: 2.0, can_bridge: at > 0 })
+  gaps = steady + [GapSizes { size: 100.0, hole: 500.0, can_bridge: false }]
   Task { gaps, capacity, bits, messages: 0, message_bits: 0.0, has_bitmaps }
 }
 

@@ -146,13 +146,18 @@ pub fn plan(
 
   // How many blocks at risk it requests is settled before it looks at a block that can wait.
   claim at_risk_in(result, missing, recorder)
-    == Searches.of_urgent(urgent_gaps(missing, recorder), limits, effort).best().requested.at_risk
+    == Searches.of_gaps_at_risk(gaps_at_risk(missing, recorder), limits, effort)
+      .best().requested.at_risk
 
   // It saves at least as much as the search with one message.
   claim {
-    single = Search.of_urgent(urgent_gaps(missing, recorder), limits.with_one_message(), effort)
+    single = Search.of_gaps_at_risk(
+      gaps_at_risk(missing, recorder),
+      limits.with_one_message(),
+      effort,
+    )
       .finish(
-        urgent_gaps(missing, recorder),
+        gaps_at_risk(missing, recorder),
         waiting_gaps(wanted, recorder, later),
         limits.with_one_message(),
         effort,
@@ -162,15 +167,15 @@ pub fn plan(
   }
 
   left = long_gaps.left(missing, recorder, limits.defer_over)
-  urgent = urgent_gaps(missing, recorder)
+  at_risk = gaps_at_risk(missing, recorder)
   waiting = waiting_gaps(missing.without(left), recorder, left)
-  spec ground = Ground { missing: wanted, left, recorder }
+  spec ground = Ground { wanted, left, recorder }
   proof waiting_gaps_follow(missing, ground)
 
-  Searches { single, several } = Searches.of_urgent(urgent, limits, effort)
-  var best = single.finish(urgent, waiting, limits.with_one_message(), effort)
+  Searches { single, several } = Searches.of_gaps_at_risk(at_risk, limits, effort)
+  var best = single.finish(at_risk, waiting, limits.with_one_message(), effort)
   if several is some(search) {
-    best = search.finish(urgent, waiting, limits, effort, rival: best)
+    best = search.finish(at_risk, waiting, limits, effort, rival: best)
   }
 
   prove best.is_true(ground, limits)
@@ -196,7 +201,7 @@ pub proof fn waiting_blocks_cost_nothing(
     at_risk_in(ours, a, recorder) == at_risk_in(theirs, b, recorder)
   }
 
-  same_urgent_gaps(a, b, recorder)
+  same_gaps_at_risk(a, b, recorder)
 }
 
 // Nor does leaving long gaps change how many blocks at risk are requested.
@@ -217,7 +222,7 @@ pub proof fn more_messages_cost_nothing(missing: BlockSet, recorder: Recorder, l
   }
 }
 
-fn urgent_gaps(missing: BlockSet, recorder: Recorder) -> List<Gap> {
+fn gaps_at_risk(missing: BlockSet, recorder: Recorder) -> List<Gap> {
   claim every ground: Ground {
     if ground.recorder == recorder and ground.has_at_risk_of(missing) {
       ground.has_gaps(result, from: 0)
@@ -229,17 +234,17 @@ fn urgent_gaps(missing: BlockSet, recorder: Recorder) -> List<Gap> {
     not (missing.has(block) and recorder.holds(block))
   }
 
-  urgent = missing.intersection(recorder.at_risk())
-  prove every span in urgent.spans { urgent.has(span.first) and urgent.has(span.end - 1) }
-  urgent.spans.map(span => Gap { span, is_at_risk: true })
+  at_risk = missing.intersection(recorder.at_risk())
+  prove every span in at_risk.spans { at_risk.has(span.first) and at_risk.has(span.end - 1) }
+  at_risk.spans.map(span => Gap { span, is_at_risk: true })
 }
 
-fn waiting_gaps(missing: BlockSet, recorder: Recorder, left: BlockSet) -> List<Gap> {
-  proved require every block: Int { not (missing.has(block) and left.has(block)) }
-  claim Ground { missing, left, recorder }.has_gaps(result, from: recorder.first_safe())
+fn waiting_gaps(wanted: BlockSet, recorder: Recorder, left: BlockSet) -> List<Gap> {
+  proved require every block: Int { not (wanted.has(block) and left.has(block)) }
+  claim Ground { wanted, left, recorder }.has_gaps(result, from: recorder.first_safe())
   claim every gap in result { not gap.is_at_risk }
 
-  waiting = missing.intersection(recorder.safe())
+  waiting = wanted.intersection(recorder.safe())
   prove every span in waiting.spans { waiting.has(span.first) and waiting.has(span.end - 1) }
   waiting.spans.map(span => Gap { span, is_at_risk: false, fence: left.end_before(span.first) })
 }
@@ -285,9 +290,9 @@ data Searches { single: Search, several: Search? }
 
 fn Searches.best(self) -> Draft { @several?.best else @single.best }
 
-fn Searches.of_urgent(gaps: [Gap], limits: Limits, effort: Effort) -> Searches {
+fn Searches.of_gaps_at_risk(gaps: [Gap], limits: Limits, effort: Effort) -> Searches {
   proved require are_after(gaps, from: 0)
-  claim identical(result.single, Search.of_urgent(gaps, limits.with_one_message(), effort))
+  claim identical(result.single, Search.of_gaps_at_risk(gaps, limits.with_one_message(), effort))
   claim (result.several is none) == (limits.messages == 1)
   claim if result.several is some(search) {
     search.fits(limits)
@@ -298,17 +303,17 @@ fn Searches.of_urgent(gaps: [Gap], limits: Limits, effort: Effort) -> Searches {
       }
   }
 
-  single = Search.of_urgent(gaps, limits.with_one_message(), effort)
+  single = Search.of_gaps_at_risk(gaps, limits.with_one_message(), effort)
   if limits.messages == 1 { return Searches { single, several: none } }
 
-  var several = Search.of_urgent(gaps, limits, effort, rival: single.best)
+  var several = Search.of_gaps_at_risk(gaps, limits, effort, rival: single.best)
   several.drafts.extend(single.drafts)
   Searches { single, several }
 }
 
 // Searches the gaps that have blocks at risk. It isn't told of those that can wait, or even how
 // many there are, so they can't cost a block at risk. It supposes that they could fill the pass.
-fn Search.of_urgent(
+fn Search.of_gaps_at_risk(
   gaps: [Gap],
   limits: Limits,
   effort: Effort,
@@ -381,13 +386,13 @@ fn complete_drafts(gaps: [Gap], limits: Limits) -> List<Draft> {
 // Goes on to the gaps that can wait, and returns the best draft of all.
 fn Search.finish(
   take self,
-  urgent: [Gap],
+  at_risk: [Gap],
   waiting: [Gap],
   limits: Limits,
   effort: Effort,
   rival: Draft = Draft {},
 ) -> Draft {
-  proved require are_after(urgent, from: 0) and @reached == end_of(urgent, from: 0)
+  proved require are_after(at_risk, from: 0) and @reached == end_of(at_risk, from: 0)
   proved require @fits(limits) and are_after(waiting, @reached)
   proved require rival.fits(limits, end_of(waiting, @reached))
   proved require every gap in waiting { not gap.is_at_risk }
@@ -396,40 +401,46 @@ fn Search.finish(
   claim every ground: Ground {
     if (old self).is_true(ground, limits)
         and rival.is_true(ground, limits)
-        and ground.has_gaps(urgent, from: 0)
+        and ground.has_gaps(at_risk, from: 0)
         and ground.has_gaps(waiting, old @reached) {
       result.is_true(ground, limits)
     }
   }
 
-  bands = Bands.of(urgent + waiting, required: urgent.size, limits, effort)
+  bands = Bands.of(at_risk + waiting, required: at_risk.size, limits, effort)
   @take_in(waiting, limits, bands, beyond: 0, rival)
 
-  Tally { at_risk, missing } = @best.requested
-  has_the_most = missing == limits.capacity or missing - at_risk == blocks_in(waiting)
-  if bands.width == 1 or has_the_most or at_risk != blocks_in(urgent) { return @best }
-  best_from_complete_drafts(urgent, waiting, limits, rival: @best)
+  saved = @best.requested
+  has_the_most =
+    saved.missing == limits.capacity or saved.missing - saved.at_risk == blocks_in(waiting)
+  if bands.width == 1 or has_the_most or saved.at_risk != blocks_in(at_risk) { return @best }
+  best_from_complete_drafts(at_risk, waiting, limits, rival: @best)
 }
 
 // Tries to better a rival that saves every block at risk, by leaving more for those that can wait.
-fn best_from_complete_drafts(urgent: [Gap], waiting: [Gap], limits: Limits, rival: Draft) -> Draft {
-  spec from = end_of(urgent, from: 0)
-  proved require are_after(urgent, from: 0) and are_after(waiting, from)
+fn best_from_complete_drafts(
+  at_risk: [Gap],
+  waiting: [Gap],
+  limits: Limits,
+  rival: Draft,
+) -> Draft {
+  spec from = end_of(at_risk, from: 0)
+  proved require are_after(at_risk, from: 0) and are_after(waiting, from)
   proved require rival.fits(limits, end_of(waiting, from))
-  proved require rival.requested.at_risk == blocks_in(urgent)
+  proved require rival.requested.at_risk == blocks_in(at_risk)
   proved require every gap in waiting { not gap.is_at_risk }
   claim result.fits(limits, end_of(waiting, from)) and result.saved() >= rival.saved()
   claim result.requested.at_risk == rival.requested.at_risk
   claim every ground: Ground {
     if rival.is_true(ground, limits)
-        and ground.has_gaps(urgent, from: 0)
+        and ground.has_gaps(at_risk, from: 0)
         and ground.has_gaps(waiting, from) {
       result.is_true(ground, limits)
     }
   }
 
   // Those that resend nothing have been searched exactly.
-  drafts = complete_drafts(urgent, limits).filter(draft => draft.resent > 0)
+  drafts = complete_drafts(at_risk, limits).filter(draft => draft.resent > 0)
 
   // Any search can bridge short gaps with the capacity that an outage needs, but this plan can't.
   plain = with_largest_gaps(drafts, waiting, limits, from: proof_only(from)) else return rival
@@ -440,7 +451,7 @@ fn best_from_complete_drafts(urgent: [Gap], waiting: [Gap], limits: Limits, riva
 
   var search = Search { drafts, best: Draft {}, beatable: -1, reached: proof_only(from) }
   search.best.improve_from(drafts)
-  fewest_bands = Bands.of(urgent + waiting, required: urgent.size, limits, effort: 0)
+  fewest_bands = Bands.of(at_risk + waiting, required: at_risk.size, limits, effort: 0)
   search.take_in(waiting, limits, fewest_bands, beyond: 0, rival: best)
   search.best
 }
@@ -928,11 +939,11 @@ fn Draft.task(self, gaps: [Gap], limits: Limits, has_bitmaps: Bool) -> outline.T
   proved require gaps.size > 0 and @fits(limits, gaps[0].span.first)
   claim result.gaps.size == gaps.size
 
-  var measured = List<outline.Gap>(), end: Block = @last?.span.end else 0
+  var measured = List<outline.GapSizes>(), end: Block = @last?.span.end else 0
   for at, gap in gaps {
     hole = gap.span.first - end
     can_bridge = if at == 0 { @can_bridge_to(gap, limits) } else { hole <= limits.bridge }
-    measured.push(outline.Gap { size: F64(gap.span.size()), hole: F64(hole), can_bridge })
+    measured.push(outline.GapSizes { size: F64(gap.span.size()), hole: F64(hole), can_bridge })
     end = gap.span.end
   }
 

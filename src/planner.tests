@@ -514,8 +514,8 @@ fn Pass.check_room_is_used(self) {
   entries = plan(set_of(@missing), @recorder, @limits, effort: 0)
   expect not model.has_room_for(model.recoverable, entries)
 
-  urgent = entries.filter(entry => model.at_risk.has(entry.span.first))
-  expect not model.has_room_for(model.at_risk, urgent)
+  for_at_risk = entries.filter(entry => model.at_risk.has(entry.span.first))
+  expect not model.has_room_for(model.at_risk, for_at_risk)
 }
 
 test "room is only left empty, or given to blocks that can wait, to keep the order" (seed: u64) {

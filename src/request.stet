@@ -55,8 +55,8 @@ pub type Request {
     @ledger.requested.has(block) == (@ledger.missing.has(block) and @replayed.has(block))
   }
 
-pub spec fn is_replayed(entries: [Entry], missing: BlockSet, block: Int) -> Bool {
-  any entry in entries { entry.replays(missing, block) }
+pub spec fn is_replayed(entries: [Entry], wanted: BlockSet, block: Int) -> Bool {
+  any entry in entries { entry.replays(wanted, block) }
 }
 
 pub spec fn are_before(earlier: [Entry], later: [Entry]) -> Bool {
@@ -186,14 +186,14 @@ fn propose(missing: BlockSet, recorder: Recorder, limits: Limits) -> List<Propos
   proposals
 }
 
-fn Proposal.of(entries: [Entry], missing: BlockSet, recorder: Recorder) -> Proposal {
+fn Proposal.of(entries: [Entry], wanted: BlockSet, recorder: Recorder) -> Proposal {
   proved require message.lie_within(entries, recorder) and message.size_of(entries) <= 255
-  claim result.entries == entries and result.is_true(missing, recorder)
-  claim result.load() <= message.load_of(entries, missing)
+  claim result.entries == entries and result.is_true(wanted, recorder)
+  claim result.load() <= message.load_of(entries, wanted)
 
-  bytes = message.encode(entries, missing, recorder) else never
-  proof load_bounds_blocks(entries, missing, Int.max_value())
-  Proposal { entries, bytes, intended: intended_blocks(entries, missing) }
+  bytes = message.encode(entries, wanted, recorder) else never
+  proof load_bounds_blocks(entries, wanted, Int.max_value())
+  Proposal { entries, bytes, intended: intended_blocks(entries, wanted) }
 }
 
 fn Proposal.checked(self, recorder: Recorder) -> Message {
@@ -203,20 +203,20 @@ fn Proposal.checked(self, recorder: Recorder) -> Message {
   Message { entries: @entries, bytes: @bytes, replay }
 }
 
-fn intended_blocks(entries: [Entry], missing: BlockSet) -> BlockSet {
+fn intended_blocks(entries: [Entry], wanted: BlockSet) -> BlockSet {
   claim every block: Int {
-    result.has(block) == any entry in entries { entry.replays(missing, block) }
+    result.has(block) == any entry in entries { entry.replays(wanted, block) }
   }
 
   var spans = List<Span>()
   for at, entry in entries {
     invariant every block: Int {
-      covers(spans, block) == any done in entries[..at] { done.replays(missing, block) }
+      covers(spans, block) == any done in entries[..at] { done.replays(wanted, block) }
     }
 
     match entry.kind {
       :range => spans.push(entry.span)
-      :bitmap => spans.extend(missing.intersection(BlockSet.of([entry.span])).spans)
+      :bitmap => spans.extend(wanted.intersection(BlockSet.of([entry.span])).spans)
     }
   }
 

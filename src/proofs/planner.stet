@@ -81,19 +81,19 @@ proof fn gaps_end_by_the_last(gaps: [Gap], from: Int) {
 }
 
 // What the gaps were taken from. The search never sees it, so its claims are about any that suits.
-// Here the blocks that are left for a later pass don't count as missing.
-data Ground { missing: BlockSet, left: BlockSet, recorder: Recorder }
+// The wanted blocks are the missing ones that aren't left for a later pass.
+data Ground { wanted: BlockSet, left: BlockSet, recorder: Recorder }
 
-// It misses the same blocks of those that can't wait, and leaves none of them.
+// Of the blocks that can't wait, it wants just those that are missing, and leaves none.
 spec fn Ground.has_at_risk_of(self, missing: BlockSet) -> Bool {
   every block: Int {
     if block < @recorder.first_safe() {
-      @missing.has(block) == missing.has(block) and not @left.has(block)
+      @wanted.has(block) == missing.has(block) and not @left.has(block)
     }
   }
 }
 
-// The gap is missing and held, and is the first such at or after `from`. Nothing is left
+// The gap is wanted and held, and is the first such at or after `from`. Nothing is left
 // between it and its fence.
 spec fn Ground.has_next(self, gap: Gap, from: Int) -> Bool {
   Span { first, end } = gap.span
@@ -107,7 +107,7 @@ spec fn Ground.has_next(self, gap: Gap, from: Int) -> Bool {
     })
     and every block in gap.fence..end { not @left.has(block) }
     and every block: Int {
-      if from <= block < end and @recorder.holds(block) { @missing.has(block) == (block >= first) }
+      if from <= block < end and @recorder.holds(block) { @wanted.has(block) == (block >= first) }
     }
 }
 
@@ -122,13 +122,13 @@ spec fn end_of(gaps: [Gap], from: Int) -> Int {
 // Its entries are ones that a plan may have, and its totals count their blocks.
 spec fn Draft.is_true(self, ground: Ground, limits: Limits) -> Bool {
   entries = @planned()
-  message.load_of(entries, ground.missing) == @requested.missing + @resent
-    and at_risk_in(entries, ground.missing, ground.recorder) == @requested.at_risk
-    and missing_in(entries, ground.missing) == @requested.missing
+  message.load_of(entries, ground.wanted) == @requested.missing + @resent
+    and at_risk_in(entries, ground.wanted, ground.recorder) == @requested.at_risk
+    and missing_in(entries, ground.wanted) == @requested.missing
     and message.lie_within(entries, ground.recorder)
     and are_in_order(entries)
     and ranges_avoid(entries, ground.left)
-    and every entry in entries { keeps_to_bridge(entry, ground.missing, limits.bridge) }
+    and every entry in entries { keeps_to_bridge(entry, ground.wanted, limits.bridge) }
 }
 
 // It can go on to the first gap after `from`. An open entry that stops short of there has met a
@@ -153,52 +153,52 @@ spec fn Search.is_true(self, ground: Ground, limits: Limits) -> Bool {
 proof fn stretching_counts(span: Span, hole: Int, gap: Gap) {
   require span.first <= hole <= gap.span.first < span.end
   claim every ground: Ground {
-    if every block in hole..span.end { ground.missing.has(block) == (block >= gap.span.first) } {
-      gains(ground.missing, span, hole, gap, span.end)
-        and gains(ground.missing, span, hole, gap, ground.recorder.first_safe())
+    if every block in hole..span.end { ground.wanted.has(block) == (block >= gap.span.first) } {
+      gains(ground.wanted, span, hole, gap, span.end)
+        and gains(ground.wanted, span, hole, gap, ground.recorder.first_safe())
     }
   } by {
-    hole_adds_nothing(ground.missing, span.first, hole, gap.span.first, span.end)
+    hole_adds_nothing(ground.wanted, span.first, hole, gap.span.first, span.end)
   }
 }
 
-spec fn gains(missing: BlockSet, span: Span, hole: Int, gap: Gap, below: Int) -> Bool {
+spec fn gains(wanted: BlockSet, span: Span, hole: Int, gap: Gap, below: Int) -> Bool {
   end = min(span.end, below)
-  missing.count_between(span.first, end)
-    == missing.count_between(span.first, min(hole, below)) + max(end - gap.span.first, 0)
+  wanted.count_between(span.first, end)
+    == wanted.count_between(span.first, min(hole, below)) + max(end - gap.span.first, 0)
 }
 
-proof fn hole_adds_nothing(missing: BlockSet, first: Int, hole: Int, gap: Int, end: Int) {
+proof fn hole_adds_nothing(wanted: BlockSet, first: Int, hole: Int, gap: Int, end: Int) {
   claim if first <= hole <= gap <= end
-      and every block in hole..end { missing.has(block) == (block >= gap) } {
-    missing.count_between(first, end) == missing.count_between(first, hole) + end - gap
+      and every block in hole..end { wanted.has(block) == (block >= gap) } {
+    wanted.count_between(first, end) == wanted.count_between(first, hole) + end - gap
   } by {
-    prove missing.count_between(hole, gap) == 0
-    prove missing.count_between(gap, end) == end - gap
+    prove wanted.count_between(hole, gap) == 0
+    prove wanted.count_between(gap, end) == end - gap
   }
 }
 
 proof fn waiting_gaps_follow(missing: BlockSet, ground: Ground) {
   require ground.has_at_risk_of(missing)
-  require every block: Int { not (ground.missing.has(block) and ground.left.has(block)) }
+  require every block: Int { not (ground.wanted.has(block) and ground.left.has(block)) }
 
-  spec waiting = waiting_gaps(ground.missing, ground.recorder, ground.left)
-  spec from = end_of(urgent_gaps(missing, ground.recorder), from: 0)
+  spec waiting = waiting_gaps(ground.wanted, ground.recorder, ground.left)
+  spec from = end_of(gaps_at_risk(missing, ground.recorder), from: 0)
   claim ground.has_gaps(waiting, from) and are_after(waiting, from)
 }
 
 proof fn same_at_risk_in(entries: [Entry], missing: BlockSet, ground: Ground) {
   require ground.has_at_risk_of(missing)
   claim at_risk_in(entries, missing, ground.recorder)
-    == at_risk_in(entries, ground.missing, ground.recorder)
+    == at_risk_in(entries, ground.wanted, ground.recorder)
 }
 
-proof fn same_urgent_gaps(a: BlockSet, b: BlockSet, recorder: Recorder) {
+proof fn same_gaps_at_risk(a: BlockSet, b: BlockSet, recorder: Recorder) {
   require every block: Int {
     if recorder.holds(block) and block < recorder.first_safe() { a.has(block) == b.has(block) }
   }
 
-  claim urgent_gaps(a, recorder) == urgent_gaps(b, recorder)
+  claim gaps_at_risk(a, recorder) == gaps_at_risk(b, recorder)
 
   at_risk = recorder.at_risk()
   blocks.same_blocks_are_equal(a.intersection(at_risk), b.intersection(at_risk))
