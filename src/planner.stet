@@ -27,8 +27,12 @@ import ./legacy { MessageSize, header_bytes, max_message_bytes, max_slots }
 import ./limits { Limits }
 import ./long_gaps
 import ./message { Entry, Kind, entry_bytes }
-import ./outline { Choice }
-import ./pricing
+import ./planner/gaps {
+  Gap, Ground, are_after, blocks_in, end_of, gaps_at_risk, gaps_end_by_the_last, gaps_fit_the_ring,
+  same_gaps_at_risk, waiting_gaps, waiting_gaps_follow,
+}
+import ./planner/outline { Choice }
+import ./planner/pricing
 import ./recorder { Recorder }
 
 // The search's work grows with gaps times messages times message bytes times bands. This much takes
@@ -70,21 +74,6 @@ data Draft {
   bits: Bits = 8 * header_bytes,
   requested: Tally = Tally {},
   resent: Size = 0,
-}
-
-// A run of missing blocks that's only partly at risk counts as two gaps, with no hole between them.
-data Gap {
-  span: Span,
-  is_at_risk: Bool,
-  fence: Int = 0,  // a range from before here would cross blocks that are left for a later pass
-}
-
-fn Gap.at_risk(self) -> Int {
-  if @is_at_risk { @span.size() } else { 0 }
-}
-
-fn Gap.first_blocks(self, count: Int) -> Gap {
-  Gap { ..self, span: Span { first: @span.first, end: @span.first + count } }
 }
 
 data Search {
@@ -222,33 +211,6 @@ pub proof fn more_messages_cost_nothing(missing: BlockSet, recorder: Recorder, l
   }
 }
 
-fn gaps_at_risk(missing: BlockSet, recorder: Recorder) -> List<Gap> {
-  claim every ground: Ground {
-    if ground.recorder == recorder and ground.has_at_risk_of(missing) {
-      ground.has_gaps(result, from: 0)
-    }
-  }
-
-  claim are_after(result, from: 0) and end_of(result, from: 0) <= recorder.first_safe()
-  claim every block in end_of(result, from: 0)..recorder.first_safe() {
-    not (missing.has(block) and recorder.holds(block))
-  }
-
-  at_risk = missing.intersection(recorder.at_risk())
-  prove every span in at_risk.spans { at_risk.has(span.first) and at_risk.has(span.end - 1) }
-  at_risk.spans.map(span => Gap { span, is_at_risk: true })
-}
-
-fn waiting_gaps(wanted: BlockSet, recorder: Recorder, left: BlockSet) -> List<Gap> {
-  proved require every block: Int { not (wanted.has(block) and left.has(block)) }
-  claim Ground { wanted, left, recorder }.has_gaps(result, from: recorder.first_safe())
-  claim every gap in result { not gap.is_at_risk }
-
-  waiting = wanted.intersection(recorder.safe())
-  prove every span in waiting.spans { waiting.has(span.first) and waiting.has(span.end - 1) }
-  waiting.spans.map(span => Gap { span, is_at_risk: false, fence: left.end_before(span.first) })
-}
-
 // Bands this wide keep a search of this many gaps within the effort, or else are the fewest.
 spec fn is_affordable(band_width: Int, gap_count: Int, limits: Limits) -> Bool {
   rounds = max(max(gap_count, 1), (gap_count - 1) * limits.messages)
@@ -338,14 +300,6 @@ fn Search.of_gaps_at_risk(
   }
 
   search
-}
-
-fn blocks_in(gaps: [Gap]) -> Int {
-  proved require are_after(gaps, from: 0)
-  claim never panics
-
-  proof gaps_fit_the_ring(gaps, from: 0)
-  gaps.sum(gap => gap.span.size())
 }
 
 // Finds drafts that request the whole of every gap, and resend the fewest for the space they take.

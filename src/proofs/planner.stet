@@ -57,68 +57,6 @@ spec fn Search.fits(self, limits: Limits) -> Bool {
     and have_at_most(@drafts, @best.requested.at_risk)
 }
 
-// The gaps are in order, and are close enough together for one recorder to hold.
-spec fn are_after(gaps: [Gap], from: Int) -> Bool {
-  every at, gap in gaps {
-    end_of(gaps[..at], from) <= gap.span.first and gap.span.end - gaps[0].span.first <= max_slots
-  }
-}
-
-proof fn gaps_fit_the_ring(gaps: [Gap], from: Int) {
-  require are_after(gaps, from)
-  claim gaps.sum(gap => gap.at_risk()) <= gaps.sum(gap => gap.span.size()) <= max_slots
-
-  prove every count in 1..=gaps.size {
-    gaps[..count].sum(gap => gap.span.size()) <= gaps[count - 1].span.end - gaps[0].span.first
-  }
-}
-
-proof fn gaps_end_by_the_last(gaps: [Gap], from: Int) {
-  require are_after(gaps, from)
-  claim every gap in gaps { gap.span.end <= end_of(gaps, from) }
-
-  if gaps.size > 0 { gaps_end_by_the_last(gaps[..gaps.size - 1], from) }
-}
-
-// What the gaps were taken from. The search never sees it, so its claims are about any that suits.
-// The wanted blocks are the missing ones that aren't left for a later pass.
-data Ground { wanted: BlockSet, left: BlockSet, recorder: Recorder }
-
-// Of the blocks that can't wait, it wants just those that are missing, and leaves none.
-spec fn Ground.has_at_risk_of(self, missing: BlockSet) -> Bool {
-  every block: Int {
-    if block < @recorder.first_safe() {
-      @wanted.has(block) == missing.has(block) and not @left.has(block)
-    }
-  }
-}
-
-// The gap is wanted and held, and is the first such at or after `from`. Nothing is left
-// between it and its fence.
-spec fn Ground.has_next(self, gap: Gap, from: Int) -> Bool {
-  Span { first, end } = gap.span
-  from <= first
-    and @recorder.holds(first)
-    and @recorder.holds(end - 1)
-    and (if gap.is_at_risk {
-      end <= @recorder.first_safe()
-    } else {
-      @recorder.first_safe() <= first
-    })
-    and every block in gap.fence..end { not @left.has(block) }
-    and every block: Int {
-      if from <= block < end and @recorder.holds(block) { @wanted.has(block) == (block >= first) }
-    }
-}
-
-spec fn Ground.has_gaps(self, gaps: [Gap], from: Int) -> Bool {
-  every at, gap in gaps { @has_next(gap, end_of(gaps[..at], from)) }
-}
-
-spec fn end_of(gaps: [Gap], from: Int) -> Int {
-  if gaps.last() is some(last) { last.span.end } else { from }
-}
-
 // Its entries are ones that a plan may have, and its totals count their blocks.
 spec fn Draft.is_true(self, ground: Ground, limits: Limits) -> Bool {
   entries = @planned()
@@ -178,28 +116,8 @@ proof fn hole_adds_nothing(wanted: BlockSet, first: Int, hole: Int, gap: Int, en
   }
 }
 
-proof fn waiting_gaps_follow(missing: BlockSet, ground: Ground) {
-  require ground.has_at_risk_of(missing)
-  require every block: Int { not (ground.wanted.has(block) and ground.left.has(block)) }
-
-  spec waiting = waiting_gaps(ground.wanted, ground.recorder, ground.left)
-  spec from = end_of(gaps_at_risk(missing, ground.recorder), from: 0)
-  claim ground.has_gaps(waiting, from) and are_after(waiting, from)
-}
-
 proof fn same_at_risk_in(entries: [Entry], missing: BlockSet, ground: Ground) {
   require ground.has_at_risk_of(missing)
   claim at_risk_in(entries, missing, ground.recorder)
     == at_risk_in(entries, ground.wanted, ground.recorder)
-}
-
-proof fn same_gaps_at_risk(a: BlockSet, b: BlockSet, recorder: Recorder) {
-  require every block: Int {
-    if recorder.holds(block) and block < recorder.first_safe() { a.has(block) == b.has(block) }
-  }
-
-  claim gaps_at_risk(a, recorder) == gaps_at_risk(b, recorder)
-
-  at_risk = recorder.at_risk()
-  blocks.same_blocks_are_equal(a.intersection(at_risk), b.intersection(at_risk))
 }

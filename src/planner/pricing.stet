@@ -3,10 +3,10 @@
 // If a plan paid for its good blocks and its bits, and had no limits, the best one could be found
 // in one sweep of the gaps. So this raises both prices until that plan keeps to the limits. The
 // answer only guides the planner's search, and a poor one can't make a request wrong.
-import ./blocks { Span }
-import ./legacy { header_bytes, max_slots }
-import ./limits { Limits }
-import ./message { entry_bytes }
+import ../blocks { Span }
+import ../legacy { header_bytes, max_slots }
+import ../limits { Limits }
+import ../message { entry_bytes }
 
 const halvings = 20  // These find a price to within 0.01%.
 

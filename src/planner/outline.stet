@@ -5,7 +5,7 @@
 // much of a limit unused, and the next overshoots it. An outline takes after the larger of those
 // two plans for as many gaps as the limit allows, and after the smaller from there on. The planner
 // keeps to the limits as it follows an outline, so a poor one can't make a request wrong.
-import ./message { Kind, entry_bytes }
+import ../message { Kind, entry_bytes }
 import ./pricing { Bracket }
 
 const halvings = 12  // These find a price to within 1%.
