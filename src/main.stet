@@ -10,7 +10,7 @@ import ./coverage { Coverage }
 import ./gap_list
 import ./legacy { MessageSize, SlotCount }
 import ./limits { Limits, MessageCount }
-import ./planner
+import ./plan_terms { keeps_to_bridge }
 import ./reading
 import ./recorder { Recorder }
 import ./replay
@@ -88,7 +88,7 @@ fn answer(options: Options) -> Text {
   claim every Request.write(_, _, _) returned request {
     every sent in request.messages {
       every entry in sent.entries {
-        planner.keeps_to_bridge(entry, request.ledger.missing, options.bridge)
+        keeps_to_bridge(entry, request.ledger.missing, options.bridge)
       }
     }
   }

@@ -4,9 +4,6 @@
 // leave a gap out, request it in a new entry, or stretch its last entry over it. After each gap, a
 // draft is dropped if another does as well in no more space, or if it can no longer beat the best.
 //
-// Space is spent one message after another, so a draft in an earlier message takes less than any in
-// a later one. A bitmap that fills its message partway through a gap can go on in the next.
-//
 // A range that's stretched resends good blocks, which saves space and spends capacity. Whether that
 // pays depends on the gaps still to come, so drafts are sorted into bands by how much they resend,
 // and each band keeps its own best. With a band for every count nothing is lost, and a small pass
@@ -27,6 +24,8 @@ import ./legacy { MessageSize, header_bytes, max_message_bytes, max_slots }
 import ./limits { Limits }
 import ./long_gaps
 import ./message { Entry, Kind, entry_bytes }
+import ./plan_terms { are_in_order, at_risk_in, keeps_to_bridge, missing_in, ranges_avoid }
+import ./planner/draft { Draft, Tally, all_fit, are_ready, have_at_most }
 import ./planner/gaps {
   Gap, Ground, are_after, blocks_in, end_of, gaps_at_risk, gaps_end_by_the_last, gaps_fit_the_ring,
   same_gaps_at_risk, waiting_gaps, waiting_gaps_follow,
@@ -52,68 +51,11 @@ const thinning_steps = 32    // Thinning keeps a draft for about each such step 
 
 type Thinning = off | even | sparing_last_ranges
 
-type Bits = Int where 0 <= it <= 8 * max_message_bytes
-
-// A count of missing blocks, and of how many of those are at risk.
-data Tally { at_risk: Size = 0, missing: Size = 0 }
-
-fn Tally.beats(self, other: Tally) -> Bool { (@at_risk, @missing) > (other.at_risk, other.missing) }
-
-// Entries from the last to the first. Drafts share the ones that they have in common.
-data Chain { entry: Entry, earlier: Frozen<Chain>? }
-
-// The messages before a draft's latest. `has_room` is whether a range would fit in any of them.
-data Finished { messages: u8 = 0, bytes: u16 = 0, has_room: Bool = false }
-
-data Draft {
-  last: Entry? = none,
-  is_open: Bool = false,  // whether the next gap has to join the last entry
-  earlier: Frozen<Chain>? = none,
-  finished: Finished = Finished {},
-  // the space that it takes in its latest message, in whole bytes unless it's open
-  bits: Bits = 8 * header_bytes,
-  requested: Tally = Tally {},
-  resent: Size = 0,
-}
-
 data Search {
   drafts: List<Draft>,  // those that are still worth extending
   best: Draft,
   beatable: Int,  // the most missing blocks in any draft that had room for more, or -1
   reached: ProofOnly<Int> = proof_only(0),  // the end of the last gap that it went through
-}
-
-// No two overlap, so no block is replayed twice.
-pub spec fn are_in_order(entries: [Entry]) -> Bool {
-  every i in 0..entries.size {
-    every j in i + 1..entries.size { entries[i].span.end <= entries[j].span.first }
-  }
-}
-
-// From any block of a range, at most `bridge` good blocks lead up to a missing one in that range.
-pub spec fn keeps_to_bridge(entry: Entry, missing: BlockSet, bridge: Int) -> Bool {
-  entry.kind is :bitmap or every block in entry.span.first..entry.span.end {
-    any next in block..entry.span.end { missing.has(next) and next - block <= bridge }
-  }
-}
-
-// No range has a block that's left for a later pass. A bitmap may, with its bit clear.
-pub spec fn ranges_avoid(entries: [Entry], left: BlockSet) -> Bool {
-  every entry in entries {
-    entry.kind is :bitmap or every block in entry.span.first..entry.span.end { not left.has(block) }
-  }
-}
-
-// How many missing blocks at risk these entries request.
-pub spec fn at_risk_in(entries: [Entry], missing: BlockSet, recorder: Recorder) -> Int {
-  entries.sum(
-    entry => missing.count_between(entry.span.first, min(entry.span.end, recorder.first_safe()))
-  )
-}
-
-// How many missing blocks they request in all.
-pub spec fn missing_in(entries: [Entry], missing: BlockSet) -> Int {
-  entries.sum(entry => missing.count_between(entry.span.first, entry.span.end))
 }
 
 // Returns the entries of the whole pass, which `message.pack` shares out among its messages.
@@ -440,7 +382,7 @@ fn with_largest_gaps(drafts: [Draft], gaps: [Gap], limits: Limits, from: ProofOn
     choices[at] = Choice { kind: :range, is_stretch: false }
   }
 
-  base.following(choices, gaps, limits, from)
+  following(base, choices, gaps, limits, from)
 }
 
 // Extends the search to these gaps, and does at least as well as `rival`. Wide bands can lose so
@@ -492,11 +434,11 @@ fn Search.take_in(
   unbridged = @drafts.filter(draft => draft.resent == 0)
 
   self = start
-  @go_through(gaps, limits, bands, beyond, quotas: guide.resent_up_to_each(gaps))
+  @go_through(gaps, limits, bands, beyond, quotas: resent_up_to_each(guide, gaps))
   @consider([guide], limits)
 
   // That search stops at a hole that it lacks the capacity to bridge, even with space to spare.
-  filled = @best.with_later_ranges(gaps, limits, from: start.reached)
+  filled = with_later_ranges(@best, gaps, limits, from: start.reached)
   @consider([filled], limits)
   @drafts.push(filled)
   @drafts.extend(unbridged)
@@ -520,7 +462,7 @@ fn Search.try_outlines(edit self, start: Search, gaps: [Gap], limits: Limits) {
   }
 
   first = gaps.first() else return
-  resent = @best.resent_up_to_each(gaps).first() else return
+  resent = resent_up_to_each(@best, gaps).first() else return
   for has_bitmaps in [false, true] {
     // Ranges alone start from the draft with the most space left. With bitmaps there's more of a
     // balance to strike, so they start from one that has resent as much as the best had by then.
@@ -534,8 +476,8 @@ fn Search.try_outlines(edit self, start: Search, gaps: [Gap], limits: Limits) {
       )
     ) else return
 
-    choices = base.task(gaps, limits, has_bitmaps).outline()
-    draft = base.following(choices, gaps, limits, from: start.reached)
+    choices = outline_task(base, gaps, limits, has_bitmaps).outline()
+    draft = following(base, choices, gaps, limits, from: start.reached)
     if draft.requested.beats(@best.requested) {
       @consider([draft], limits)
       @drafts.extend([draft, draft.closed()])
@@ -617,87 +559,22 @@ fn Search.go_through(
   }
 }
 
-fn Draft.improve_from(edit self, drafts: [Draft]) {
-  claim self == old self or drafts.has(self)
-  claim @saved() >= old @saved() and every draft in drafts { @saved() >= draft.saved() }
-
-  for draft in drafts {
-    if draft.score() >= @score() and draft.rank() > @rank() { self = draft }
-  }
+// A draft's missing blocks, less the price of its good ones. Drafts that compete need no count of
+// blocks at risk, since either all of their blocks are, or they've saved the same number.
+fn worth(draft: Draft, price: F64) -> (F64, Int) {
+  (F64(draft.requested.missing) - price * F64(draft.resent), -draft.resent)
 }
 
-// More is better, and each part outweighs all that follow it. So one block at risk is worth any
-// number that can wait, and a good block is only resent if that gets more missing ones requested.
-type Score = (Int, Int, Int, Int)
-
-fn Draft.score(self) -> Score {
-  (@requested.at_risk, @requested.missing, -@resent, -@messages())
-}
-
-// A tie goes to the draft that ends on the older block, and then to the shorter one.
-fn Draft.rank(self) -> (Score, Int, Int) {
-  (@score(), -(@last?.span.end else 0), -(@bytes() + @finished.bytes))
-}
-
-// Its missing blocks, less the price of its good ones. Drafts that compete need no count of blocks
-// at risk, since either all of their blocks are, or they've saved the same number.
-fn Draft.worth(self, price: F64) -> (F64, Int) {
-  (F64(@requested.missing) - price * F64(@resent), -@resent)
-}
-
-fn Draft.messages(self) -> Int { Int(@finished.messages) + 1 }
-
-// The size of its latest message.
-fn Draft.bytes(self) -> Int { @bits.ceil_div(8) }
-
-// Returns the score that it would reach if the gaps ahead, and the blocks beyond them, took no
-// message space.
-fn Draft.best_case(self, ahead: Tally, beyond: Size, limits: Limits) -> Score {
-  spare = @spare_capacity(limits)
-  (
-    @requested.at_risk + min(ahead.at_risk, spare),
-    @requested.missing + min(ahead.missing + beyond, spare),
-    -@resent,
-    -@messages(),
-  )
-}
-
-fn Draft.spare_capacity(self, limits: Limits) -> Int {
-  limits.capacity - @requested.missing - @resent
-}
-
-// Whether another range would fit, in any of the pass's messages.
-fn Draft.has_room(self, limits: Limits) -> Bool {
-  (@finished.has_room or @has_room_in_latest(limits) or @messages() < limits.messages)
-    and @spare_capacity(limits) > 0
-}
-
-fn Draft.has_room_in_latest(self, limits: Limits) -> Bool {
-  @bytes() + entry_bytes <= limits.message_bytes
-}
-
-fn Draft.ranges_left(self, limits: Limits) -> Int {
-  per_message = (limits.message_bytes - header_bytes) / entry_bytes
-  (limits.message_bytes - @bytes()) / entry_bytes + (limits.messages - @messages()) * per_message
-}
-
-// Whether it has an open range that can be stretched to this gap.
-fn Draft.can_bridge_to(self, gap: Gap, limits: Limits) -> Bool {
-  proved require @fits(limits, gap.span.first)
-
-  @is_open and @with_gap(gap, :range, limits) is not none
-}
-
-// How many good blocks it resends before each of these gaps, which are the last that it has seen.
-fn Draft.resent_up_to_each(self, gaps: [Gap]) -> List<Int> {
+// How many good blocks a draft resends before each of these gaps, which are the last it has seen.
+fn resent_up_to_each(draft: Draft, gaps: [Gap]) -> List<Int> {
   proved require are_after(gaps, from: 0)
 
-  ranges = @entries().filter(entry => entry.kind is :range)
+  ranges = draft.entries().filter(entry => entry.kind is :range)
   var counts = List<Int>(), later = 0
   for at, gap in reverse gaps {
     invariant 0 <= later <= end_of(gaps, from: 0) - end_of(gaps[..at], from: 0)
 
-    counts.push(@resent - later)
+    counts.push(draft.resent - later)
     if at > 0 and ranges.any(range => range.span.has(gaps[at - 1].span.end)) {
       later += gap.span.first - gaps[at - 1].span.end
     }
@@ -735,7 +612,7 @@ fn successors(drafts: [Draft], gap: Gap, limits: Limits) -> List<Draft> {
         if may_end and closings.admit(grown) { next.push(grown.closed()) }
         next.push(grown)
         if draft.is_open and kind is :bitmap {
-          next.append(draft.bitmaps_into(gap, limits, edit closings))
+          next.append(bitmaps_into(draft, gap, limits, edit closings))
         }
 
         if draft.is_open and grown.last?.span.end == gap.span.end { continue }
@@ -751,28 +628,28 @@ fn successors(drafts: [Draft], gap: Gap, limits: Limits) -> List<Draft> {
   next
 }
 
-// Ends its open bitmap at each byte inside the gap, which leaves space for later entries. It stops
-// where a range for the whole gap would be no longer.
-fn Draft.bitmaps_into(self, gap: Gap, limits: Limits, edit closings: Closings) -> List<Draft> {
-  proved require @fits(limits, gap.span.first)
+// Ends a draft's open bitmap at each byte inside the gap, which leaves space for later entries. It
+// stops where a range for the whole gap would be no longer.
+fn bitmaps_into(draft: Draft, gap: Gap, limits: Limits, edit closings: Closings) -> List<Draft> {
+  proved require draft.fits(limits, gap.span.first)
   claim never panics
   claim all_fit(result, limits, gap.span.end)
-  claim have_at_most(result, at_risk: @requested.at_risk + gap.at_risk())
+  claim have_at_most(result, at_risk: draft.requested.at_risk + gap.at_risk())
   claim every ground: Ground {
     every from: Int {
-      if @is_ready(ground, limits, from) and ground.has_next(gap, from) {
+      if draft.is_ready(ground, limits, from) and ground.has_next(gap, from) {
         are_ready(result, ground, limits, gap.span.end)
       }
     }
   }
 
-  hole = gap.span.first - (@last?.span.end else gap.span.first)
+  hole = gap.span.first - (draft.last?.span.end else gap.span.first)
   if hole >= 8 * limits.message_bytes { return [] }
 
   var cut = List<Draft>()
-  for count in 8 - (@bits + hole % 8) % 8..min(gap.span.size(), 8 * entry_bytes + 1) by 8 {
-    if closings.outdo(self, more_bits: hole + count, more_missing: count) { continue }
-    grown = @with_gap(gap.first_blocks(count), :bitmap, limits) else break
+  for count in 8 - (draft.bits + hole % 8) % 8..min(gap.span.size(), 8 * entry_bytes + 1) by 8 {
+    if closings.outdo(draft, more_bits: hole + count, more_missing: count) { continue }
+    grown = draft.with_gap(gap.first_blocks(count), :bitmap, limits) else break
     if closings.admit(grown) { cut.push(grown.closed()) }
   }
 
@@ -817,64 +694,35 @@ fn Closings.byte_of(self, draft: Draft, more_bits: Int) -> Int {
   @message_bytes * Int(draft.finished.messages) + (draft.bits + more_bits + 7) / 8
 }
 
-fn Draft.closed(self) -> Draft { Draft { ..self, is_open: false, bits: 8 * @bytes() } }
-
-// Requests the gap in a new message, or what's left of it once an open bitmap has filled this one.
-// A range only moves on if it has to, but a bitmap may do so to have room to grow.
-fn Draft.with_gap_in_next_message(self, gap: Gap, kind: Kind, limits: Limits) -> Draft? {
-  proved require @fits(limits, gap.span.first)
-  claim never panics
-  claim if result is some(grown) {
-    grown.fits(limits, gap.span.end)
-      and grown.requested.at_risk <= @requested.at_risk + gap.at_risk()
-  }
-
-  claim every ground: Ground {
-    every from: Int {
-      if result is some(grown) and @is_ready(ground, limits, from) and ground.has_next(gap, from) {
-        grown.is_ready(ground, limits, gap.span.end)
-      }
-    }
-  }
-
-  if @messages() == limits.messages { return none }
-  if kind is :range and (@is_open or @has_room_in_latest(limits)) { return none }
-  if not @is_open { return @in_next_message(limits).with_gap(gap, kind, limits) }
-
-  filled = try @with_gap(gap, kind, limits)
-  end = try filled.last?.span.end
-  if end == gap.span.end { return none }
-  rest = Gap { ..gap, span: Span { first: end, end: gap.span.end } }
-  filled.closed().in_next_message(limits).with_gap(rest, kind, limits)
-}
-
-// Adds a range for each of the gaps after its last entry, for as long as they fit.
-fn Draft.with_later_ranges(self, gaps: [Gap], limits: Limits, from: ProofOnly<Int>) -> Draft {
+// Adds a range for each of the gaps after a draft's last entry, for as long as they fit.
+fn with_later_ranges(base: Draft, gaps: [Gap], limits: Limits, from: ProofOnly<Int>) -> Draft {
   spec end = end_of(gaps, from)
-  proved require are_after(gaps, from) and @fits(limits, end)
+  proved require are_after(gaps, from) and base.fits(limits, end)
   claim never panics
   claim if every gap in gaps { not gap.is_at_risk } {
-    result.requested.at_risk == @requested.at_risk
+    result.requested.at_risk == base.requested.at_risk
   }
 
   claim result.fits(limits, end)
   claim every ground: Ground {
-    if @is_true(ground, limits) and ground.has_gaps(gaps, from) {
+    if base.is_true(ground, limits) and ground.has_gaps(gaps, from) {
       result.is_ready(ground, limits, end)
     }
   }
 
   proof gaps_end_by_the_last(gaps, from)
-  var draft = @closed()
+  var draft = base.closed()
   for gap in gaps {
     invariant not draft.is_open and draft.fits(limits, end)
     invariant every ground: Ground {
-      if @is_true(ground, limits) and ground.has_gaps(gaps, from) { draft.is_true(ground, limits) }
+      if base.is_true(ground, limits) and ground.has_gaps(gaps, from) {
+        draft.is_true(ground, limits)
+      }
     }
 
     if gap.span.first < (draft.last?.span.end else 0) { continue }
     prove every ground: Ground {
-      if @is_true(ground, limits) and ground.has_gaps(gaps, from) {
+      if base.is_true(ground, limits) and ground.has_gaps(gaps, from) {
         draft.is_ready(ground, limits, gap.span.first) and ground.has_next(gap, gap.span.first)
       }
     }
@@ -888,81 +736,83 @@ fn Draft.with_later_ranges(self, gaps: [Gap], limits: Limits, from: ProofOnly<In
   draft
 }
 
-// The task of outlining how it goes on through these gaps.
-fn Draft.task(self, gaps: [Gap], limits: Limits, has_bitmaps: Bool) -> outline.Task {
-  proved require gaps.size > 0 and @fits(limits, gaps[0].span.first)
+// The task of outlining how a draft goes on through these gaps.
+fn outline_task(draft: Draft, gaps: [Gap], limits: Limits, has_bitmaps: Bool) -> outline.Task {
+  proved require gaps.size > 0 and draft.fits(limits, gaps[0].span.first)
   claim result.gaps.size == gaps.size
 
-  var measured = List<outline.GapSizes>(), end: Block = @last?.span.end else 0
+  var measured = List<outline.GapSizes>(), end: Block = draft.last?.span.end else 0
   for at, gap in gaps {
     hole = gap.span.first - end
-    can_bridge = if at == 0 { @can_bridge_to(gap, limits) } else { hole <= limits.bridge }
+    can_bridge = if at == 0 { draft.can_bridge_to(gap, limits) } else { hole <= limits.bridge }
     measured.push(outline.GapSizes { size: F64(gap.span.size()), hole: F64(hole), can_bridge })
     end = gap.span.end
   }
 
   outline.Task {
     gaps: measured,
-    capacity: F64(@spare_capacity(limits)),
-    bits: F64(8 * (limits.message_bytes - @bytes())),
-    messages: limits.messages - @messages(),
+    capacity: F64(draft.spare_capacity(limits)),
+    bits: F64(8 * (limits.message_bytes - draft.bytes())),
+    messages: limits.messages - draft.messages(),
     message_bits: F64(8 * (limits.message_bytes - header_bytes)),
     has_bitmaps,
   }
 }
 
 // Requests each gap as the outline has it, so far as the limits allow.
-fn Draft.following(
-  self,
+fn following(
+  base: Draft,
   choices: [Choice?],
   gaps: [Gap],
   limits: Limits,
   from: ProofOnly<Int>,
 ) -> Draft {
-  proved require are_after(gaps, from) and @fits(limits, from) and choices.size == gaps.size
+  proved require are_after(gaps, from) and base.fits(limits, from) and choices.size == gaps.size
   claim never panics
   claim if every gap in gaps { not gap.is_at_risk } {
-    result.requested.at_risk <= @requested.at_risk
+    result.requested.at_risk <= base.requested.at_risk
   }
 
   claim result.fits(limits, end_of(gaps, from))
   claim every ground: Ground {
-    if @is_ready(ground, limits, from) and ground.has_gaps(gaps, from) {
+    if base.is_ready(ground, limits, from) and ground.has_gaps(gaps, from) {
       result.is_ready(ground, limits, end_of(gaps, from))
     }
   }
 
-  var draft = self
+  var draft = base
   for at, gap in gaps {
     invariant draft.fits(limits, end_of(gaps[..at], from))
 
-    draft = draft.with_choice(gap, choices[at], limits) else draft.closed()
+    draft = with_choice(draft, gap, choices[at], limits) else draft.closed()
   }
 
   draft
 }
 
 // A gap that its entry has no space for starts another, in the next message.
-fn Draft.with_choice(self, gap: Gap, choice: Choice?, limits: Limits) -> Draft? {
-  proved require @fits(limits, gap.span.first)
+fn with_choice(draft: Draft, gap: Gap, choice: Choice?, limits: Limits) -> Draft? {
+  proved require draft.fits(limits, gap.span.first)
   claim never panics
   claim if result is some(grown) {
     grown.fits(limits, gap.span.end)
-      and grown.requested.at_risk <= @requested.at_risk + gap.at_risk()
+      and grown.requested.at_risk <= draft.requested.at_risk + gap.at_risk()
   }
 
   claim every ground: Ground {
     every from: Int {
-      if result is some(grown) and @is_ready(ground, limits, from) and ground.has_next(gap, from) {
+      if result is some(grown)
+          and draft.is_ready(ground, limits, from)
+          and ground.has_next(gap, from) {
         grown.is_ready(ground, limits, gap.span.end)
       }
     }
   }
 
   Choice { kind, is_stretch } = try choice
-  closed = @closed()
+  closed = draft.closed()
   chosen = if is_stretch {
-    @with_gap(gap, kind, limits)
+    draft.with_gap(gap, kind, limits)
   } else {
     closed.with_gap(gap, kind, limits)
   }
@@ -975,110 +825,52 @@ fn Draft.with_choice(self, gap: Gap, choice: Choice?, limits: Limits) -> Draft? 
   closed.with_gap_in_next_message(gap, kind, limits) else closed.with_gap(gap, kind, limits)
 }
 
-fn Draft.in_next_message(self, limits: Limits) -> Draft {
-  finished = Finished {
-    messages: @finished.messages + 1,
-    bytes: @finished.bytes + u16(@bytes()),
-    has_room: @finished.has_room or @has_room_in_latest(limits),
-  }
-
-  Draft { ..self, finished, bits: 8 * header_bytes }
-}
-
-// Requests as much of the gap as fits, in the open entry or else a new one. Returns none if nothing
-// fits, if the open entry is of another kind, or if a range would cross the gap's fence. An entry
-// that a limit cuts short can't be stretched again, so a hole never has part of a gap in it.
-fn Draft.with_gap(self, gap: Gap, kind: Kind, limits: Limits) -> Draft? {
-  proved require @fits(limits, gap.span.first)
-  claim never panics
-  claim if result is some(grown) { grown.is_open and grown.fits(limits, gap.span.end) }
-  claim every ground: Ground {
-    every from: Int {
-      if result is some(grown) and @is_ready(ground, limits, from) and ground.has_next(gap, from) {
-        grown.is_ready(ground, limits, gap.span.end)
-      }
-    }
-  }
-
-  open = if @is_open { @last } else { none }
-  if open is some(entry) and entry.kind != kind { return none }
-
-  hole = gap.span.first - (open?.span.end else gap.span.first)
-  resent = if kind is :range { hole } else { 0 }
-  if resent > limits.bridge { return none }
-
-  var bits = @bits + if @is_open { 0 } else { 8 * entry_bytes }
-  var count = min(gap.span.size(), @spare_capacity(limits) - resent)
-  if kind is :bitmap {
-    count = min(count, 8 * limits.message_bytes - bits - hole)
-    bits += hole + count
-  }
-
-  if count <= 0 or bits > 8 * limits.message_bytes { return none }
-  span = Span { first: open?.span.first else gap.span.first, end: gap.span.first + count }
-  if kind is :range and span.first < gap.fence { return none }
-
-  proof stretching_counts(span, gap.span.first - hole, gap)
-  Draft {
-    last: Entry { kind, span },
-    is_open: true,
-    earlier: if @is_open { @earlier } else { @chain() },
-    finished: @finished,
-    bits,
-    requested: Tally {
-      at_risk: @requested.at_risk + if gap.is_at_risk { count } else { 0 },
-      missing: @requested.missing + count,
-    },
-    resent: @resent + resent,
-  }
-}
-
 // Drafts only compete with others in the same band, and with the same kind of open entry, if any.
 // Those that resend nothing have a band to themselves, so the best plan of that sort is never lost.
 // That's why the result can't be worse than the old encoder's.
-fn Draft.group(self, band_width: BandWidth) -> Int {
-  claim if @resent <= band_width * default_effort { 0 <= result <= 3 * default_effort + 2 }
+fn group_of(draft: Draft, band_width: BandWidth) -> Int {
+  claim if draft.resent <= band_width * default_effort { 0 <= result <= 3 * default_effort + 2 }
 
-  ending = if @is_open and @last is some(entry) { Int(entry.kind) } else { Kind.all.size }
-  @resent.ceil_div(band_width) * (Kind.all.size + 1) + ending
-}
-
-// How many bits it has got through the pass's messages.
-fn Draft.position(self, limits: Limits) -> Int {
-  8 * limits.message_bytes * Int(@finished.messages) + @bits
+  ending = if draft.is_open and draft.last is some(entry) { Int(entry.kind) } else { Kind.all.size }
+  draft.resent.ceil_div(band_width) * (Kind.all.size + 1) + ending
 }
 
 // Orders a group's drafts by position. Only an open bitmap can be partway through a byte.
-fn Draft.space(self, limits: Limits) -> Int {
-  if @is_open and @last?.kind == :bitmap { @position(limits) } else { @position(limits) / 8 }
+fn space_of(draft: Draft, limits: Limits) -> Int {
+  if draft.is_open and draft.last?.kind == :bitmap {
+    draft.position(limits)
+  } else {
+    draft.position(limits) / 8
+  }
 }
 
-// Whether it will do as well as another draft of its group that takes at least as much space. One
+// Whether a draft will do as well as another of its group that takes at least as much space. One
 // that's worth the same could still end with fewer bytes, by leaving more of a message empty.
-fn Draft.dominates(self, other: Draft, price: F64) -> Bool {
-  if @worth(price) != other.worth(price) { return @worth(price) > other.worth(price) }
-  @messages() == other.messages()
-    and 8 * Int(@finished.bytes) + @bits <= 8 * Int(other.finished.bytes) + other.bits
+fn dominates(draft: Draft, other: Draft, price: F64) -> Bool {
+  if worth(draft, price) != worth(other, price) { return worth(draft, price) > worth(other, price) }
+  draft.messages() == other.messages()
+    and 8 * Int(draft.finished.bytes) + draft.bits <= 8 * Int(other.finished.bytes) + other.bits
 }
 
-// Whether it's worth no more than the straight line between two drafts close by. Whatever space
-// turns out to be worth, one of those two is then as good, except in how it fits the end of a
-// message.
-fn Draft.adds_little(self, before: Draft, after: Draft, limits: Limits, price: F64) -> Bool {
+// Whether a draft is worth no more than the straight line between two others close by. Whatever
+// space turns out to be worth, one of those two is then as good, except in how it fits the end of
+// a message.
+fn adds_little(draft: Draft, before: Draft, after: Draft, limits: Limits, price: F64) -> Bool {
   whole = after.position(limits) - before.position(limits)
   if whole * thinning_steps > 8 * limits.messages * limits.message_bytes { return false }
 
-  part = @position(limits) - before.position(limits)
-  missing = F64(@requested.missing - before.requested.missing) * F64(whole)
+  part = draft.position(limits) - before.position(limits)
+  missing = F64(draft.requested.missing - before.requested.missing) * F64(whole)
     - F64(after.requested.missing - before.requested.missing) * F64(part)
-  resent = F64(@resent - before.resent) * F64(whole) - F64(after.resent - before.resent) * F64(part)
+  resent =
+    F64(draft.resent - before.resent) * F64(whole) - F64(after.resent - before.resent) * F64(part)
   (missing - price * resent, -resent) <= (0.0, 0.0)
 }
 
-// Whether it leaves space for more ranges than a draft that's in the pass's last message. Each of
-// those few could be worth an outage.
-fn Draft.saves_a_last_range(self, after: Draft, limits: Limits) -> Bool {
-  after.messages() == limits.messages and @ranges_left(limits) > after.ranges_left(limits)
+// Whether a draft leaves space for more ranges than another that's in the pass's last message. Each
+// of those few could be worth an outage.
+fn saves_a_last_range(draft: Draft, after: Draft, limits: Limits) -> Bool {
+  after.messages() == limits.messages and draft.ranges_left(limits) > after.ranges_left(limits)
 }
 
 // Keeps the drafts that no other in their group dominates, in order of group and then of space.
@@ -1094,11 +886,11 @@ fn undominated(drafts: [Draft], limits: Limits, bands: Bands, thinning: Thinning
     var previous = -1
     for at in group {
       draft = drafts.get(at) else continue
-      if drafts.get(previous) is some(rival) and rival.dominates(draft, bands.price) { continue }
+      if drafts.get(previous) is some(rival) and dominates(rival, draft, bands.price) { continue }
       while thinning is not :off and draft.resent > 0 and kept.size >= group_start + 2 {
         middle = kept[kept.size - 1]
-        if not middle.adds_little(kept[kept.size - 2], draft, limits, bands.price) { break }
-        if thinning is :sparing_last_ranges and middle.saves_a_last_range(draft, limits) { break }
+        if not adds_little(middle, kept[kept.size - 2], draft, limits, bands.price) { break }
+        if thinning is :sparing_last_ranges and saves_a_last_range(middle, draft, limits) { break }
         _ = kept.pop()
       }
 
@@ -1117,31 +909,14 @@ fn leaders(drafts: [Draft], limits: Limits, bands: Bands) -> List<List<Int>> {
 
   var groups = List<List<Int>>()
   for at, draft in drafts {
-    group = draft.group(bands.width)
-    space = draft.space(limits)
+    group = group_of(draft, bands.width)
+    space = space_of(draft, limits)
     groups.grow_to(group + 1, [])
     if space >= groups[group].size { groups[group].grow_to(space + 64, -1) }
     edit leader = groups[group][space]
-    if drafts.get(leader) is some(rival) and rival.dominates(draft, bands.price) { continue }
+    if drafts.get(leader) is some(rival) and dominates(rival, draft, bands.price) { continue }
     leader = at
   }
 
   groups
-}
-
-fn Draft.chain(self) -> Frozen<Chain>? { Frozen.of(Chain { entry: try @last, earlier: @earlier }) }
-
-fn Draft.entries(self) -> List<Entry> {
-  claim result == @planned()
-
-  var entries = List<Entry>(), rest = @chain()
-  while rest is some(link) {
-    decreases entries_in(rest).size
-    invariant entries_in(rest) + entries.reversed() == @planned()
-
-    entries.push(link.entry)
-    rest = link.earlier
-  }
-
-  entries.reversed()
 }

@@ -7,6 +7,7 @@ import ./ledger { Ledger }
 import ./limits { Limits }
 import ./long_gaps
 import ./message { Entry }
+import ./plan_terms { are_in_order, keeps_to_bridge }
 import ./planner
 import ./recorder { Recorder }
 import ./replay { Misread, Replay }
@@ -29,9 +30,7 @@ pub type Request {
   claim @messages.sum(sent => sent.replay.count) <= @limits.capacity
   claim @replayed.size() <= @limits.capacity
   claim every sent in @messages {
-    every entry in sent.entries {
-      planner.keeps_to_bridge(entry, @ledger.missing, @limits.bridge)
-    }
+    every entry in sent.entries { keeps_to_bridge(entry, @ledger.missing, @limits.bridge) }
   }
 
   // The old decoder finds exactly the blocks that each message's entries were meant to replay.
@@ -160,7 +159,7 @@ fn propose(missing: BlockSet, recorder: Recorder, limits: Limits) -> List<Propos
       and spares_long_gaps(proposal.intended, missing, recorder, limits)
       and proposal.bytes.size <= limits.message_bytes
       and (proposal.bytes.size > 2 or result.size == 1)
-      and every entry in proposal.entries { planner.keeps_to_bridge(entry, missing, limits.bridge) }
+      and every entry in proposal.entries { keeps_to_bridge(entry, missing, limits.bridge) }
   }
 
   claim every i in 0..result.size {

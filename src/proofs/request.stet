@@ -48,7 +48,7 @@ spec fn Message.is_from(self, proposal: Proposal) -> Bool {
 
 // What's true of a plan's entries stays true when they're shared out among messages.
 proof fn batches_follow_plan(batches: [List<Entry>], planned: [Entry], wanted: BlockSet) {
-  require batches.flat_map(batch => batch) == planned, planner.are_in_order(planned)
+  require batches.flat_map(batch => batch) == planned, are_in_order(planned)
   claim batches.sum(batch => message.load_of(batch, wanted)) == message.load_of(planned, wanted)
   claim every batch in batches {
     every entry in batch { planned.has(entry) }
