@@ -32,6 +32,7 @@ import ./planner/gaps {
 }
 import ./planner/outline { Choice }
 import ./planner/pricing
+import ./planner/successors { successors }
 import ./recorder { Recorder }
 
 // The search's work grows with gaps times messages times message bytes times bands. This much takes
@@ -581,117 +582,6 @@ fn resent_up_to_each(draft: Draft, gaps: [Gap]) -> List<Int> {
   }
 
   counts.reversed()
-}
-
-// The drafts that leave the gap out come first, so that older blocks win a tie in `undominated`.
-fn successors(drafts: [Draft], gap: Gap, limits: Limits) -> List<Draft> {
-  proved require all_fit(drafts, limits, gap.span.first)
-  claim all_fit(result, limits, gap.span.end)
-  claim every most: Int {
-    if have_at_most(drafts, at_risk: most) { have_at_most(result, at_risk: most + gap.at_risk()) }
-  }
-
-  claim every ground: Ground {
-    every from: Int {
-      if are_ready(drafts, ground, limits, from) and ground.has_next(gap, from) {
-        are_ready(result, ground, limits, gap.span.end)
-      }
-    }
-  }
-
-  var next = drafts.filter(draft => not draft.is_open)
-  var closings = Closings.of(next, limits)
-  next.reserve(2 * drafts.size)
-  for draft in drafts {
-    for kind in Kind.all {
-      if draft.is_open and draft.last?.kind != kind { continue }
-
-      // A bitmap for just one gap would be longer than a range.
-      may_end = draft.is_open or kind is :range
-      if draft.with_gap(gap, kind, limits) is some(grown) {
-        if may_end and closings.admit(grown) { next.push(grown.closed()) }
-        next.push(grown)
-        if draft.is_open and kind is :bitmap {
-          next.append(bitmaps_into(draft, gap, limits, edit closings))
-        }
-
-        if draft.is_open and grown.last?.span.end == gap.span.end { continue }
-      }
-
-      if draft.with_gap_in_next_message(gap, kind, limits) is some(grown) {
-        if kind is :range { next.push(grown.closed()) }
-        next.push(grown)
-      }
-    }
-  }
-
-  next
-}
-
-// Ends a draft's open bitmap at each byte inside the gap, which leaves space for later entries. It
-// stops where a range for the whole gap would be no longer.
-fn bitmaps_into(draft: Draft, gap: Gap, limits: Limits, edit closings: Closings) -> List<Draft> {
-  proved require draft.fits(limits, gap.span.first)
-  claim never panics
-  claim all_fit(result, limits, gap.span.end)
-  claim have_at_most(result, at_risk: draft.requested.at_risk + gap.at_risk())
-  claim every ground: Ground {
-    every from: Int {
-      if draft.is_ready(ground, limits, from) and ground.has_next(gap, from) {
-        are_ready(result, ground, limits, gap.span.end)
-      }
-    }
-  }
-
-  hole = gap.span.first - (draft.last?.span.end else gap.span.first)
-  if hole >= 8 * limits.message_bytes { return [] }
-
-  var cut = List<Draft>()
-  for count in 8 - (draft.bits + hole % 8) % 8..min(gap.span.size(), 8 * entry_bytes + 1) by 8 {
-    if closings.outdo(draft, more_bits: hole + count, more_missing: count) { continue }
-    grown = draft.with_gap(gap.first_blocks(count), :bitmap, limits) else break
-    if closings.admit(grown) { cut.push(grown.closed()) }
-  }
-
-  cut
-}
-
-// Dozens of open bitmaps can end on the same byte, and most would only be dropped again. So for one
-// count of good blocks, this keeps the standing of the best closed draft that ends on each byte.
-data Closings { resent: Int, message_bytes: MessageSize, best: List<(Int, Int)> }
-
-// The first drafts resend the fewest. They're never thinned out, so they're the most numerous.
-fn Closings.of(closed: [Draft], limits: Limits) -> Closings {
-  var closings = Closings {
-    resent: closed.first()?.resent else 0,
-    message_bytes: limits.message_bytes,
-    best: List.filled(limits.messages * limits.message_bytes + 1, (-1, 0)),
-  }
-
-  for draft in closed { _ = closings.admit(draft) }
-  closings
-}
-
-// Whether one of them does as well as this draft would, if it grew by this much and then closed.
-inline fn Closings.outdo(self, draft: Draft, more_bits: Int = 0, more_missing: Int = 0) -> Bool {
-  draft.resent == @resent
-    and @best.get(@byte_of(draft, more_bits)) is some(best)
-    and best >= (draft.requested.missing + more_missing, -Int(draft.finished.bytes))
-}
-
-// Returns whether the draft is worth closing, and counts it if so.
-inline fn Closings.admit(edit self, draft: Draft) -> Bool {
-  if @outdo(draft) { return false }
-  byte = @byte_of(draft, more_bits: 0)
-  if draft.resent == @resent and edit @best.get(byte) is some(best) {
-    best = (draft.requested.missing, -Int(draft.finished.bytes))
-  }
-
-  true
-}
-
-fn Closings.byte_of(self, draft: Draft, more_bits: Int) -> Int {
-  @message_bytes * Int(draft.finished.messages) + (draft.bits + more_bits + 7) / 8
 }
 
 // Adds a range for each of the gaps after a draft's last entry, for as long as they fit.
