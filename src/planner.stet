@@ -4,12 +4,6 @@
 // leave a gap out, request it in a new entry, or stretch its last entry over it. After each gap, a
 // draft is dropped if another does as well in no more space, or if it can no longer beat the best.
 //
-// A range that's stretched resends good blocks, which saves space and spends capacity. Whether that
-// pays depends on the gaps still to come, so drafts are sorted into bands by how much they resend,
-// and each band keeps its own best. With a band for every count nothing is lost, and a small pass
-// can afford that. A large one gets wider bands, and the drafts in each pay a price for what they
-// resend. The gaps at risk get bands and a price of their own, however many others follow.
-//
 // A wide band keeps the drafts at one of its edges, so if the best plan resends an amount in
 // between, the search can miss it by far. Plans that are outlined to use up the capacity compete
 // with it too.
@@ -25,32 +19,16 @@ import ./limits { Limits }
 import ./long_gaps
 import ./message { Entry, Kind, entry_bytes }
 import ./plan_terms { are_in_order, at_risk_in, keeps_to_bridge, missing_in, ranges_avoid }
+import ./planner/bands { Bands, Effort, default_effort, is_affordable }
 import ./planner/draft { Draft, Tally, all_fit, are_ready, have_at_most }
 import ./planner/gaps {
   Gap, Ground, are_after, blocks_in, end_of, gaps_at_risk, gaps_end_by_the_last, gaps_fit_the_ring,
   same_gaps_at_risk, waiting_gaps, waiting_gaps_follow,
 }
 import ./planner/outline { Choice }
-import ./planner/pricing
+import ./planner/pruning { pruned }
 import ./planner/successors { successors }
 import ./recorder { Recorder }
-
-// The search's work grows with gaps times messages times message bytes times bands. This much takes
-// a few seconds at worst.
-const default_effort = 16_000_000
-const min_bands = 4
-const max_wide_bands = 200  // If a search can't be exact, more than this gain next to nothing.
-
-type Effort = Int where 0 <= it <= default_effort  // Tests use less, to get wide bands cheaply.
-type BandWidth = Int where it >= 1
-
-// How drafts compete. The price is that of a good block, in missing blocks.
-data Bands { width: BandWidth, price: F64, effort: Effort }
-
-const real_pass_gaps = 5000  // A larger pass may take longer.
-const thinning_steps = 32    // Thinning keeps a draft for about each such step of a pass's space.
-
-type Thinning = off | even | sparing_last_ranges
 
 data Search {
   drafts: List<Draft>,  // those that are still worth extending
@@ -154,41 +132,6 @@ pub proof fn more_messages_cost_nothing(missing: BlockSet, recorder: Recorder, l
   }
 }
 
-// Bands this wide keep a search of this many gaps within the effort, or else are the fewest.
-spec fn is_affordable(band_width: Int, gap_count: Int, limits: Limits) -> Bool {
-  rounds = max(max(gap_count, 1), (gap_count - 1) * limits.messages)
-  band_width >= 1
-    and limits.capacity.ceil_div(band_width)
-      <= max(default_effort / rounds / limits.message_bytes, min_bands)
-}
-
-// The first `required` gaps come before all the rest, whatever they cost.
-fn Bands.of(gaps: [Gap], required: Size, limits: Limits, effort: Effort) -> Bands {
-  claim limits.capacity <= result.width * default_effort
-  claim is_affordable(result.width, gaps.size, limits)
-
-  width = band_width_for(gaps.size, limits, effort)
-  price = pricing.good_block_price(gaps.map(gap => gap.span), required, limits)
-  Bands { width, price, effort }
-}
-
-// Whether keeping this many drafts through every gap would pass the effort. Bands alone don't rule
-// that out, since there are always a few, and each has three groups. An exact search keeps them
-// all.
-fn Bands.are_crowded(self, draft_count: Size, gap_count: Size) -> Bool {
-  @width > 1 and draft_count > @effort / gap_count.clamp(1, real_pass_gaps)
-}
-
-fn band_width_for(gap_count: Size, limits: Limits, effort: Effort) -> BandWidth {
-  claim limits.capacity <= result * default_effort
-  claim is_affordable(result, gap_count, limits)
-
-  // One gap may only be the second half of another, so with several messages it isn't counted.
-  rounds = max(max(gap_count, 1), (gap_count - 1) * limits.messages)
-  bands = max(effort / rounds / limits.message_bytes, min_bands)
-  if limits.capacity <= bands { 1 } else { limits.capacity.ceil_div(min(bands, max_wide_bands)) }
-}
-
 // Wide bands could lose more than the other messages gain, so a pass that has several is searched
 // with just one as well. The search with several then has that one's drafts to fall back on.
 data Searches { single: Search, several: Search? }
@@ -274,7 +217,7 @@ fn complete_drafts(gaps: [Gap], limits: Limits) -> List<Draft> {
     var next = successors(drafts, gap, limits)
     next.retain(draft => draft.requested.missing == missing)
     if next.is_empty() { return [] }
-    drafts = undominated(next, limits, one_band, :sparing_last_ranges)
+    drafts = pruned(next, limits, one_band, :sparing_last_ranges)
   }
 
   drafts
@@ -555,15 +498,9 @@ fn Search.go_through(
 
     // A search with quotas has just one band, and has to be exact to use all the room.
     may_thin = quotas.is_empty() and bands.are_crowded(@drafts.size, gaps.size)
-    @drafts = undominated(drafts, limits, bands, if may_thin { :even } else { :off })
+    @drafts = pruned(drafts, limits, bands, if may_thin { :even } else { :off })
     @reached = proof_only(gap.span.end)
   }
-}
-
-// A draft's missing blocks, less the price of its good ones. Drafts that compete need no count of
-// blocks at risk, since either all of their blocks are, or they've saved the same number.
-fn worth(draft: Draft, price: F64) -> (F64, Int) {
-  (F64(draft.requested.missing) - price * F64(draft.resent), -draft.resent)
 }
 
 // How many good blocks a draft resends before each of these gaps, which are the last it has seen.
@@ -713,100 +650,4 @@ fn with_choice(draft: Draft, gap: Gap, choice: Choice?, limits: Limits) -> Draft
   }
 
   closed.with_gap_in_next_message(gap, kind, limits) else closed.with_gap(gap, kind, limits)
-}
-
-// Drafts only compete with others in the same band, and with the same kind of open entry, if any.
-// Those that resend nothing have a band to themselves, so the best plan of that sort is never lost.
-// That's why the result can't be worse than the old encoder's.
-fn group_of(draft: Draft, band_width: BandWidth) -> Int {
-  claim if draft.resent <= band_width * default_effort { 0 <= result <= 3 * default_effort + 2 }
-
-  ending = if draft.is_open and draft.last is some(entry) { Int(entry.kind) } else { Kind.all.size }
-  draft.resent.ceil_div(band_width) * (Kind.all.size + 1) + ending
-}
-
-// Orders a group's drafts by position. Only an open bitmap can be partway through a byte.
-fn space_of(draft: Draft, limits: Limits) -> Int {
-  if draft.is_open and draft.last?.kind == :bitmap {
-    draft.position(limits)
-  } else {
-    draft.position(limits) / 8
-  }
-}
-
-// Whether a draft will do as well as another of its group that takes at least as much space. One
-// that's worth the same could still end with fewer bytes, by leaving more of a message empty.
-fn dominates(draft: Draft, other: Draft, price: F64) -> Bool {
-  if worth(draft, price) != worth(other, price) { return worth(draft, price) > worth(other, price) }
-  draft.messages() == other.messages()
-    and 8 * Int(draft.finished.bytes) + draft.bits <= 8 * Int(other.finished.bytes) + other.bits
-}
-
-// Whether a draft is worth no more than the straight line between two others close by. Whatever
-// space turns out to be worth, one of those two is then as good, except in how it fits the end of
-// a message.
-fn adds_little(draft: Draft, before: Draft, after: Draft, limits: Limits, price: F64) -> Bool {
-  whole = after.position(limits) - before.position(limits)
-  if whole * thinning_steps > 8 * limits.messages * limits.message_bytes { return false }
-
-  part = draft.position(limits) - before.position(limits)
-  missing = F64(draft.requested.missing - before.requested.missing) * F64(whole)
-    - F64(after.requested.missing - before.requested.missing) * F64(part)
-  resent =
-    F64(draft.resent - before.resent) * F64(whole) - F64(after.resent - before.resent) * F64(part)
-  (missing - price * resent, -resent) <= (0.0, 0.0)
-}
-
-// Whether a draft leaves space for more ranges than another that's in the pass's last message. Each
-// of those few could be worth an outage.
-fn saves_a_last_range(draft: Draft, after: Draft, limits: Limits) -> Bool {
-  after.messages() == limits.messages and draft.ranges_left(limits) > after.ranges_left(limits)
-}
-
-// Keeps the drafts that no other in their group dominates, in order of group and then of space.
-// Thinning also drops those that add little, unless they resend nothing.
-fn undominated(drafts: [Draft], limits: Limits, bands: Bands, thinning: Thinning) -> List<Draft> {
-  proved require every draft in drafts { draft.resent <= bands.width * default_effort }
-  claim never panics
-  claim every draft in result { drafts.has(draft) }
-
-  var kept = List<Draft>()
-  for group in leaders(drafts, limits, bands) {
-    group_start = kept.size
-    var previous = -1
-    for at in group {
-      draft = drafts.get(at) else continue
-      if drafts.get(previous) is some(rival) and dominates(rival, draft, bands.price) { continue }
-      while thinning is not :off and draft.resent > 0 and kept.size >= group_start + 2 {
-        middle = kept[kept.size - 1]
-        if not adds_little(middle, kept[kept.size - 2], draft, limits, bands.price) { break }
-        if thinning is :sparing_last_ranges and saves_a_last_range(middle, draft, limits) { break }
-        _ = kept.pop()
-      }
-
-      kept.push(draft)
-      previous = at
-    }
-  }
-
-  kept
-}
-
-// For each group, and each amount of space, the position of the best draft that takes it, or -1.
-fn leaders(drafts: [Draft], limits: Limits, bands: Bands) -> List<List<Int>> {
-  proved require every draft in drafts { draft.resent <= bands.width * default_effort }
-  claim never panics
-
-  var groups = List<List<Int>>()
-  for at, draft in drafts {
-    group = group_of(draft, bands.width)
-    space = space_of(draft, limits)
-    groups.grow_to(group + 1, [])
-    if space >= groups[group].size { groups[group].grow_to(space + 64, -1) }
-    edit leader = groups[group][space]
-    if drafts.get(leader) is some(rival) and dominates(rival, draft, bands.price) { continue }
-    leader = at
-  }
-
-  groups
 }

@@ -6,7 +6,7 @@ import ./closings { Closings }
 import ./draft { Draft, all_fit, are_ready, have_at_most }
 import ./gaps { Gap, Ground }
 
-// The drafts that leave the gap out come first, so that older blocks win a tie in `undominated`.
+// The drafts that leave the gap out come first, so that older blocks win a tie when they're pruned.
 pub fn successors(drafts: [Draft], gap: Gap, limits: Limits) -> List<Draft> {
   proved require all_fit(drafts, limits, gap.span.first)
   claim all_fit(result, limits, gap.span.end)
