@@ -14,13 +14,13 @@
 part proofs/planner
 
 import ./blocks { Block, BlockSet, Span }
-import ./legacy { MessageSize, header_bytes, max_message_bytes, max_slots }
 import ./limits { Limits }
 import ./long_gaps
 import ./message { Entry, Kind, entry_bytes }
 import ./plan_terms { are_in_order, at_risk_in, keeps_to_bridge, missing_in, ranges_avoid }
 import ./planner/bands { Bands, Effort, default_effort, is_affordable }
 import ./planner/draft { Draft, Tally, all_fit, are_ready, have_at_most }
+import ./planner/following { following, outline_task }
 import ./planner/gaps {
   Gap, Ground, are_after, blocks_in, end_of, gaps_at_risk, gaps_end_by_the_last, gaps_fit_the_ring,
   same_gaps_at_risk, waiting_gaps, waiting_gaps_follow,
@@ -561,93 +561,4 @@ fn with_later_ranges(base: Draft, gaps: [Gap], limits: Limits, from: ProofOnly<I
   }
 
   draft
-}
-
-// The task of outlining how a draft goes on through these gaps.
-fn outline_task(draft: Draft, gaps: [Gap], limits: Limits, has_bitmaps: Bool) -> outline.Task {
-  proved require gaps.size > 0 and draft.fits(limits, gaps[0].span.first)
-  claim result.gaps.size == gaps.size
-
-  var measured = List<outline.GapSizes>(), end: Block = draft.last?.span.end else 0
-  for at, gap in gaps {
-    hole = gap.span.first - end
-    can_bridge = if at == 0 { draft.can_bridge_to(gap, limits) } else { hole <= limits.bridge }
-    measured.push(outline.GapSizes { size: F64(gap.span.size()), hole: F64(hole), can_bridge })
-    end = gap.span.end
-  }
-
-  outline.Task {
-    gaps: measured,
-    capacity: F64(draft.spare_capacity(limits)),
-    bits: F64(8 * (limits.message_bytes - draft.bytes())),
-    messages: limits.messages - draft.messages(),
-    message_bits: F64(8 * (limits.message_bytes - header_bytes)),
-    has_bitmaps,
-  }
-}
-
-// Requests each gap as the outline has it, so far as the limits allow.
-fn following(
-  base: Draft,
-  choices: [Choice?],
-  gaps: [Gap],
-  limits: Limits,
-  from: ProofOnly<Int>,
-) -> Draft {
-  proved require are_after(gaps, from) and base.fits(limits, from) and choices.size == gaps.size
-  claim never panics
-  claim if every gap in gaps { not gap.is_at_risk } {
-    result.requested.at_risk <= base.requested.at_risk
-  }
-
-  claim result.fits(limits, end_of(gaps, from))
-  claim every ground: Ground {
-    if base.is_ready(ground, limits, from) and ground.has_gaps(gaps, from) {
-      result.is_ready(ground, limits, end_of(gaps, from))
-    }
-  }
-
-  var draft = base
-  for at, gap in gaps {
-    invariant draft.fits(limits, end_of(gaps[..at], from))
-
-    draft = with_choice(draft, gap, choices[at], limits) else draft.closed()
-  }
-
-  draft
-}
-
-// A gap that its entry has no space for starts another, in the next message.
-fn with_choice(draft: Draft, gap: Gap, choice: Choice?, limits: Limits) -> Draft? {
-  proved require draft.fits(limits, gap.span.first)
-  claim never panics
-  claim if result is some(grown) {
-    grown.fits(limits, gap.span.end)
-      and grown.requested.at_risk <= draft.requested.at_risk + gap.at_risk()
-  }
-
-  claim every ground: Ground {
-    every from: Int {
-      if result is some(grown)
-          and draft.is_ready(ground, limits, from)
-          and ground.has_next(gap, from) {
-        grown.is_ready(ground, limits, gap.span.end)
-      }
-    }
-  }
-
-  Choice { kind, is_stretch } = try choice
-  closed = draft.closed()
-  chosen = if is_stretch {
-    draft.with_gap(gap, kind, limits)
-  } else {
-    closed.with_gap(gap, kind, limits)
-  }
-
-  if chosen is some(grown)
-      and (grown.last?.span.end == gap.span.end or grown.spare_capacity(limits) == 0) {
-    return grown
-  }
-
-  closed.with_gap_in_next_message(gap, kind, limits) else closed.with_gap(gap, kind, limits)
 }
