@@ -1,6 +1,8 @@
 import random
+import ./blocks { Span }
 import ./helpers { numbers, set_of }
 import ./limits { MessageCount }
+import ./message { Kind }
 
 // Plans for gaps given as (first, end), on a recorder that holds blocks 1,000 to 1,999. Those below
 // 1,100 are at risk.
