@@ -12,15 +12,15 @@ import ./pricing
 // The search's work grows with gaps times messages times message bytes times bands. This much takes
 // a few seconds at worst.
 pub const default_effort = 16_000_000
+pub const least_effort = 0  // This gets the fewest bands, and thins their drafts at every gap.
 const min_bands = 4
-const max_wide_bands = 200   // If a search can't be exact, more than this gain next to nothing.
-const real_pass_gaps = 5000  // A larger pass may take longer.
+const max_wide_bands = 200  // If a search can't be exact, more than this gain next to nothing.
 
 pub type Effort = Int where 0 <= it <= default_effort  // Tests use less, to get wide bands.
 pub type BandWidth = Int where it >= 1
 
 // How drafts compete. The price is that of a good block, in missing blocks.
-pub data Bands { width: BandWidth, price: F64, effort: Effort }
+pub data Bands { width: BandWidth, price: F64 }
 
 // The first `required` gaps come before all the rest, whatever they cost.
 pub fn Bands.of(gaps: [Gap], required: Size, limits: Limits, effort: Effort) -> Bands {
@@ -29,15 +29,10 @@ pub fn Bands.of(gaps: [Gap], required: Size, limits: Limits, effort: Effort) -> 
 
   width = band_width_for(gaps.size, limits, effort)
   price = pricing.good_block_price(gaps.map(gap => gap.span), required, limits)
-  Bands { width, price, effort }
+  Bands { width, price }
 }
 
-// Whether keeping this many drafts through every gap would pass the effort. Bands alone don't rule
-// that out, since there are always a few, and each has three groups. An exact search keeps them
-// all.
-pub fn Bands.are_crowded(self, draft_count: Size, gap_count: Size) -> Bool {
-  @width > 1 and draft_count > @effort / gap_count.clamp(1, real_pass_gaps)
-}
+pub fn Bands.are_exact(self) -> Bool { @width == 1 }
 
 fn band_width_for(gap_count: Size, limits: Limits, effort: Effort) -> BandWidth {
   claim limits.capacity <= result * default_effort

@@ -121,7 +121,7 @@ fn complete_drafts(gaps: [Gap], limits: Limits) -> List<Draft> {
   proof gaps_fit_the_ring(gaps, from: 0)
   if blocks_in(gaps) > limits.capacity { return [] }
 
-  one_band = Bands { width: max(limits.capacity, 1), price: 0.0, effort: 0 }
+  one_band = Bands { width: max(limits.capacity, 1), price: 0.0 }
   var drafts: List<Draft> = [Draft {}], missing = 0
   for at, gap in gaps {
     invariant missing == gaps[..at].sum(earlier => earlier.span.size())

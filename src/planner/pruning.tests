@@ -8,7 +8,7 @@ fn thinned(resent: Size, thinning: Thinning, missing: fn(Int) -> Int) -> List<In
   })
 
   limits = Limits { messages: 1, message_bytes: 255, capacity: 1000 }
-  pruned(drafts, limits, Bands { width: 100, price: 0.5, effort: 0 }, thinning)
+  pruned(drafts, limits, Bands { width: 100, price: 0.5 }, thinning)
     .map(draft => draft.bytes() - 10)
 }
 

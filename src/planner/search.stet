@@ -4,12 +4,13 @@
 part steps, fallbacks
 
 import ../limits { Limits }
-import ./bands { Bands, Effort, default_effort, is_affordable }
+import ./bands { Bands, Effort, least_effort }
 import ./draft { Draft, Tally, all_fit, are_ready, have_at_most }
 import ./following { following, outline_task }
 import ./gaps { Gap, Ground, are_after, blocks_in, end_of, gaps_end_by_the_last, gaps_fit_the_ring }
 import ./outline { Choice }
 import ./pruning { pruned }
+import ./stage { Stage }
 import ./successors { successors }
 
 pub data Search {
@@ -29,47 +30,38 @@ pub spec fn Search.is_true(self, ground: Ground, limits: Limits) -> Bool {
   @best.is_true(ground, limits) and are_ready(@drafts, ground, limits, @reached)
 }
 
-// Up to `beyond` more blocks may follow these gaps, none of them at risk. If there's a quota for
-// each gap, a draft has to have resent exactly that many blocks by then.
-fn Search.go_through(
-  edit self,
-  gaps: [Gap],
-  limits: Limits,
-  bands: Bands,
-  beyond: Size,
-  quotas: [Int] = [],
-) {
-  proved require @fits(limits) and are_after(gaps, @reached)
-  proved require limits.capacity <= bands.width * default_effort
-  proved require is_affordable(bands.width, gaps.size, limits)
+// If there's a quota for each gap, a draft has to have resent exactly that many blocks by then.
+fn Search.go_through(edit self, stage: Stage, limits: Limits, quotas: [Int] = []) {
+  proved require @fits(limits) and are_after(stage.gaps, @reached)
+  proved require stage.suits(limits)
   claim never panics
-  claim if every gap in gaps { not gap.is_at_risk } {
+  claim if every gap in stage.gaps { not gap.is_at_risk } {
     @best.requested.at_risk == old @best.requested.at_risk
   }
 
-  claim @fits(limits) and @reached == end_of(gaps, old @reached)
+  claim @fits(limits) and @reached == end_of(stage.gaps, old @reached)
   claim every ground: Ground {
-    if (old self).is_true(ground, limits) and ground.has_gaps(gaps, old @reached) {
+    if (old self).is_true(ground, limits) and ground.has_gaps(stage.gaps, old @reached) {
       @is_true(ground, limits)
     }
   }
 
-  proof gaps_fit_the_ring(gaps, @reached)
+  proof gaps_fit_the_ring(stage.gaps, @reached)
   var ahead = Tally {
-    at_risk: gaps.sum(gap => gap.at_risk()),
-    missing: gaps.sum(gap => gap.span.size()),
+    at_risk: stage.gaps.sum(gap => gap.at_risk()),
+    missing: stage.gaps.sum(gap => gap.span.size()),
   }
 
-  for at, gap in gaps {
-    invariant ahead.at_risk == gaps[at..].sum(later => later.at_risk())
-    invariant ahead.missing == gaps[at..].sum(later => later.span.size())
-    invariant if every other in gaps { not other.is_at_risk } {
+  for at, gap in stage.gaps {
+    invariant ahead.at_risk == stage.gaps[at..].sum(later => later.at_risk())
+    invariant ahead.missing == stage.gaps[at..].sum(later => later.span.size())
+    invariant if every other in stage.gaps { not other.is_at_risk } {
       @best.requested.at_risk == old @best.requested.at_risk
     }
 
-    invariant @fits(limits) and @reached == end_of(gaps[..at], old @reached)
+    invariant @fits(limits) and @reached == end_of(stage.gaps[..at], old @reached)
     invariant every ground: Ground {
-      if (old self).is_true(ground, limits) and ground.has_gaps(gaps, old @reached) {
+      if (old self).is_true(ground, limits) and ground.has_gaps(stage.gaps, old @reached) {
         @is_true(ground, limits)
       }
     }
@@ -83,11 +75,11 @@ fn Search.go_through(
     if quotas.get(at) is some(quota) { drafts.retain(draft => draft.resent == quota) }
 
     @consider(drafts, limits)
-    drafts.retain(draft => draft.best_case(ahead, beyond, limits) > @best.score())
+    drafts.retain(draft => draft.best_case(ahead, stage.beyond, limits) > @best.score())
 
     // A search with quotas has just one band, and has to be exact to use all the room.
-    may_thin = quotas.is_empty() and bands.are_crowded(@drafts.size, gaps.size)
-    @drafts = pruned(drafts, limits, bands, if may_thin { :even } else { :off })
+    may_thin = quotas.is_empty() and stage.is_crowded(@drafts.size)
+    @drafts = pruned(drafts, limits, stage.bands, if may_thin { :even } else { :off })
     @reached = proof_only(gap.span.end)
   }
 }

@@ -29,7 +29,7 @@ pub fn Searches.of_gaps_at_risk(gaps: [Gap], limits: Limits, effort: Effort) -> 
 }
 
 // Searches the gaps that have blocks at risk. It isn't told of those that can wait, or even how
-// many there are, so they can't cost a block at risk. It supposes that they could fill the pass.
+// many there are, so they can't cost a block at risk.
 pub fn Search.of_gaps_at_risk(
   gaps: [Gap],
   limits: Limits,
@@ -46,9 +46,9 @@ pub fn Search.of_gaps_at_risk(
   }
 
   var search = Search { drafts: [Draft {}], best: Draft {}, beatable: -1 }
-  bands = Bands.of(gaps, required: 0, limits, effort)
-  search.take_in(gaps, limits, bands, beyond: limits.capacity, rival)
-  if bands.width > 1 and search.best.requested.missing < blocks_in(gaps) {
+  stage = Stage.at_risk(gaps, limits, effort)
+  search.take_in(stage, limits, rival)
+  if not stage.bands.are_exact() and search.best.requested.missing < blocks_in(gaps) {
     complete = complete_drafts(gaps, limits)
     search.consider(complete, limits)
     search.drafts.extend(complete)
@@ -81,13 +81,13 @@ pub fn Search.finish(
     }
   }
 
-  bands = Bands.of(at_risk + waiting, required: at_risk.size, limits, effort)
-  @take_in(waiting, limits, bands, beyond: 0, rival)
+  stage = Stage.waiting(at_risk, waiting, limits, effort)
+  @take_in(stage, limits, rival)
 
   saved = @best.requested
   has_the_most =
     saved.missing == limits.capacity or saved.missing - saved.at_risk == blocks_in(waiting)
-  if bands.width == 1 or has_the_most or saved.at_risk != blocks_in(at_risk) { return @best }
+  if stage.bands.are_exact() or has_the_most or saved.at_risk != blocks_in(at_risk) { return @best }
   best_from_complete_drafts(at_risk, waiting, limits, rival: @best)
 }
 
@@ -125,50 +125,41 @@ fn best_from_complete_drafts(
 
   var search = Search { drafts, best: Draft {}, beatable: -1, reached: proof_only(from) }
   search.best.improve_from(drafts)
-  fewest_bands = Bands.of(at_risk + waiting, required: at_risk.size, limits, effort: 0)
-  search.take_in(waiting, limits, fewest_bands, beyond: 0, rival: best)
+  search.take_in(Stage.waiting(at_risk, waiting, limits, least_effort), limits, rival: best)
   search.best
 }
 
 // Extends the search to these gaps, and does at least as well as `rival`. Wide bands can lose so
 // much that the best draft defers some of them and still has room. A second search then bridges the
 // same holes, which needs no bands, and so can't fail to use that room.
-fn Search.take_in(
-  edit self,
-  gaps: [Gap],
-  limits: Limits,
-  bands: Bands,
-  beyond: Size,
-  rival: Draft,
-) {
-  proved require rival.fits(limits, end_of(gaps, @reached))
-  proved require @fits(limits) and are_after(gaps, @reached)
-  proved require limits.capacity <= bands.width * default_effort
-  proved require is_affordable(bands.width, gaps.size, limits)
+fn Search.take_in(edit self, stage: Stage, limits: Limits, rival: Draft) {
+  proved require rival.fits(limits, end_of(stage.gaps, @reached))
+  proved require @fits(limits) and are_after(stage.gaps, @reached)
+  proved require stage.suits(limits)
   claim Search.go_through.calls.size <= 2
   claim @best.saved() >= rival.saved()
-  claim if every gap in gaps { not gap.is_at_risk } {
+  claim if every gap in stage.gaps { not gap.is_at_risk } {
     @best.requested.at_risk == max(old @best.requested.at_risk, rival.requested.at_risk)
   }
 
-  claim @fits(limits) and @reached == end_of(gaps, old @reached)
+  claim @fits(limits) and @reached == end_of(stage.gaps, old @reached)
   claim every ground: Ground {
     if (old self).is_true(ground, limits)
         and rival.is_true(ground, limits)
-        and ground.has_gaps(gaps, old @reached) {
+        and ground.has_gaps(stage.gaps, old @reached) {
       @is_true(ground, limits)
     }
   }
 
   start = copy self
-  everything = @best.requested.missing + blocks_in(gaps)
-  @go_through(gaps, limits, bands, beyond)
+  everything = @best.requested.missing + blocks_in(stage.gaps)
+  @go_through(stage, limits)
   @consider([rival], limits)
 
   // An exact search only leaves room that can't be used in order, and a repeat would lose drafts.
-  if @best.requested.missing == everything or bands.width == 1 { return }
+  if @best.requested.missing == everything or stage.bands.are_exact() { return }
 
-  if @best.requested.missing < limits.capacity { @try_outlines(start, gaps, limits) }
+  if @best.requested.missing < limits.capacity { @try_outlines(start, stage.gaps, limits) }
   if @best.requested.missing == everything or @best.requested.missing > @beatable { return }
 
   // A rival that saves as much with room to spare is the one that can be bettered.
@@ -179,11 +170,11 @@ fn Search.take_in(
   unbridged = @drafts.filter(draft => draft.resent == 0)
 
   self = start
-  @go_through(gaps, limits, bands, beyond, quotas: resent_up_to_each(guide, gaps))
+  @go_through(stage, limits, quotas: resent_up_to_each(guide, stage.gaps))
   @consider([guide], limits)
 
   // That search stops at a hole that it lacks the capacity to bridge, even with space to spare.
-  filled = with_later_ranges(@best, gaps, limits, from: start.reached)
+  filled = with_later_ranges(@best, stage.gaps, limits, from: start.reached)
   @consider([filled], limits)
   @drafts.push(filled)
   @drafts.extend(unbridged)
