@@ -1,13 +1,120 @@
-// A wide band keeps the drafts at one of its edges, so if the best plan resends an amount in
-// between, the search can miss it by far. Plans that are outlined to use up the capacity compete
-// with it too.
-//
-// A price also lets a draft that defers some blocks at risk push out one that saves them all, and
-// only the latter may go on to the gaps that can wait. So those that save them all are found again,
-// with no price, and get a rough search of their own.
+// What makes up for a search whose bands are wide. steps.stet says when each of these runs.
 part of search
 
-// Goes through the gaps again from `start`, by one outline of ranges and one that has bitmaps too.
+// Steps 2 and 4. A price lets a draft that defers some blocks at risk push out one that saves them
+// all, and only the latter may go on to the gaps that can wait. So this finds the drafts that
+// request the whole of every gap, and resend the fewest for the space they take. They all save as
+// much, so one band is enough, and it needs no price.
+fn complete_drafts(gaps: [Gap], limits: Limits) -> List<Draft> {
+  proved require are_after(gaps, from: 0)
+  claim all_fit(result, limits, end_of(gaps, from: 0))
+  claim every draft in result { draft.requested.missing == blocks_in(gaps) }
+  claim every ground: Ground {
+    if ground.has_gaps(gaps, from: 0) { are_ready(result, ground, limits, end_of(gaps, from: 0)) }
+  }
+
+  proof gaps_fit_the_ring(gaps, from: 0)
+  if blocks_in(gaps) > limits.capacity { return [] }
+
+  one_band = Bands { width: max(limits.capacity, 1), price: 0.0 }
+  var drafts: List<Draft> = [Draft {}], missing = 0
+  for at, gap in gaps {
+    invariant missing == gaps[..at].sum(earlier => earlier.span.size())
+    invariant every draft in drafts { draft.requested.missing == missing }
+    invariant all_fit(drafts, limits, end_of(gaps[..at], from: 0))
+    invariant every ground: Ground {
+      if ground.has_gaps(gaps, from: 0) {
+        are_ready(drafts, ground, limits, end_of(gaps[..at], from: 0))
+      }
+    }
+
+    missing += gap.span.size()
+    var next = successors(drafts, gap, limits)
+    next.retain(draft => draft.requested.missing == missing)
+    if next.is_empty() { return [] }
+    drafts = pruned(next, limits, one_band, :sparing_last_ranges)
+  }
+
+  drafts
+}
+
+// Step 4. The rival saves every block at risk, but may have resent so much for them that little is
+// left for the gaps that can wait. This goes on from the complete drafts instead, first with a
+// range for each of the largest gaps, and then with a rough search.
+fn restart_from_complete_drafts(
+  at_risk: [Gap],
+  waiting: [Gap],
+  limits: Limits,
+  rival: Draft,
+) -> Draft {
+  spec from = end_of(at_risk, from: 0)
+  proved require are_after(at_risk, from: 0) and are_after(waiting, from)
+  proved require rival.fits(limits, end_of(waiting, from))
+  proved require rival.requested.at_risk == blocks_in(at_risk)
+  proved require every gap in waiting { not gap.is_at_risk }
+  claim result.fits(limits, end_of(waiting, from)) and result.saved() >= rival.saved()
+  claim result.requested.at_risk == rival.requested.at_risk
+  claim every ground: Ground {
+    if rival.is_true(ground, limits)
+        and ground.has_gaps(at_risk, from: 0)
+        and ground.has_gaps(waiting, from) {
+      result.is_true(ground, limits)
+    }
+  }
+
+  // Those that resend nothing have been searched exactly.
+  drafts = complete_drafts(at_risk, limits).filter(draft => draft.resent > 0)
+
+  // Any search can bridge short gaps with the capacity that an outage needs, but this plan can't.
+  plain = with_largest_gaps(drafts, waiting, limits, from: proof_only(from)) else return rival
+
+  // A rival that does as well as that, and has used up its space, isn't worth another search.
+  plain_is_better = plain.requested.beats(rival.requested)
+  if not plain_is_better and rival.ranges_left(limits) == 0 { return rival }
+
+  best = if plain_is_better { plain } else { rival }
+  var search = Search { drafts, best: Draft {}, beatable: -1, reached: proof_only(from) }
+  search.best.improve_from(drafts)
+  search.take_in(Stage.waiting(at_risk, waiting, limits, least_effort), limits, rival: best)
+  search.best
+}
+
+// Spends the rest of a draft's space on a range for each of the largest gaps. It chooses the draft
+// that gets the most that way.
+fn with_largest_gaps(drafts: [Draft], gaps: [Gap], limits: Limits, from: ProofOnly<Int>) -> Draft? {
+  proved require are_after(gaps, from) and all_fit(drafts, limits, from)
+  proved require every gap in gaps { not gap.is_at_risk }
+  claim if result is some(grown) {
+    grown.fits(limits, end_of(gaps, from))
+      and any draft in drafts { grown.requested.at_risk <= draft.requested.at_risk }
+  }
+
+  claim every ground: Ground {
+    if result is some(grown)
+        and are_ready(drafts, ground, limits, from)
+        and ground.has_gaps(gaps, from) {
+      grown.is_true(ground, limits)
+    }
+  }
+
+  largest =
+    List.filled_by(gaps.size, at => (gaps[at].span.size(), at)).sorted_by(((size, _)) => -size)
+  base = try drafts.max_by(draft => {
+    blocks = largest.first_items(draft.ranges_left(limits)).sum(((size, _)) => F64(size))
+    (min(blocks, F64(draft.spare_capacity(limits))), -draft.resent)
+  })
+
+  var choices = List.filled<Choice?>(gaps.size, none)
+  for (_, at) in largest.first_items(base.ranges_left(limits)) {
+    choices[at] = Choice { kind: :range, is_stretch: false }
+  }
+
+  following(base, choices, gaps, limits, from)
+}
+
+// Step b. A wide band keeps the drafts at one of its edges, so if the best plan resends an amount
+// in between, the search can miss it by far. This goes through the gaps again from `start`, by one
+// outline of ranges and one that has bitmaps too.
 fn Search.try_outlines(edit self, start: Search, gaps: [Gap], limits: Limits) {
   proved require start.fits(limits) and are_after(gaps, start.reached)
   proved require @fits(limits) and @reached == end_of(gaps, start.reached)
@@ -46,6 +153,53 @@ fn Search.try_outlines(edit self, start: Search, gaps: [Gap], limits: Limits) {
       @drafts.extend([draft, draft.closed()])
     }
   }
+}
+
+// Step c. Wide bands can lose so much that the best draft defers some gaps and still has room. This
+// searches again from `start`, bridging the same holes, which needs no bands and so loses nothing.
+// It then adds ranges for later gaps. An exact search mustn't do this, since it only leaves room
+// that can't be used in order, and a repeat would lose drafts.
+fn Search.use_spare_room(
+  edit self,
+  take start: Search,
+  stage: Stage,
+  limits: Limits,
+  rival: Draft,
+) {
+  proved require start.fits(limits) and are_after(stage.gaps, start.reached) and stage.suits(limits)
+  proved require @fits(limits) and @reached == end_of(stage.gaps, start.reached)
+  proved require rival.fits(limits, @reached)
+  claim @fits(limits) and @reached == old @reached and @best.saved() >= old @best.saved()
+  claim if every gap in stage.gaps { not gap.is_at_risk } {
+    @best.requested.at_risk <= max(old @best.requested.at_risk, old start.best.requested.at_risk)
+  }
+
+  claim every ground: Ground {
+    if (old self).is_true(ground, limits)
+        and (old start).is_true(ground, limits)
+        and rival.is_true(ground, limits)
+        and ground.has_gaps(stage.gaps, old start.reached) {
+      @is_true(ground, limits)
+    }
+  }
+
+  // A rival that saves as much with room to spare is the one that can be bettered.
+  guide = if rival.requested == @best.requested and rival.has_room(limits) { rival } else { @best }
+
+  // The drafts that resend nothing were searched exactly, so there's no more to find among them.
+  if guide.resent == 0 { return }
+  unbridged = @drafts.filter(draft => draft.resent == 0)
+
+  from = start.reached
+  self = start
+  @go_through(stage, limits, quotas: resent_up_to_each(guide, stage.gaps))
+  @consider([guide], limits)
+
+  // That search stops at a hole that it lacks the capacity to bridge, even with space to spare.
+  filled = with_later_ranges(@best, stage.gaps, limits, from)
+  @consider([filled], limits)
+  @drafts.push(filled)
+  @drafts.extend(unbridged)
 }
 
 // How many good blocks a draft resends before each of these gaps, which are the last it has seen.
@@ -106,72 +260,4 @@ fn with_later_ranges(base: Draft, gaps: [Gap], limits: Limits, from: ProofOnly<I
   }
 
   draft
-}
-
-// Finds drafts that request the whole of every gap, and resend the fewest for the space they take.
-// They all save as much, so one band is enough.
-fn complete_drafts(gaps: [Gap], limits: Limits) -> List<Draft> {
-  proved require are_after(gaps, from: 0)
-  claim all_fit(result, limits, end_of(gaps, from: 0))
-  claim every draft in result { draft.requested.missing == blocks_in(gaps) }
-  claim every ground: Ground {
-    if ground.has_gaps(gaps, from: 0) { are_ready(result, ground, limits, end_of(gaps, from: 0)) }
-  }
-
-  proof gaps_fit_the_ring(gaps, from: 0)
-  if blocks_in(gaps) > limits.capacity { return [] }
-
-  one_band = Bands { width: max(limits.capacity, 1), price: 0.0 }
-  var drafts: List<Draft> = [Draft {}], missing = 0
-  for at, gap in gaps {
-    invariant missing == gaps[..at].sum(earlier => earlier.span.size())
-    invariant every draft in drafts { draft.requested.missing == missing }
-    invariant all_fit(drafts, limits, end_of(gaps[..at], from: 0))
-    invariant every ground: Ground {
-      if ground.has_gaps(gaps, from: 0) {
-        are_ready(drafts, ground, limits, end_of(gaps[..at], from: 0))
-      }
-    }
-
-    missing += gap.span.size()
-    var next = successors(drafts, gap, limits)
-    next.retain(draft => draft.requested.missing == missing)
-    if next.is_empty() { return [] }
-    drafts = pruned(next, limits, one_band, :sparing_last_ranges)
-  }
-
-  drafts
-}
-
-// Spends the rest of a draft's space on a range for each of the largest gaps. It chooses the draft
-// that gets the most that way.
-fn with_largest_gaps(drafts: [Draft], gaps: [Gap], limits: Limits, from: ProofOnly<Int>) -> Draft? {
-  proved require are_after(gaps, from) and all_fit(drafts, limits, from)
-  proved require every gap in gaps { not gap.is_at_risk }
-  claim if result is some(grown) {
-    grown.fits(limits, end_of(gaps, from))
-      and any draft in drafts { grown.requested.at_risk <= draft.requested.at_risk }
-  }
-
-  claim every ground: Ground {
-    if result is some(grown)
-        and are_ready(drafts, ground, limits, from)
-        and ground.has_gaps(gaps, from) {
-      grown.is_true(ground, limits)
-    }
-  }
-
-  largest =
-    List.filled_by(gaps.size, at => (gaps[at].span.size(), at)).sorted_by(((size, _)) => -size)
-  base = try drafts.max_by(draft => {
-    blocks = largest.first_items(draft.ranges_left(limits)).sum(((size, _)) => F64(size))
-    (min(blocks, F64(draft.spare_capacity(limits))), -draft.resent)
-  })
-
-  var choices = List.filled<Choice?>(gaps.size, none)
-  for (_, at) in largest.first_items(base.ranges_left(limits)) {
-    choices[at] = Choice { kind: :range, is_stretch: false }
-  }
-
-  following(base, choices, gaps, limits, from)
 }

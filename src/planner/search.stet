@@ -1,6 +1,8 @@
 // The search goes through the gaps from the oldest, and keeps a list of drafts. Each draft may
 // leave a gap out, request it in a new entry, or stretch its last entry over it. After each gap, a
 // draft is dropped if another does as well in no more space, or if it can no longer beat the best.
+//
+// steps.stet says which searches are run, and fallbacks.stet has what makes up for an inexact one.
 part steps, fallbacks
 
 import ../limits { Limits }

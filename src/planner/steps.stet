@@ -1,8 +1,24 @@
-// Which searches are run, and when they fall back on other plans.
+// The steps that find a plan, in the order that they run.
+//
+// 1. Take in the gaps at risk.
+// 2. If some are deferred, add the complete drafts, which request them all.
+// 3. Take in the gaps that can wait.
+// 4. If every block at risk is saved, restart from the complete drafts. They may leave more space
+//    and capacity for the gaps that can wait.
+//
+// Taking in gaps has three steps of its own.
+//
+// a. Go through them, in bands.
+// b. If some are deferred and missing blocks don't fill the capacity, try outlines that do.
+// c. If some are still deferred and there's room for a range, use the spare room.
+//
+// Steps 2, 4, b and c are the fallbacks, which make up for what wide bands lose. An exact search
+// skips them, and none can make a plan worse.
 part of search
 
-// Wide bands could lose more than the other messages gain, so a pass that has several is searched
-// with just one as well. The search with several then has that one's drafts to fall back on.
+// Wide bands could lose more than the other messages gain, so a pass that has several takes the
+// steps with just one as well. That search's best draft is a rival, which the search with several
+// has to match, and its other drafts join in after step 2.
 pub data Searches { single: Search, several: Search? }
 
 pub fn Searches.best(self) -> Draft { @several?.best else @single.best }
@@ -28,8 +44,8 @@ pub fn Searches.of_gaps_at_risk(gaps: [Gap], limits: Limits, effort: Effort) -> 
   Searches { single, several }
 }
 
-// Searches the gaps that have blocks at risk. It isn't told of those that can wait, or even how
-// many there are, so they can't cost a block at risk.
+// Steps 1 and 2. They aren't told of the gaps that can wait, or even how many there are, so those
+// can't cost a block at risk.
 pub fn Search.of_gaps_at_risk(
   gaps: [Gap],
   limits: Limits,
@@ -48,7 +64,9 @@ pub fn Search.of_gaps_at_risk(
   var search = Search { drafts: [Draft {}], best: Draft {}, beatable: -1 }
   stage = Stage.at_risk(gaps, limits, effort)
   search.take_in(stage, limits, rival)
-  if not stage.bands.are_exact() and search.best.requested.missing < blocks_in(gaps) {
+  if stage.bands.are_exact() { return search }
+
+  if search.best.requested.missing < blocks_in(gaps) {
     complete = complete_drafts(gaps, limits)
     search.consider(complete, limits)
     search.drafts.extend(complete)
@@ -57,7 +75,7 @@ pub fn Search.of_gaps_at_risk(
   search
 }
 
-// Goes on to the gaps that can wait, and returns the best draft of all.
+// Steps 3 and 4, which return the best draft of all.
 pub fn Search.finish(
   take self,
   at_risk: [Gap],
@@ -83,55 +101,19 @@ pub fn Search.finish(
 
   stage = Stage.waiting(at_risk, waiting, limits, effort)
   @take_in(stage, limits, rival)
+  if stage.bands.are_exact() { return @best }
 
   saved = @best.requested
-  has_the_most =
-    saved.missing == limits.capacity or saved.missing - saved.at_risk == blocks_in(waiting)
-  if stage.bands.are_exact() or has_the_most or saved.at_risk != blocks_in(at_risk) { return @best }
-  best_from_complete_drafts(at_risk, waiting, limits, rival: @best)
-}
-
-// Tries to better a rival that saves every block at risk, by leaving more for those that can wait.
-fn best_from_complete_drafts(
-  at_risk: [Gap],
-  waiting: [Gap],
-  limits: Limits,
-  rival: Draft,
-) -> Draft {
-  spec from = end_of(at_risk, from: 0)
-  proved require are_after(at_risk, from: 0) and are_after(waiting, from)
-  proved require rival.fits(limits, end_of(waiting, from))
-  proved require rival.requested.at_risk == blocks_in(at_risk)
-  proved require every gap in waiting { not gap.is_at_risk }
-  claim result.fits(limits, end_of(waiting, from)) and result.saved() >= rival.saved()
-  claim result.requested.at_risk == rival.requested.at_risk
-  claim every ground: Ground {
-    if rival.is_true(ground, limits)
-        and ground.has_gaps(at_risk, from: 0)
-        and ground.has_gaps(waiting, from) {
-      result.is_true(ground, limits)
-    }
+  could_save_more =
+    saved.missing != limits.capacity and saved.missing - saved.at_risk != blocks_in(waiting)
+  if saved.at_risk == blocks_in(at_risk) and could_save_more {
+    restart_from_complete_drafts(at_risk, waiting, limits, rival: @best)
+  } else {
+    @best
   }
-
-  // Those that resend nothing have been searched exactly.
-  drafts = complete_drafts(at_risk, limits).filter(draft => draft.resent > 0)
-
-  // Any search can bridge short gaps with the capacity that an outage needs, but this plan can't.
-  plain = with_largest_gaps(drafts, waiting, limits, from: proof_only(from)) else return rival
-
-  // A rival that does as well as that, and has used up its space, isn't worth another search.
-  best = if plain.requested.beats(rival.requested) { plain } else { rival }
-  if best.requested == rival.requested and rival.ranges_left(limits) == 0 { return rival }
-
-  var search = Search { drafts, best: Draft {}, beatable: -1, reached: proof_only(from) }
-  search.best.improve_from(drafts)
-  search.take_in(Stage.waiting(at_risk, waiting, limits, least_effort), limits, rival: best)
-  search.best
 }
 
-// Extends the search to these gaps, and does at least as well as `rival`. Wide bands can lose so
-// much that the best draft defers some of them and still has room. A second search then bridges the
-// same holes, which needs no bands, and so can't fail to use that room.
+// Steps a to c, which extend the search to a stage's gaps, and do at least as well as `rival`.
 fn Search.take_in(edit self, stage: Stage, limits: Limits, rival: Draft) {
   proved require rival.fits(limits, end_of(stage.gaps, @reached))
   proved require @fits(limits) and are_after(stage.gaps, @reached)
@@ -155,27 +137,13 @@ fn Search.take_in(edit self, stage: Stage, limits: Limits, rival: Draft) {
   everything = @best.requested.missing + blocks_in(stage.gaps)
   @go_through(stage, limits)
   @consider([rival], limits)
+  if stage.bands.are_exact() { return }
 
-  // An exact search only leaves room that can't be used in order, and a repeat would lose drafts.
-  if @best.requested.missing == everything or stage.bands.are_exact() { return }
+  if @best.requested.missing != everything and @best.requested.missing < limits.capacity {
+    @try_outlines(start, stage.gaps, limits)
+  }
 
-  if @best.requested.missing < limits.capacity { @try_outlines(start, stage.gaps, limits) }
-  if @best.requested.missing == everything or @best.requested.missing > @beatable { return }
-
-  // A rival that saves as much with room to spare is the one that can be bettered.
-  guide = if rival.requested == @best.requested and rival.has_room(limits) { rival } else { @best }
-
-  // The drafts that resend nothing were searched exactly, so there's no more to find among them.
-  if guide.resent == 0 { return }
-  unbridged = @drafts.filter(draft => draft.resent == 0)
-
-  self = start
-  @go_through(stage, limits, quotas: resent_up_to_each(guide, stage.gaps))
-  @consider([guide], limits)
-
-  // That search stops at a hole that it lacks the capacity to bridge, even with space to spare.
-  filled = with_later_ranges(@best, stage.gaps, limits, from: start.reached)
-  @consider([filled], limits)
-  @drafts.push(filled)
-  @drafts.extend(unbridged)
+  if @best.requested.missing != everything and @best.requested.missing <= @beatable {
+    @use_spare_room(start, stage, limits, rival)
+  }
 }
