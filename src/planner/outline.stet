@@ -117,7 +117,9 @@ fn spliced(before: Outline, after: Outline, split: Int) -> Outline {
 // whether the best that has each kind stretches it from the gap before.
 data Finding { best: Kind?, stretches_range: Bool, stretches_bitmap: Bool }
 
-// Finds the best plan that pays the tolls and a price for each bit, and has no limits.
+// Finds the best plan that pays the tolls and a price for each bit, and has no limits. It's kept
+// apart from pricing's `best_sketch`, which says why. Only this one has a toll for each hole, can
+// do without bitmaps, and returns its choices.
 fn Task.sweep(self, tolls: [F64], bit_price: F64) -> Outline {
   proved require tolls.size == @gaps.size
   claim result.size == @gaps.size

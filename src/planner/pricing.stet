@@ -50,6 +50,10 @@ pub fn Bracket.around(steps: Size, is_enough: fn(F64) -> Bool) -> Bracket {
 }
 
 // Keeps the best plan so far, and the best that ends on the latest gap in each kind of entry.
+//
+// outline's `Task.sweep` finds the same plan, but records a choice for each gap. A price takes
+// hundreds of sweeps and needs only their totals, so using that one would take twice as long. It
+// also rounds differently, and so would change a few prices.
 fn best_sketch(gaps: [Span], required: Size, bridge: Size, prices: Prices) -> Sketch {
   var best = Sketch {}, range = Sketch {}, bitmap = Sketch {}
   for at, gap in gaps {
