@@ -1,5 +1,5 @@
 import random
-import ./helpers { numbers, numbers_in, set_of }
+import ./helpers { Pass, numbers, numbers_in, set_of }
 import ./request { Request }
 
 test "the old encoder spends its one range on the lowest slot, and loses the blocks at risk" {
@@ -47,8 +47,6 @@ test "the old encoder leaves the same blocks of a long gap, and they count again
 }
 
 // A pass with up to a few hundred gaps, on a recorder that may be new or may have wrapped.
-data Pass { recorder: Recorder, limits: Limits, missing: List<Int> }
-
 fn random_pass(seed: u64) -> Pass {
   var rng = random.new(seed)
   slots = 1 + rng.below(1500)

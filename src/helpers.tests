@@ -1,5 +1,9 @@
-// Ways for tests to move between a BlockSet and a plain list of block numbers.
+// What several modules' tests share. They spell out blocks as plain lists of numbers.
 import ./blocks { BlockSet, Span }
+import ./limits { Limits }
+import ./recorder { Recorder }
+
+pub data Pass { missing: List<Int>, recorder: Recorder, limits: Limits }
 
 pub fn set_of(blocks: [Int]) -> BlockSet {
   BlockSet.of(blocks.map(block => Span { first: block, end: block + 1 }))

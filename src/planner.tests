@@ -1,8 +1,9 @@
 import random
 import ./blocks { Span }
-import ./helpers { numbers, set_of }
+import ./helpers { Pass, numbers, set_of }
 import ./limits { MessageCount }
 import ./message { Kind }
+import ./planner/bands { least_effort }
 
 // Plans for gaps given as (first, end), on a recorder that holds blocks 1,000 to 1,999. Those below
 // 1,100 are at risk.
@@ -156,9 +157,24 @@ data Case {
 // Blocks that are left for a later pass aren't recoverable in this one.
 data Model { recoverable: Set<Int>, at_risk: Set<Int>, left: Set<Int> = Set(), limits: Limits }
 
-// The order in NOTES.md: blocks at risk, missing blocks, the fewest resent, the fewest messages,
-// the oldest ending and the fewest bytes.
-type Rank = (Int, Int, Int, Int, Int, Int)
+// What a plan requests, and what it takes. The defaults are those of a plan with no entries.
+data Rank {
+  at_risk: Int = 0,
+  missing: Int = 0,
+  resent: Int = 0,
+  messages: Int = 1,
+  end: Int = 0,
+  bytes: Int = 2,
+}
+
+// The order in NOTES.md, in which more is better.
+fn Rank.order(self) -> (Int, Int, Int, Int, Int, Int) {
+  (@at_risk, @missing, -@resent, -@messages, -@end, -@bytes)
+}
+
+fn Rank.saved(self) -> (Int, Int) { (@at_risk, @missing) }
+
+fn Rank.load(self) -> Int { @missing + @resent }
 
 fn Case.missing(self) -> List<Int> {
   var missing = List<Int>(), end = Int(@start)
@@ -175,9 +191,10 @@ fn Case.recorder(self) -> Recorder {
   Recorder { slots: max(next_block - @oldest, 1), next_block, incoming: @incoming }
 }
 
-fn Model.of(missing: [Int], recorder: Recorder, limits: Limits) -> Model {
-  Recorder { slots, next_block, incoming } = recorder
-  recoverable = missing.filter(block => block + slots >= next_block)
+fn Model.of(pass: Pass) -> Model {
+  limits = pass.limits
+  Recorder { slots, next_block, incoming } = pass.recorder
+  recoverable = pass.missing.filter(block => block + slots >= next_block)
   at_risk = recoverable.filter(block => block + slots < next_block + incoming)
   whole = Model { recoverable: Set.of(recoverable), at_risk: Set.of(at_risk), limits }
   longest = limits.defer_over else return whole
@@ -224,16 +241,16 @@ fn Model.rank(self, entries: [Entry]) -> Rank? {
   }
 
   if requested + resent > @limits.capacity { return none }
-  (at_risk, requested, -resent, -sizes.size, -end, -sizes.sum())
+  Rank { at_risk, missing: requested, resent, messages: sizes.size, end, bytes: sizes.sum() }
 }
 
 // A count of messages, of the last one's bytes, and of blocks replayed.
-type Used = (Int, Int, Int)
+data Used { messages: Int, bytes: Int, load: Int }
 type Plans = Map<Used, Rank>
 
 fn keep_better(edit plans: Plans, used: Used, rank: Rank) {
   edit kept = plans.get_or_insert(used, rank)
-  if rank > kept { kept = rank }
+  if rank.order() > kept.order() { kept = rank }
 }
 
 // Tries an entry of each kind from every missing block to every later one, after each plan for the
@@ -242,18 +259,20 @@ fn keep_better(edit plans: Plans, used: Used, rank: Rank) {
 fn Model.best_rank(self) -> Rank {
   blocks = @recoverable.keys()
   var ending_at = List.filled(blocks.size, Plans())
-  var best = (0, 0, 0, -1, 0, -2)
-  var plans = Map.of_pairs([((1, 2, 0), best)])
+  var best = Rank {}
+  var plans = Map.of_pairs([(Used { messages: 1, bytes: 2, load: 0 }, best)])
   for at, first in blocks {
     var starts = Plans()
-    for (messages, bytes, load), had in plans {
-      if bytes + 7 <= @limits.message_bytes {
-        keep_better(edit starts, (messages, bytes, load), had)
-      }
+    for used, had in plans {
+      if used.bytes + 7 <= @limits.message_bytes { keep_better(edit starts, used, had) }
 
-      if bytes > 2 and messages < @limits.messages {
-        with_header = (had.0, had.1, had.2, had.3 - 1, had.4, had.5 - 2)
-        keep_better(edit starts, (messages + 1, 2, load), with_header)
+      if used.bytes > 2 and used.messages < @limits.messages {
+        with_header = Rank { ..had, messages: had.messages + 1, bytes: had.bytes + 2 }
+        keep_better(
+          edit starts,
+          Used { ..used, messages: used.messages + 1, bytes: 2 },
+          with_header,
+        )
       }
     }
 
@@ -262,14 +281,22 @@ fn Model.best_rank(self) -> Rank {
         entry = Entry { kind, span: Span { first, end: blocks[last] + 1 } }
         gain = @rank([entry]) else break
         size = bytes_for(entry)
-        for (messages, bytes, load), had in starts {
-          used = (messages, bytes + size, load + gain.1 - gain.2)
-          if used.1 > @limits.message_bytes or used.2 > @limits.capacity { continue }
-          rank = (had.0 + gain.0, had.1 + gain.1, had.2 + gain.2, had.3, gain.4, had.5 - size)
-          if rank > best { best = rank }
+        for before, had in starts {
+          used = Used { ..before, bytes: before.bytes + size, load: before.load + gain.load() }
+          if used.bytes > @limits.message_bytes or used.load > @limits.capacity { continue }
+          rank = Rank {
+            at_risk: had.at_risk + gain.at_risk,
+            missing: had.missing + gain.missing,
+            resent: had.resent + gain.resent,
+            messages: had.messages,
+            end: gain.end,
+            bytes: had.bytes + size,
+          }
+
+          if rank.order() > best.order() { best = rank }
 
           // Where a plan ends stops mattering once another entry follows it.
-          keep_better(edit ending_at[last], used, (rank.0, rank.1, rank.2, rank.3, 0, rank.5))
+          keep_better(edit ending_at[last], used, Rank { ..rank, end: 0 })
         }
       }
     }
@@ -280,13 +307,20 @@ fn Model.best_rank(self) -> Rank {
   best
 }
 
-// Returns the rank of the plan that's found, and the best of any plan that bridges up to `bridge`.
-fn Case.found_and_best(
-  self,
-  effort: Effort,
-  bridge: Size,
-  defer_over: Int? = none,
-) -> (Rank, Rank) {
+// The planner's entries for a pass, and what the model makes of them.
+data Trial { model: Model, entries: List<Entry>, rank: Rank }
+
+// With the least effort, a few hundred gaps are searched as roughly as a real pass.
+fn Trial.of(pass: Pass, effort: Effort = least_effort) -> Trial {
+  model = Model.of(pass)
+  entries = plan(set_of(pass.missing), pass.recorder, pass.limits, effort)
+  rank = model.rank(entries) else panic("the plan breaks a limit")
+  Trial { model, entries, rank }
+}
+
+fn Pass.without_bridging(self) -> Pass { Pass { ..self, limits: Limits { ..@limits, bridge: 0 } } }
+
+fn Case.pass(self, defer_over: Int? = none) -> Pass {
   limits = Limits {
     messages: @messages,
     message_bytes: @message_bytes,
@@ -295,10 +329,17 @@ fn Case.found_and_best(
     defer_over,
   }
 
-  model = Model.of(@missing(), @recorder(), limits)
-  entries = plan(set_of(@missing()), @recorder(), limits, effort)
-  found = model.rank(entries) else panic("the plan breaks a limit")
-  (found, Model { ..model, limits: Limits { ..limits, bridge } }.best_rank())
+  Pass { missing: @missing(), recorder: @recorder(), limits }
+}
+
+fn check_is_best(pass: Pass) {
+  trial = Trial.of(pass, default_effort)
+  expect trial.rank == trial.model.best_rank()
+}
+
+fn check_matches_resending_nothing(pass: Pass, effort: Effort = least_effort) {
+  expect Trial.of(pass, effort).rank.order()
+    >= Model.of(pass.without_bridging()).best_rank().order()
 }
 
 // A generated Case tends to have few gaps. This one has ten, which are often alike, so plans tie.
@@ -318,28 +359,27 @@ fn crowded_case(edit rng: random.Rng) -> Case {
 }
 
 test "on a small pass, no plan does better than the one that's found" (case: Case) {
-  (found, best) = case.found_and_best(effort: default_effort, bridge: case.bridge)
-  expect found == best
+  check_is_best(case.pass())
 }
 
 test "however few the bands, no plan that resends nothing does better" (case: Case) {
-  (found, best) = case.found_and_best(effort: each(0, 1000), bridge: 0)
-  expect found >= best
+  check_matches_resending_nothing(case.pass(), effort: each(least_effort, 1000))
 }
 
-test "both of those hold with ten gaps close together" (seed: u64) {
+fn crowded_passes(seed: u64) -> List<Pass> {
   var rng = random.new(seed)
-  for _ in 0..5 {
-    case = crowded_case(edit rng)
-    (found, best) = case.found_and_best(effort: default_effort, bridge: case.bridge)
-    expect found == best
-
-    (hasty, unbridged) = case.found_and_best(effort: 0, bridge: 0)
-    expect hasty >= unbridged
-  }
+  List.filled_by(5, _ => crowded_case(edit rng).pass())
 }
 
-test "they also hold when those gaps need several short messages" (seed: u64) {
+test "with ten gaps close together, no plan does better than the one that's found" (seed: u64) {
+  for pass in crowded_passes(seed) { check_is_best(pass) }
+}
+
+test "with ten gaps close together, wide bands do as well as resending nothing" (seed: u64) {
+  for pass in crowded_passes(seed) { check_matches_resending_nothing(pass) }
+}
+
+fn pass_with_short_messages(seed: u64) -> Pass {
   var rng = random.new(seed)
   case = Case {
     ..crowded_case(edit rng),
@@ -347,32 +387,37 @@ test "they also hold when those gaps need several short messages" (seed: u64) {
     message_bytes: 9 + rng.below(12),
   }
 
-  (found, best) = case.found_and_best(effort: default_effort, bridge: case.bridge)
-  expect found == best
-
-  (hasty, unbridged) = case.found_and_best(effort: 0, bridge: 0)
-  expect hasty >= unbridged
+  case.pass()
 }
 
-test "and they hold when long gaps are left, even one that's partly at risk" (seed: u64) {
+test "with several short messages, no plan does better than the one that's found" (seed: u64) {
+  check_is_best(pass_with_short_messages(seed))
+}
+
+test "with several short messages, wide bands do as well as resending nothing" (seed: u64) {
+  check_matches_resending_nothing(pass_with_short_messages(seed))
+}
+
+// One of its long gaps is often partly at risk.
+fn pass_with_long_gaps(seed: u64) -> Pass {
   var rng = random.new(seed)
   var case = Case { ..crowded_case(edit rng), messages: 1 + rng.below(2), bridge: rng.below(9) }
   case.layout = case.layout.map(((distance, length)) => (1 + distance % 6, length))
   case.message_bytes = 9 + rng.below(10)
   first_safe = rng.choice(case.missing()) else never
   case.incoming = (first_safe - case.oldest).clamp(0, 150)
-  defer_over = case.bridge + rng.below(2)
+  case.pass(defer_over: case.bridge + rng.below(2))
+}
 
-  (found, best) = case.found_and_best(effort: default_effort, bridge: case.bridge, defer_over)
-  expect found == best
+test "when long gaps are left, no plan does better than the one that's found" (seed: u64) {
+  check_is_best(pass_with_long_gaps(seed))
+}
 
-  (hasty, unbridged) = case.found_and_best(effort: 0, bridge: 0, defer_over)
-  expect hasty >= unbridged
+test "when long gaps are left, wide bands do as well as resending nothing" (seed: u64) {
+  check_matches_resending_nothing(pass_with_long_gaps(seed))
 }
 
 // These are about passes that are too large for the search to be exact.
-
-data Pass { missing: List<Int>, recorder: Recorder, limits: Limits }
 
 // Its gaps come in bursts, on a recorder that has wrapped, and its capacity is often short.
 fn bursty_pass(seed: u64, gap_count: Size) -> Pass {
@@ -398,49 +443,46 @@ fn bursty_pass(seed: u64, gap_count: Size) -> Pass {
   }
 }
 
-// Plans for just the missing blocks that are at risk or that `keep` chooses.
-fn Pass.at_risk_requested(self, effort: Effort, keep: fn(Int) -> Bool) -> Int {
-  at_risk = Model.of(@missing, @recorder, @limits).at_risk
-  missing = @missing.filter(block => at_risk.has(block) or keep(block))
-  entries = plan(set_of(missing), @recorder, @limits, effort)
-  rank = Model.of(missing, @recorder, @limits).rank(entries) else panic("the plan breaks a limit")
-  rank.0
+// Keeps the missing blocks that are at risk, and those that `keep` chooses of the rest.
+fn Pass.keeping(self, keep: fn(Int) -> Bool) -> Pass {
+  at_risk = Model.of(self).at_risk
+  Pass { ..self, missing: @missing.filter(block => at_risk.has(block) or keep(block)) }
+}
+
+fn check_waiting_blocks_cost_nothing(pass: Pass, effort: Effort = least_effort) {
+  expect Trial.of(pass, effort).rank.at_risk
+    == Trial.of(pass.keeping(_ => false), effort).rank.at_risk
 }
 
 test "blocks that can wait don't change how many at risk are requested" (seed: u64) {
   pass = bursty_pass(seed, gap_count: 150)
   effort = 100_000  // This gives about as many bands as a pass of thousands of gaps would get.
-  alone = pass.at_risk_requested(effort, _ => false)
-  expect pass.at_risk_requested(effort, _ => true) == alone
-  expect pass.at_risk_requested(effort, block => block % 50 < 20) == alone
+  check_waiting_blocks_cost_nothing(pass, effort)
+  check_waiting_blocks_cost_nothing(pass.keeping(block => block % 50 < 20), effort)
 }
 
-test "nor do they in a pass of 3,000 gaps, at the real effort" {
+test "in a pass of 3,000 gaps at the real effort, blocks that can wait cost none at risk" {
   set_time_limit(120s)
-  pass = bursty_pass(u64(each(0..2)), gap_count: 3000)
-  expect pass.at_risk_requested(default_effort, _ => true)
-    == pass.at_risk_requested(default_effort, _ => false)
+  check_waiting_blocks_cost_nothing(bursty_pass(u64(each(0..2)), gap_count: 3000), default_effort)
 }
 
 // An entry for blocks that can wait could be a range for a gap at risk instead.
-fn Pass.wastes_an_entry(self, effort: Effort) -> Bool {
-  model = Model.of(@missing, @recorder, @limits)
-  entries = plan(set_of(@missing), @recorder, @limits, effort)
-  entries.any(entry => not model.at_risk.has(entry.span.first))
-    and model.rank(entries)?.0 != model.at_risk.size
+fn Trial.wastes_an_entry(self) -> Bool {
+  @entries.any(entry => not @model.at_risk.has(entry.span.first))
+    and @rank.at_risk != @model.at_risk.size
 }
 
 test "no entry is spent on blocks that can wait while one at risk is deferred" (seed: u64) {
-  expect not bursty_pass(seed, gap_count: 150).wastes_an_entry(effort: each(0, 300_000))
+  trial = Trial.of(bursty_pass(seed, gap_count: 150), effort: each(least_effort, 300_000))
+  expect not trial.wastes_an_entry()
 }
 
 test "a search that leaves room and defers blocks at risk is run again, to use that room" {
   pass = bursty_pass(13_002_239_615_533_089_942, gap_count: 150)
-  expect not pass.wastes_an_entry(effort: 0)
-
-  requested = pass.at_risk_requested(0, _ => true)
-  expect requested > 699  // That's what the first search finds.
-  expect requested == pass.at_risk_requested(0, _ => false)
+  trial = Trial.of(pass)
+  expect not trial.wastes_an_entry()
+  expect trial.rank.at_risk > 699  // That's what the first search finds.
+  check_waiting_blocks_cost_nothing(pass)
 }
 
 // Adds a long gap after the rest, and the capacity for it, which makes the bands much wider.
@@ -454,26 +496,23 @@ fn Pass.with_outage(self, blocks: Size) -> Pass {
 }
 
 test "nothing is deferred while there's space and capacity for another range" (seed: u64) {
-  Pass { missing, recorder, limits } = bursty_pass(seed, gap_count: 150).with_outage(3000)
-  ring = Recorder { ..recorder, incoming: each(0, recorder.incoming, recorder.slots) }
-  model = Model.of(missing, ring, limits)
-  entries = plan(set_of(missing), ring, limits, effort: 0)
-  rank = model.rank(entries) else panic("the plan breaks a limit")
-  expect rank.1 == model.recoverable.size
-    or rank.1 - rank.2 == limits.capacity
-    or 2 + entries.sum(bytes_for) + 7 > limits.message_bytes
+  var pass = bursty_pass(seed, gap_count: 150).with_outage(3000)
+  pass.recorder.incoming = each(0, pass.recorder.incoming, pass.recorder.slots)
+  Trial { model, rank, .. } = Trial.of(pass)
+  expect rank.missing == model.recoverable.size
+    or rank.load() == pass.limits.capacity
+    or rank.bytes + 7 > pass.limits.message_bytes
 }
 
 // The old encoder can do no better than a range for each of the largest gaps at risk.
-test "wide bands do as well as resending nothing, and that as well as plain ranges" (seed: u64) {
-  Pass { missing, recorder, limits } = bursty_pass(seed, gap_count: 150)
-  model = Model.of(missing, recorder, limits)
-  bridged = model.rank(plan(set_of(missing), recorder, limits, effort: 0)) else never
-  unbridged = model.rank(plan(set_of(missing), recorder, Limits { ..limits, bridge: 0 })) else never
-  expect bridged >= unbridged
+test "wide bands do as well as resending nothing, which does as well as plain ranges" (seed: u64) {
+  pass = bursty_pass(seed, gap_count: 150)
+  unbridged = Trial.of(pass.without_bridging(), default_effort).rank
+  expect Trial.of(pass).rank.order() >= unbridged.order()
 
-  sizes = Model { ..model, recoverable: model.at_risk }.gaps().map(gap => gap.size()).sorted()
-  expect unbridged.0 >= min(sizes.last_items((limits.message_bytes - 2) / 7).sum(), limits.capacity)
+  sizes = Model.of(pass.keeping(_ => false)).gaps().map(gap => gap.size()).sorted()
+  Limits { message_bytes, capacity, .. } = pass.limits
+  expect unbridged.at_risk >= min(sizes.last_items((message_bytes - 2) / 7).sum(), capacity)
 }
 
 // These are about large passes with several messages.
@@ -489,17 +528,13 @@ fn pass_with_messages(seed: u64) -> Pass {
   }
 }
 
-// The blocks at risk, and the missing blocks, that a plan with the fewest bands requests.
-fn Pass.saved(self, messages: MessageCount) -> (Int, Int) {
-  limits = Limits { ..@limits, messages }
-  entries = plan(set_of(@missing), @recorder, limits, effort: 0)
-  rank = Model.of(@missing, @recorder, limits).rank(entries) else panic("the plan breaks a limit")
-  (rank.0, rank.1)
+fn check_matches_one_message(pass: Pass) {
+  single = Pass { ..pass, limits: Limits { ..pass.limits, messages: 1 } }
+  expect Trial.of(pass).rank.saved() >= Trial.of(single).rank.saved()
 }
 
 test "several messages never save less than one" (seed: u64) {
-  pass = pass_with_messages(seed)
-  expect pass.saved(pass.limits.messages) >= pass.saved(messages: 1)
+  check_matches_one_message(pass_with_messages(seed))
 }
 
 // Whether a range for one of these blocks could join the plan, in its place by age.
@@ -511,9 +546,8 @@ fn Model.has_room_for(self, blocks: Set<Int>, entries: [Entry]) -> Bool {
   })
 }
 
-fn Pass.check_room_is_used(self) {
-  model = Model.of(@missing, @recorder, @limits)
-  entries = plan(set_of(@missing), @recorder, @limits, effort: 0)
+fn check_room_is_used(pass: Pass) {
+  Trial { model, entries, .. } = Trial.of(pass)
   expect not model.has_room_for(model.recoverable, entries)
 
   for_at_risk = entries.filter(entry => model.at_risk.has(entry.span.first))
@@ -521,24 +555,22 @@ fn Pass.check_room_is_used(self) {
 }
 
 test "room is only left empty, or given to blocks that can wait, to keep the order" (seed: u64) {
-  pass_with_messages(seed).check_room_is_used()
+  check_room_is_used(pass_with_messages(seed))
 }
 
 test "a search that does worse than one message takes over its plan, and fills the other messages" {
   pass = pass_with_messages(68_450_910_727)
-  expect pass.saved(pass.limits.messages) >= pass.saved(messages: 1)
-  pass.check_room_is_used()
+  check_matches_one_message(pass)
+  check_room_is_used(pass)
 }
 
 test "with several messages, blocks that can wait still cost none at risk" (seed: u64) {
-  pass = pass_with_messages(seed)
-  expect pass.at_risk_requested(0, _ => true) == pass.at_risk_requested(0, _ => false)
+  check_waiting_blocks_cost_nothing(pass_with_messages(seed))
 }
 
 test "with several messages, wide bands still do as well as resending nothing" (seed: u64) {
   pass = pass_with_messages(seed)
-  unbridged = Pass { ..pass, limits: Limits { ..pass.limits, bridge: 0 } }
-  expect pass.saved(pass.limits.messages) >= unbridged.saved(pass.limits.messages)
+  expect Trial.of(pass).rank.saved() >= Trial.of(pass.without_bridging()).rank.saved()
 }
 
 test "a large pass is planned as if what's left weren't missing, unless that would replay it" (
@@ -546,25 +578,48 @@ test "a large pass is planned as if what's left weren't missing, unless that wou
 ) {
   pass = pass_with_messages(seed)
   limits = Limits { ..pass.limits, defer_over: 16 + Int(seed % 16) }
-  model = Model.of(pass.missing, pass.recorder, limits)
-  entries = plan(set_of(pass.missing), pass.recorder, limits, effort: 0)
-  expect model.rank(entries)?.0 == pass.saved(limits.messages).0
+  Trial { model, entries, rank } = Trial.of(Pass { ..pass, limits })
+  expect rank.at_risk == Trial.of(pass).rank.at_risk
 
   gaps = model.gaps()
   could_bridge = numbers(1, max(gaps.size, 1)).any(at => {
     model.left.has(gaps[at - 1].end) and gaps[at].first - gaps[at - 1].end <= limits.bridge
   })
 
-  expect could_bridge or entries == plan(BlockSet.of(gaps), pass.recorder, pass.limits, effort: 0)
+  expect could_bridge
+    or entries == Trial.of(pass.keeping(block => not model.left.has(block))).entries
 }
 
 // These are about how much a large pass loses by its bands. They count by gaps, to afford millions
 // of blocks.
 
-fn requested_of(gaps: [Span], incoming: Size, limits: Limits) -> Int {
+const all_blocks = 9_000_000
+
+// The missing blocks at risk that a plan requests, and the missing blocks in all.
+data Saved { at_risk: Int, missing: Int }
+
+fn Saved.by(spans: [Span], missing: BlockSet, incoming: Size) -> Saved {
+  requested = missing.intersection(BlockSet.of(spans))
+  Saved {
+    at_risk: requested.intersection(BlockSet.between(0, incoming)).size(),
+    missing: requested.size(),
+  }
+}
+
+// It holds every block from 0, and the first `incoming` are at risk.
+fn large_recorder(incoming: Size) -> Recorder {
+  Recorder { slots: all_blocks, next_block: all_blocks, incoming }
+}
+
+fn saved_of(
+  gaps: [Span],
+  incoming: Size,
+  limits: Limits,
+  effort: Effort = default_effort,
+) -> Saved {
   missing = BlockSet.of(gaps)
-  entries = plan(missing, Recorder { slots: 9_000_000, next_block: 9_000_000, incoming }, limits)
-  missing.intersection(BlockSet.of(entries.map(entry => entry.span))).size()
+  entries = plan(missing, large_recorder(incoming), limits, effort)
+  Saved.by(entries.map(entry => entry.span), missing, incoming)
 }
 
 fn evenly_spaced(count: Size, first: Int, hole: Int) -> List<Span> {
@@ -581,7 +636,7 @@ test "a burst that's too costly to bridge doesn't hide a cheap one" {
   limits = Limits { message_bytes: 255, capacity: 1_011_000, bridge: 16 }
 
   // Two ranges would do this well: one over the second burst, and one for the outage.
-  expect requested_of(gaps, incoming: each(9_000_000, 0), limits) >= 1_010_000
+  expect saved_of(gaps, incoming: each(all_blocks, 0), limits).missing >= 1_010_000
 }
 
 // An outage from block 0, and then a gap of each size, after a hole of each size.
@@ -599,7 +654,7 @@ test "capacity that's too little to bridge the next hole still goes to another r
   holes = [102, 1, 3, 4, 9, 11, 10, 8, 6, 4, 9, 1, 10, 8, 10, 11, 8, 6, 8, 8, 2]
   sizes = [12, 9, 6, 4, 1, 4, 2, 4, 5, 11, 7, 12, 9, 9, 9, 6, 2, 12, 8, 6, 10]
   missing = after_an_outage(1_000_000, holes, sizes)
-  recorder = Recorder { slots: 9_000_000, next_block: 9_000_000, incoming: 0 }
+  recorder = large_recorder(incoming: 0)
   limits = Limits { messages: 2, message_bytes: 28, capacity: 1_000_223, bridge: 16 }
   replayed = plan(missing, recorder, limits).sum(entry => {
     blocks = BlockSet.of([entry.span])
@@ -609,13 +664,13 @@ test "capacity that's too little to bridge the next hole still goes to another r
   expect replayed == limits.capacity
 
   // If they're at risk, it finds the plan that has them all.
-  expect requested_of(missing.spans, incoming: 9_000_000, limits) == missing.size()
+  expect saved_of(missing.spans, incoming: all_blocks, limits).missing == missing.size()
 }
 
-test "one message gets that range too" {
+test "with one message, a range follows the hole that there's too little capacity to bridge" {
   holes = [519, 5, 16, 12, 10, 14, 15, 7, 8, 14, 4, 11, 13, 13, 12, 16, 13, 13, 11, 2, 16, 3, 6, 12]
   sizes = [2, 1, 2, 4, 10, 1, 3, 7, 2, 4, 7, 3, 4, 8, 3, 3, 10, 2, 1, 10, 6, 1, 2, 3]
-  recorder = Recorder { slots: 9_000_000, next_block: 9_000_000, incoming: each(9_000_000, 0) }
+  recorder = large_recorder(incoming: each(all_blocks, 0))
   limits = Limits { message_bytes: 40, capacity: 8_000_270, bridge: 16 }
   entries = plan(after_an_outage(8_000_000, holes, sizes), recorder, limits)
   expect entries.map(entry => (entry.kind, Int(entry.span.first), Int(entry.span.end))) == [
@@ -686,12 +741,12 @@ test "a pass of 1,000 gaps gets within 2% of the best ranges, not counting an ou
     bridge: 16,
   }
 
-  requested = requested_of(gaps, incoming: [0, 9_000_000][rng.below(2)], limits)
+  requested = saved_of(gaps, incoming: [0, all_blocks][rng.below(2)], limits).missing
   expect 100 * (requested - outage) >= 98 * (most_by_ranges(gaps, limits) - outage)
 }
 
 // With so few ranges the price is a rougher guide, as it is for one short message.
-test "eight short messages, whose odd bytes no range can use, get within 5%" {
+test "eight short messages, whose odd bytes no range can use, get within 5% of the best ranges" {
   var rng = random.new(u64(each(0..8)))
   gaps = thousand_gaps(edit rng)
   end = gaps[gaps.size - 1].end
@@ -703,7 +758,7 @@ test "eight short messages, whose odd bytes no range can use, get within 5%" {
     bridge: 16,
   }
 
-  requested = requested_of(gaps + [outage], incoming: 9_000_000, limits)
+  requested = saved_of(gaps + [outage], incoming: all_blocks, limits).missing
   best = most_by_ranges(gaps + [outage], limits)
   expect 100 * (requested - outage.size()) >= 95 * (best - outage.size())
 }
@@ -767,16 +822,9 @@ fn Interference.simple_plan(self) -> List<Span> {
   spans
 }
 
-// The missing blocks at risk in these spans, and the missing blocks in all.
-fn Interference.saved_by(self, spans: [Span], incoming: Size) -> (Int, Int) {
-  requested = @missing().intersection(BlockSet.of(spans))
-  (requested.intersection(BlockSet.between(0, incoming)).size(), requested.size())
-}
-
-// With the fewest bands, a few hundred gaps are searched as roughly as a real pass.
-fn Interference.saved(self, incoming: Size) -> (Int, Int) {
-  recorder = Recorder { slots: 9_000_000, next_block: 9_000_000, incoming }
-  @saved_by(plan(@missing(), recorder, @limits, effort: 0).map(entry => entry.span), incoming)
+// With the least effort, a few hundred gaps are searched as roughly as a real pass.
+fn Interference.saved(self, incoming: Size) -> Saved {
+  saved_of(@missing().spans, incoming, @limits, least_effort)
 }
 
 test "steady interference gets within 2% of the best ranges, at risk or not" {
@@ -784,8 +832,8 @@ test "steady interference gets within 2% of the best ranges, at risk or not" {
   var rng = random.new(u64(each(0..40)))
   pass = steady_interference(edit rng)
   best = most_by_ranges(pass.missing().spans, pass.limits)
-  expect 100 * pass.saved(incoming: 0).1 >= 98 * best
-  expect 100 * pass.saved(incoming: 9_000_000).0 >= 98 * best
+  expect 100 * pass.saved(incoming: 0).missing >= 98 * best
+  expect 100 * pass.saved(incoming: all_blocks).at_risk >= 98 * best
 }
 
 fn check_against_simple_plan(seed: u64) {
@@ -793,12 +841,12 @@ fn check_against_simple_plan(seed: u64) {
   pass = steady_interference(edit rng)
   incoming = (rng.choice(pass.missing().spans) else never).end - rng.below(2)
   found = pass.saved(incoming)
-  simple = pass.saved_by(pass.simple_plan(), incoming)
-  expect 100 * found.0 >= 98 * simple.0
-  expect found.0 > simple.0 or 100 * found.1 >= 98 * simple.1
+  simple = Saved.by(pass.simple_plan(), pass.missing(), incoming)
+  expect 100 * found.at_risk >= 98 * simple.at_risk
+  expect found.at_risk > simple.at_risk or 100 * found.missing >= 98 * simple.missing
 }
 
-test "when only some of it is at risk, it gets within 2% of the simple plan" (seed: u64) {
+test "steady interference that's partly at risk gets within 2% of the simple plan" (seed: u64) {
   check_against_simple_plan(seed)
 }
 
@@ -848,7 +896,7 @@ fn check_outages_after_blocks_at_risk(seed: u64, gap_count: Size, longest_messag
   var rng = random.new(seed)
   var missing = short_gaps(edit rng, gap_count)
   incoming = (rng.choice(missing) else never) + 1
-  recorder = Recorder { slots: 9_000_000, next_block: 9_000_000, incoming }
+  recorder = large_recorder(incoming)
   var limits = Limits {
     messages: 1 + rng.below(8),
     message_bytes: 16 + rng.below(longest_message - 15),
@@ -857,9 +905,10 @@ fn check_outages_after_blocks_at_risk(seed: u64, gap_count: Size, longest_messag
   }
 
   var simple = simple_start(missing, incoming, limits)
-  start = Model.of(missing, recorder, limits).rank(simple) else panic("the start breaks a limit")
+  start =
+    Model.of(Pass { missing, recorder, limits }).rank(simple) else panic("the start breaks a limit")
   var spare = [0, rng.below(50), rng.below(1000), rng.below(incoming)][rng.below(4)]
-  limits.capacity = start.1 - start.2 + spare
+  limits.capacity = start.load() + spare
 
   outage_count = [1, 1 + rng.below((limits.message_bytes - 9) / 7)][rng.below(2)]
   for _ in 0..outage_count {
@@ -874,20 +923,21 @@ fn check_outages_after_blocks_at_risk(seed: u64, gap_count: Size, longest_messag
     spare -= count
   }
 
-  model = Model.of(missing, recorder, limits)
+  Trial { model, entries, rank: found } = Trial.of(Pass { missing, recorder, limits })
   would_fit = model.rank(simple) else panic("the simple plan breaks a limit")
-  entries = plan(set_of(missing), recorder, limits, effort: 0)
-  found = model.rank(entries) else panic("the plan breaks a limit")
-  expect found.0 == model.at_risk.size
-  expect 100 * found.1 >= 98 * would_fit.1
+  expect found.at_risk == model.at_risk.size
+  expect 100 * found.missing >= 98 * would_fit.missing
   expect not model.has_room_for(model.recoverable, entries)
 }
 
-test "all the older gaps are saved, and within 2% of the simple plan's blocks" (seed: u64) {
+test "older gaps at risk are all saved, and with outages get within 2% of the simple plan" (
+  seed: u64,
+) {
   check_outages_after_blocks_at_risk(seed, gap_count: 200, longest_message: 40)
 }
 
-test "that holds with long messages too, whose drafts are thinned out the most" {
+// Their drafts are thinned out the most.
+test "with long messages, older gaps at risk are all saved, within 2% of the simple plan" {
   set_time_limit(120s)
   check_outages_after_blocks_at_risk(u64(each(0..12)), gap_count: 2000, longest_message: 255)
 }
