@@ -5,6 +5,10 @@ import ./recorder { Recorder }
 
 pub data Pass { missing: List<Int>, recorder: Recorder, limits: Limits }
 
+pub fn Pass.without_bridging(self) -> Pass {
+  Pass { ..self, limits: Limits { ..@limits, bridge: 0 } }
+}
+
 pub fn set_of(blocks: [Int]) -> BlockSet {
   BlockSet.of(blocks.map(block => Span { first: block, end: block + 1 }))
 }
