@@ -1,9 +1,8 @@
 // These tests run the real main on a simulated machine.
-import codec
 import random
 import server/scenarios { CommandResult, run_command, start_command }
-import ./helpers { numbers }
 import ./legacy { Legacy, Run }
+import ./output_model { Invocation, check_output, random_invocation, spelled }
 
 // The recorder holds blocks 1,500 to 2,499, and those below 1,600 are at risk.
 const ring = "--slots 1000 --next-block 2500 --incoming 100"
@@ -971,195 +970,22 @@ test "a file that's absent is refused, even if standard input has a list" with s
   })
 }
 
-// The rest of this file works out the whole output from the input and the printed messages, block
-// by block. It uses none of the program's code, in Stet or in C.
-
-data Pass {
-  slots: Int,
-  next_block: Int,
-  incoming: Int,
-  messages: Int,
-  message_bytes: Int,
-  capacity: Int,
-  bridge: Int,
-  defer_over: Int? = none,
-  gaps: List<(Int, Int)>,  // the first and last block of each, in any order
-}
-
-// The recorder may be new, or may have wrapped a few times, or as often as an Int allows.
-fn random_pass(seed: u64) -> Pass {
-  var rng = random.new(seed)
-  slots = 1 + rng.below(if rng.below(4) == 0 { 12 } else { 600 })
-  next_block = if rng.below(8) == 0 { Int.max_value() } else { 1 + rng.below(4 * slots) }
-  longest_gap = 1 + rng.below(30)
-  Pass {
-    slots,
-    next_block,
-    incoming: rng.below(slots + 5),
-    messages: 1,
-    message_bytes: 2 + rng.below(if rng.below(8) == 0 { 254 } else { 40 }),
-    capacity: rng.below(slots + 1),
-    bridge: rng.below(20),
-    gaps: List.filled_by(rng.below(40), _ => {
-      last = next_block - 1 - rng.below(min(slots + 40, next_block))
-      (max(last - rng.below(longest_gap), 0), last)
-    }),
-  }
-}
-
-fn Pass.run(self) -> CommandResult {
-  @run_on(@gaps.map(((first, last)) => "{spelled(first, last)}\n").join(""))
-}
-
-fn Pass.run_on(self, input: Str) -> CommandResult {
-  defer_over = if @defer_over is some(longest) { " --defer-over {longest}" } else { "" }
-  run_command(
-    "--slots {@slots} --next-block {@next_block} --incoming {@incoming} --messages {@messages} "
-      + "--message-bytes {@message_bytes} --capacity {@capacity} --bridge {@bridge}{defer_over}",
-    input: input,
-  )
-}
-
-fn Pass.missing(self) -> List<Int> {
-  Set.of(@gaps.flat_map(((first, last)) => numbers(first, last + 1))).keys().sorted()
-}
-
-fn Pass.holds(self, block: Int) -> Bool { @next_block - block <= @slots }
-
-fn Pass.is_at_risk(self, block: Int) -> Bool { @next_block - block + @incoming > @slots }
-
-fn Pass.left_for_later(self) -> List<Int> {
-  longest = @defer_over else return []
-  runs_of(@missing().filter(block => @holds(block)))
-    .filter(run => run.size > longest)
-    .flat_map(run => run.filter(block => not @is_at_risk(block)))
-}
-
-fn Pass.block_in(self, slot: Int) -> Int {
-  @next_block - 1 - (@next_block - 1 - slot).floor_mod(@slots)
-}
-
-fn spelled(first: Int, last: Int) -> Text {
-  if first == last { "{first}" } else { "{first}-{last}" }
-}
-
-fn runs_of(blocks: [Int]) -> List<List<Int>> {
-  var runs = List<List<Int>>()
-  for at, block in blocks {
-    if at == 0 or blocks[at - 1] != block - 1 { runs.push([]) }
-    runs[runs.size - 1].push(block)
-  }
-
-  runs
-}
-
-fn lines_of(word: Str, blocks: [Int], comment: Str = "") -> Text {
-  runs_of(blocks).map(run => "{word} {spelled(run[0], run[run.size - 1])}{comment}\n").join("")
-}
-
-// Returns a line for each entry of a message, and the blocks that the satellite would send for it.
-fn Pass.read_message(self, message: [u8]) -> (Text, List<Int>) {
-  expect message[0] == 'R' and message[1] == message.size
-  var lines = "", sent = List<Int>(), rest = message[2..]
-  while not rest.is_empty() {
-    slot = Int(rest[1]) * 65_536 + Int(rest[2]) * 256 + rest[3]
-    count = Int(rest[4]) * 65_536 + Int(rest[5]) * 256 + rest[6]
-    kind = ["range", "bitmap"][rest[0] - 1]
-    for at in 0..count {
-      if kind == "range" or (rest[7 + at / 8] & (0x80 >> (at % 8))) != 0 {
-        sent.push(@block_in((slot + at) % @slots))
-      }
-    }
-
-    last = (slot + count - 1) % @slots
-    place = if count == 1 { "slot {slot}" } else { "slots {slot} to {last}" }
-    lines.add("{kind} {spelled(@block_in(slot), @block_in(last))} # {place}\n")
-    rest = rest[if kind == "range" { 7 } else { 7 + count.ceil_div(8) }..]
-  }
-
-  (lines, sent)
-}
-
-// Returns the size of the old encoder's messages, and the blocks that they ask for.
-fn Pass.old_request(self) -> (Int, List<Int>) {
-  per_message = (@message_bytes - 2) / 7
-  left = @left_for_later()
-  wanted = @missing().filter(block => @holds(block) and not left.has(block))
-  var ranges = 0, sent = List<Int>()
-  for run in runs_of(wanted).sorted_by(run => run[0] % @slots) {
-    if ranges == @messages * per_message or sent.size == @capacity { break }
-    ranges += 1
-    sent.extend(run.first_items(@capacity - sent.size))
-  }
-
-  headers = if ranges == 0 { 1 } else { ranges.ceil_div(per_message) }
-  (2 * headers + 7 * ranges, sent)
-}
-
-fn Pass.row(self, encoder: Str, bytes: Int, sent: [Int]) -> Text {
-  held = @missing().filter(block => @holds(block))
-  at_risk = held.filter(block => @is_at_risk(block))
-  resent = sent.count(block => not held.has(block))
-  "{encoder} {bytes} {resent} {share_of(held, sent)} {share_of(at_risk, sent)}"
-}
-
-fn share_of(blocks: [Int], sent: [Int]) -> Text {
-  if blocks.is_empty() { return "0/0 -" }
-  count = blocks.count(block => sent.has(block))
-  "{count}/{blocks.size} {100 * count / blocks.size}.{1000 * count / blocks.size % 10}%"
-}
-
-fn check_output(pass: Pass, output: Str) {
-  in_hex = output.lines().filter_map(line => line.strip_prefix("message "))
-  var listing = "", sent = List<Int>(), bytes = 0
-  for hex in in_hex {
-    message = codec.from_hex(hex) else panic("the message isn't in hex")
-    (entries, blocks) = pass.read_message(message)
-    expect message.size <= pass.message_bytes and (blocks.size > 0 or in_hex.size == 1)
-    listing.add("message {hex}\n{entries}")
-    sent.extend(blocks)
-    bytes += message.size
-  }
-
-  expect 1 <= in_hex.size <= pass.messages and sent.size <= pass.capacity
-  expect sent.is_sorted() and Set.of(sent).size == sent.size
-  expect not pass.left_for_later().any(block => sent.has(block))
-
-  missing = pass.missing()
-  resent = sent.filter(block => not missing.has(block))
-  deferred = missing.filter(block => pass.holds(block) and not sent.has(block))
-  expect runs_of(resent).all(run => run.size <= pass.bridge)
-
-  (account, comparison) = output.cut_text("\n\n")
-  expect "{account}\n"
-    == listing
-      + lines_of("requested", sent.filter(block => missing.has(block)))
-      + lines_of("resent", resent)
-      + lines_of("deferred", deferred.filter(block => pass.is_at_risk(block)), " # at risk")
-      + lines_of("deferred", deferred.filter(block => not pass.is_at_risk(block)))
-      + lines_of("overwritten", missing.filter(block => not pass.holds(block)))
-
-  (old_bytes, old_sent) = pass.old_request()
-  expect (comparison else "").lines()[1..].map(row => row.words().list().join(" "))
-    == [pass.row("new", bytes, sent), pass.row("old", old_bytes, old_sent)]
-}
-
 test "every printed line follows from the input and the printed messages" (seed: u64)
     with scenarios {
-  var pass = Pass { ..random_pass(seed), messages: each(1, 2 + Int(seed % 7)) }
-  if each(false, true) { pass.defer_over = pass.bridge + Int(seed % 11) }
+  var given = Invocation { ..random_invocation(seed), messages: each(1, 2 + Int(seed % 7)) }
+  if each(false, true) { given.defer_over = given.bridge + Int(seed % 11) }
   with_tool(() => {
-    result = pass.run()
+    result = run_command(given.options(), input: given.input())
     expect result.exit_code == 0 and result.stderr == ""
-    check_output(pass, result.stdout)
+    check_output(given, result.stdout)
   })
 }
 
 test "wherever a list is cut, it's refused or has only lines that were sent whole" (seed: u64)
     with scenarios {
   var rng = random.new(seed)
-  pass = random_pass(seed)
-  lines = pass.gaps.map(((first, last)) => {
+  given = random_invocation(seed)
+  lines = given.gaps.map(((first, last)) => {
     ["", "  "][rng.below(2)] + spelled(first, last) + ["", " # a fade", "\r"][rng.below(3)] + "\n"
   })
 
@@ -1167,10 +993,10 @@ test "wherever a list is cut, it's refused or has only lines that were sent whol
   next = lines.get(whole) else ["# the end\n", "   \n", "9-8\n", "x\ry\n"][rng.below(4)]
   rest = next.first_bytes(rng.below(next.size))
   with_tool(() => {
-    result = pass.run_on(lines[..whole].join("") + rest)
+    result = run_command(given.options(), input: lines[..whole].join("") + rest)
     if rest.is_empty() {
       expect result.exit_code == 0
-      check_output(Pass { ..pass, gaps: pass.gaps[..whole] }, result.stdout)
+      check_output(Invocation { ..given, gaps: given.gaps[..whole] }, result.stdout)
     } else {
       expect result == refusal(1, "line {whole + 1}: {cut_short}")
     }
