@@ -4,8 +4,8 @@ import server/scenarios { CommandResult, run_command, start_command }
 import ./legacy { Legacy, Run }
 import ./output_model { Invocation, check_output, random_invocation, spelled }
 
-// The recorder holds blocks 1,500 to 2,499, and those below 1,600 are at risk.
-const ring = "--slots 1000 --next-block 2500 --incoming 100"
+const wrapped = "--slots 1000 --next-block 2500"  // It holds blocks 1,500 to 2,499.
+const ring = "{wrapped} --incoming 100"           // Those below 1,600 are at risk.
 
 const gaps = """
   # Out of order, and with a repeat.
@@ -21,6 +21,16 @@ const gaps = """
 
 fn with_tool(scene: fn()) {
   scenarios.run(main, autostart: false, files: [("gaps", gaps)], scene)
+}
+
+// The list is given on standard input, and then as a file.
+fn check_request(options: Str, input: Str, expected: Str) {
+  with_tool(() => {
+    expect run_command(options, input: input) == CommandResult { stdout: expected }
+
+    scenarios.write_file("list", input)
+    expect run_command("{options} list") == CommandResult { stdout: expected }
+  })
 }
 
 fn refusal(exit_code: u8, message: Str) -> CommandResult {
@@ -47,10 +57,7 @@ test "a request mixes a bitmap with a range that bridges a hole and the recorder
     old         16       0     71/132     53.7%     0/13      0.0%
 
     """
-  with_tool(() => {
-    expect run_command("{ring} --message-bytes 20 --capacity 130 gaps")
-      == CommandResult { stdout: expected }
-  })
+  check_request("{ring} --message-bytes 20 --capacity 130", gaps, expected)
 }
 
 test "a deferred gap is marked as far as it's at risk" with scenarios {
@@ -66,10 +73,7 @@ test "a deferred gap is marked as far as it's at risk" with scenarios {
     old          9       0       1/21      4.7%     1/10     10.0%
 
     """
-  with_tool(() => {
-    expect run_command("{ring} --message-bytes 20 --capacity 1", input: "1590-1610\n")
-      == CommandResult { stdout: expected }
-  })
+  check_request("{ring} --message-bytes 20 --capacity 1", "1590-1610\n", expected)
 }
 
 test "with nothing missing, the request is only a header" with scenarios {
@@ -81,10 +85,7 @@ test "with nothing missing, the request is only a header" with scenarios {
     old          2       0        0/0         -      0/0         -
 
     """
-  with_tool(() => {
-    expect run_command("{ring} --message-bytes 20 --capacity 130", input: "")
-      == CommandResult { stdout: expected }
-  })
+  check_request("{ring} --message-bytes 20 --capacity 130", "", expected)
 }
 
 // Returns the entries and the resent blocks for two gaps with `hole` good blocks between them, when
@@ -192,7 +193,7 @@ test "a whole list may have CR LF, comments and a byte-order mark" with scenario
 
     """
   check_request(
-    "--incoming 100 --message-bytes 20 --capacity 100 --bridge 16",
+    "{ring} --message-bytes 20 --capacity 100 --bridge 16",
     each("", "\u{feff}") + "1510-1519 # at risk\r\n\r\n1950-1997\r\n",
     expected,
   )
@@ -203,13 +204,6 @@ test "lost output is reported" with scenarios {
     process = start_command("{ring} --message-bytes 20 --capacity 130 gaps")
     process.close_output()
     expect process.wait_for_exit(1m) == 3
-  })
-}
-
-fn check_request(options: Str, input: Str, expected: Str) {
-  with_tool(() => {
-    expect run_command("--slots 1000 --next-block 2500 {options}", input: input)
-      == CommandResult { stdout: expected }
   })
 }
 
@@ -237,7 +231,7 @@ test "each message is followed by its own entries, and the account covers the pa
 
     """
   check_request(
-    "--incoming 100 --message-bytes 13 --capacity 160 --bridge 16 --messages 3",
+    "{ring} --message-bytes 13 --capacity 160 --bridge 16 --messages 3",
     "1490-1509\n1520\n1523-1524\n1950-1997\n2000-2060\n2400-2459\n",
     expected,
   )
@@ -258,7 +252,7 @@ test "no good block is resent if another message makes that needless" with scena
 
     """
   check_request(
-    "--incoming 100 --message-bytes 9 --capacity 20 --bridge 16 --messages 2",
+    "{ring} --message-bytes 9 --capacity 20 --bridge 16 --messages 2",
     "1500-1509\n1515-1524\n",
     expected,
   )
@@ -284,7 +278,7 @@ test "a gap is shared between two messages, and listed as one" with scenarios {
 
     """
   check_request(
-    "--incoming 100 --message-bytes 10 --capacity 100 --bridge 0 --messages 2",
+    "{ring} --message-bytes 10 --capacity 100 --bridge 0 --messages 2",
     "1994\n1996\n1998\n2000-2003\n2005\n2007\n2009\n",
     expected,
   )
@@ -309,7 +303,7 @@ test "no more messages are sent than are needed" with scenarios {
 
     """
   check_request(
-    "--incoming 100 --message-bytes 16 --capacity 1000 --bridge 16 --messages 8",
+    "{ring} --message-bytes 16 --capacity 1000 --bridge 16 --messages 8",
     "1500-1579\n1700-1779\n1960-2039\n2200-2279\n",
     expected,
   )
@@ -333,7 +327,7 @@ test "the messages go to the blocks at risk" with scenarios {
 
     """
   check_request(
-    "--incoming 100 --message-bytes 9 --capacity 500 --bridge 16 --messages 2",
+    "{ring} --message-bytes 9 --capacity 500 --bridge 16 --messages 2",
     "1500-1502\n1540\n1580-1581\n2100-2199\n2300-2349\n",
     expected,
   )
@@ -358,7 +352,7 @@ test "a message leaves room that a deferred block could only use out of order" w
 
     """
   check_request(
-    "--incoming 300 --message-bytes 17 --capacity 100 --bridge 0 --messages 2",
+    "{wrapped} --incoming 300 --message-bytes 17 --capacity 100 --bridge 0 --messages 2",
     "1500-1569\n1700\n1720\n1740\n1763\n1900-1969\n",
     expected,
   )
@@ -376,7 +370,7 @@ test "with nothing to request, there's one bare header however many messages may
 
     """
   check_request(
-    "--incoming 100 --message-bytes 20 --capacity 100 --bridge 16 --messages 3",
+    "{ring} --message-bytes 20 --capacity 100 --bridge 16 --messages 3",
     "1400-1409\n",
     expected,
   )
@@ -418,7 +412,7 @@ test "a long gap is deferred, and the short ones get the capacity" with scenario
 
     """
   check_request(
-    "--incoming 100 --message-bytes 23 --capacity 100 --bridge 16 --defer-over 50",
+    "{ring} --message-bytes 23 --capacity 100 --bridge 16 --defer-over 50",
     "1500-1509\n1700-1899\n2000-2009\n2200-2219\n",
     expected,
   )
@@ -438,7 +432,7 @@ test "a gap of exactly --defer-over blocks is requested, and a longer one isn't,
 
     """
   check_request(
-    "--incoming 100 --message-bytes 30 --capacity 500 --bridge 16 --defer-over 50",
+    "{ring} --message-bytes 30 --capacity 500 --bridge 16 --defer-over 50",
     "1700-1749\n1900-1950\n",
     expected,
   )
@@ -460,7 +454,7 @@ test "lines that overlap or touch make one long gap, and one good block makes tw
 
     """
   check_request(
-    "--incoming 100 --message-bytes 9 --capacity 500 --bridge 16 --defer-over 50",
+    "{ring} --message-bytes 9 --capacity 500 --bridge 16 --defer-over 50",
     "1730-1759\n1700-1729\n1710-1715\n2100-2129\n2131-2160\n",
     expected,
   )
@@ -482,7 +476,7 @@ test "a bitmap spans a long gap with its bits clear" with scenarios {
 
     """
   check_request(
-    "--incoming 100 --message-bytes 13 --capacity 100 --bridge 16 --defer-over 16",
+    "{ring} --message-bytes 13 --capacity 100 --bridge 16 --defer-over 16",
     "1700\n1702\n1705-1721\n1724\n1726-1727\n",
     expected,
   )
@@ -500,7 +494,7 @@ test "if only a long gap is held, the request is a bare header" with scenarios {
 
     """
   check_request(
-    "--incoming 100 --message-bytes 20 --capacity 100 --bridge 16 --defer-over 50",
+    "{ring} --message-bytes 20 --capacity 100 --bridge 16 --defer-over 50",
     "1490-1499\n2100-2299\n",
     expected,
   )
@@ -520,7 +514,7 @@ test "a gap's length is counted from its oldest block that's still held" with sc
 
     """
   check_request(
-    "--incoming 0 --message-bytes 20 --capacity 100 --bridge 16 --defer-over 50",
+    "{wrapped} --incoming 0 --message-bytes 20 --capacity 100 --bridge 16 --defer-over 50",
     "1400-1529\n2400-2499\n",
     expected,
   )
@@ -543,7 +537,7 @@ test "a long gap across the recorder's end is left out of every message" with sc
 
     """
   check_request(
-    "--incoming 100 --message-bytes 9 --capacity 45 --bridge 16 --messages 2 --defer-over 50",
+    "{ring} --message-bytes 9 --capacity 45 --bridge 16 --messages 2 --defer-over 50",
     "1520-1529\n1970-2029\n2300-2339\n",
     expected,
   )
@@ -565,7 +559,7 @@ test "a long gap's blocks at risk are requested by both encoders, and only the r
 
     """
   check_request(
-    "--incoming 100 --message-bytes 30 --capacity 500 --defer-over 50",
+    "{ring} --message-bytes 30 --capacity 500 --defer-over 50",
     "1560-1619\n1700-1709\n",
     expected,
   )
@@ -585,7 +579,7 @@ test "an outage that's at risk can fill the pass, even with --defer-over" with s
 
     """
   check_request(
-    "--incoming 100 --message-bytes 20 --capacity 100 --bridge 16 --defer-over 50",
+    "{ring} --message-bytes 20 --capacity 100 --bridge 16 --defer-over 50",
     "1500-1799\n1900-1904\n",
     expected,
   )
@@ -605,7 +599,7 @@ test "no range bridges the short end of a long gap, though that shuts out the ne
 
     """
   check_request(
-    "--incoming 100 --message-bytes 9 --capacity 100 --bridge 16 --defer-over 40",
+    "{ring} --message-bytes 9 --capacity 100 --bridge 16 --defer-over 40",
     "1560-1602\n1604-1640\n",
     expected,
   )
@@ -627,13 +621,8 @@ test "--defer-over has to be a whole number that's at least --bridge" with scena
 }
 
 // Twelve single blocks, of which eleven are at risk, and then an outage that can wait.
-fn check_older_gaps(options: Str, expected: Str) {
-  pass = "--slots 1000 --next-block 1000 --incoming 125 --message-bytes 16 --bridge 16"
-  input = "0\n13\n28\n45\n53\n63\n75\n89\n105\n112\n121\n132\n500-559\n"
-  with_tool(() => {
-    expect run_command("{pass} {options}", input: input) == CommandResult { stdout: expected }
-  })
-}
+const older_gaps = "0\n13\n28\n45\n53\n63\n75\n89\n105\n112\n121\n132\n500-559\n"
+const older_options = "--slots 1000 --next-block 1000 --incoming 125 --message-bytes 16 --bridge 16"
 
 test "one message bridges the older gaps, and the outage gets what capacity is left"
     with scenarios {
@@ -671,7 +660,7 @@ test "one message bridges the older gaps, and the outage gets what capacity is l
     old         16       0       2/72      2.7%     2/11     18.1%
 
     """
-  check_older_gaps("--capacity 130", expected)
+  check_request("{older_options} --capacity 130", older_gaps, expected)
 }
 
 test "a second message saves the older gaps more cheaply, and the whole outage fits"
@@ -706,7 +695,7 @@ test "a second message saves the older gaps more cheaply, and the whole outage f
     old         32       0       4/72      5.5%     4/11     36.3%
 
     """
-  check_older_gaps("--capacity 130 --messages 2", expected)
+  check_request("{older_options} --capacity 130 --messages 2", older_gaps, expected)
 }
 
 test "with less capacity, those two messages only cut the outage short" with scenarios {
@@ -741,7 +730,7 @@ test "with less capacity, those two messages only cut the outage short" with sce
     old         32       0       4/72      5.5%     4/11     36.3%
 
     """
-  check_older_gaps("--capacity 80 --messages 2", expected)
+  check_request("{older_options} --capacity 80 --messages 2", older_gaps, expected)
 }
 
 test "a third message gets the gap that can wait too" with scenarios {
@@ -773,7 +762,7 @@ test "a third message gets the gap that can wait too" with scenarios {
     old         48       0       6/72      8.3%     6/11     54.5%
 
     """
-  check_older_gaps("--capacity 100 --messages 3", expected)
+  check_request("{older_options} --capacity 100 --messages 3", older_gaps, expected)
 }
 
 test "a fourth message isn't sent if three fill the capacity with missing blocks" with scenarios {
@@ -805,7 +794,7 @@ test "a fourth message isn't sent if three fill the capacity with missing blocks
     old         64       0       8/72     11.1%     8/11     72.7%
 
     """
-  check_older_gaps("--capacity 70 --messages 4", expected)
+  check_request("{older_options} --capacity 70 --messages 4", older_gaps, expected)
 }
 
 test "if the older gaps need the last range to fit the capacity, the outage gets none"
@@ -839,7 +828,7 @@ test "if the older gaps need the last range to fit the capacity, the outage gets
     old         32       0       4/72      5.5%     4/11     36.3%
 
     """
-  check_older_gaps("--capacity 50 --messages 2", expected)
+  check_request("{older_options} --capacity 50 --messages 2", older_gaps, expected)
 }
 
 test "on a recorder that isn't full yet, the oldest blocks can be at risk" with scenarios {
@@ -858,12 +847,11 @@ test "on a recorder that isn't full yet, the oldest blocks can be at risk" with 
     old         16       0       5/22     22.7%      5/7     71.4%
 
     """
-  options = "--incoming 550 --message-bytes 16 --capacity 5 --bridge 16"
-  with_tool(() => {
-    scenarios.write_file("new", "# a new recorder\n590-599\n145-154\n0-1\n")
-    expect run_command("--slots 1000 --next-block 600 {options} new")
-      == CommandResult { stdout: expected }
-  })
+  check_request(
+    "--slots 1000 --next-block 600 --incoming 550 --message-bytes 16 --capacity 5 --bridge 16",
+    "# a new recorder\n590-599\n145-154\n0-1\n",
+    expected,
+  )
 }
 
 test "by default, a range bridges a hole of 16 blocks and stops at one of 17" with scenarios {
@@ -881,7 +869,7 @@ test "by default, a range bridges a hole of 16 blocks and stops at one of 17" wi
 
     """
   check_request(
-    "--incoming 100 --message-bytes 9 --capacity 200",
+    "{ring} --message-bytes 9 --capacity 200",
     "1700-1719\n1736-1755\n1773-1802\n",
     expected,
   )
@@ -901,7 +889,7 @@ test "with no capacity, every block that's held is deferred" with scenarios {
 
     """
   check_request(
-    "--incoming 100 --message-bytes 20 --capacity 0 --bridge 16",
+    "{ring} --message-bytes 20 --capacity 0 --bridge 16",
     "1495-1504\n1598-1601\n",
     expected,
   )
@@ -919,7 +907,7 @@ test "messages that are too short for any entry make one bare header" with scena
 
     """
   check_request(
-    "--incoming 100 --message-bytes 8 --capacity 100 --bridge 16 --messages 3",
+    "{ring} --message-bytes 8 --capacity 100 --bridge 16 --messages 3",
     "1510-1519\n2499\n",
     expected,
   )
@@ -939,7 +927,7 @@ test "of two gaps that are equally large, the older is requested" with scenarios
 
     """
   check_request(
-    "--incoming 100 --message-bytes 9 --capacity 100 --bridge 16",
+    "{ring} --message-bytes 9 --capacity 100 --bridge 16",
     "1700-1704\n1900-1919\n2100-2119\n",
     expected,
   )
