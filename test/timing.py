@@ -1,48 +1,42 @@
-"""Times a pass. Machines differ, so the time that's allowed is measured on this one."""
-import os
-import random
+"""Checks that a pass is planned quickly enough for this machine.
+
+A real pass has a minute, even on a slow machine. A fast one would still meet that if the planner
+became several times slower, so the time that's allowed here is a multiple of two yardsticks."""
 import resource
-import subprocess
 import time
 
+from harness import drawn_gaps, run
 
-def listed(count, hole, size):
-    rng, gaps, end = random.Random(1), [], 0
-    for at in range(count):
-        first = end + hole(rng)
-        end = first + size(rng, at)
-        gaps.append(f"{first}-{end - 1}\n")
-    return "".join(gaps)
+# With one message, this is about the most work that an exact search is given.
+SMALL_GAPS = drawn_gaps(
+    200, hole=lambda rng, _: rng.randint(1, 30), size=lambda _, at: 300 if at == 199 else 1
+)
+SMALL_OPTIONS = dict(message_bytes=80, capacity=1_000, bridge=30)
 
 
-def seconds(gaps, *options):
+def seconds(gaps, **options):
     before = resource.getrusage(resource.RUSAGE_CHILDREN).ru_utime
-    subprocess.run(
-        [os.environ["PROGRAM"], "--slots=1000000", "--next-block=1000000", "--incoming=0", *options],
-        input=gaps, stdout=subprocess.DEVNULL, text=True, check=True, timeout=60,
-    )
+    run(gaps, **options)
     return resource.getrusage(resource.RUSAGE_CHILDREN).ru_utime - before
 
 
-SMALL_PASS = (
-    listed(200, lambda rng: rng.randint(1, 30), lambda _, at: 300 if at == 199 else 1),
-    "--message-bytes=80", "--capacity=1000", "--bridge=30",
-)
-LARGEST = "--message-bytes=255", "--messages=8"
+def loop_seconds():
+    start = time.process_time()
+    sum(number * number % 7 for number in range(20_000_000))
+    return time.process_time() - start
 
 
 def allowed_seconds():
-    """Half of what the first pass in crowded.py once took. That was 17 times as long as this loop, or 4.4
-    times as long as the small pass where other programs competed for the processor's cache."""
-    start = time.process_time()
-    sum(number * number % 7 for number in range(20_000_000))
-    return max(8.5 * (time.process_time() - start), 2.2 * seconds(*SMALL_PASS))
+    """The loop measures the processor's speed. The small pass mostly waits on memory, so it shows
+    when other programs compete for the cache. The factors give the slowest passes a little room,
+    but not enough to take twice as long."""
+    return max(8.5 * loop_seconds(), 2.2 * seconds(SMALL_GAPS, **SMALL_OPTIONS))
 
 
-def check(name, gaps, *options):
+def check_speed(name, gaps, **options):
     for attempt in range(3):  # A busy machine can spoil a timing.
         allowed = allowed_seconds() if attempt else first_allowed
-        taken = seconds(gaps, *options)
+        taken = seconds(gaps, **options)
         if taken <= allowed:
             return
     raise AssertionError(f"the pass of {name} took {taken:.1f} s, where {allowed:.1f} are allowed")
