@@ -1,18 +1,28 @@
 # replay
 
-Writes the request that asks a weather satellite to resend missing blocks from its circular
-recorder, in one message or several. It mixes ranges and bitmaps, puts first the blocks that will be
-overwritten before the next pass, and resends a few good blocks when that makes room for more missing
-ones. It also runs the older, ranges-only C encoder, and compares the two through the old C decoder.
+This program writes the request that asks a weather satellite to resend the data that a ground
+station missed. It replaces an older encoder written in C, and shows how that one would have done.
+
+The satellite stores its data as numbered *blocks* on a circular recorder, where each new block
+overwrites the oldest. Blocks are numbered from 0, and block `n` is kept in slot `n % slots`. The
+station can only reach the satellite during a *pass*, the short time when it's overhead. A block
+that arrived is *good*, and a run of blocks that didn't is a *gap*. A block is *at risk* if the
+recorder will overwrite it before the next pass.
+
+A request is one or more short *messages*, which can have two kinds of entry.
+- A *range* asks for every block from its first to its last, and always takes 7 bytes. One range can
+  *bridge* the good blocks between two gaps, which saves an entry but has those blocks sent again.
+- A *bitmap* picks out just the missing blocks. It takes 7 bytes, and a bit for each block it spans.
+
+The messages have little space, and a pass can only replay so many blocks, so there often isn't room
+for every gap. The program puts the blocks at risk first, then requests as many others as it can,
+and *defers* the rest to a later pass. The old C decoder reads both kinds of entry, but the old
+encoder only writes ranges.
 
 ## Running it
 
-`stet build` needs a C compiler, and writes tmp/main. Keep tmp/main.foreign beside it.
-
-Give it the missing blocks in a file or on standard input, with a number or a range on each line.
-Blocks are numbered from 0 as they're recorded, and block `n` is in slot `n % slots`. Every line has
-to end in a newline, so that a list that's cut short in the middle of one is refused. A cut between
-two lines can't be noticed: what's left looks like a whole list, and empty input is one with no gaps.
+Run `stet build`, which needs a C compiler. It writes the program to tmp/main, and also
+tmp/main.foreign, which has to stay beside it. Then this command
 
     printf '%s\n' 1490-1509 1520 1523-1524 1950-1997 2000-2060 2400-2409 |
       tmp/main --slots 1000 --next-block 2500 --incoming 100 --message-bytes 20 --capacity 130
@@ -35,29 +45,70 @@ prints
     new         20       2    122/132     92.4%    13/13    100.0%
     old         16       0     71/132     53.7%     0/13      0.0%
 
+### The list of gaps
+
+Name a file after the options, or give the list on standard input. Each line has one block's number,
+or a first and a last with a dash between them. The lines may be in any order, and may overlap or
+repeat. Blank lines, and anything after a `#`, are ignored.
+
+Every line has to end in a newline, so that a list that's cut short in the middle of one is refused.
+A cut between two lines can't be noticed, since what's left looks like a whole list. Empty input is
+a list with no gaps.
+
+### The options
+
 | Option | Meaning |
 |-|-|
-| `--slots` | How many blocks the recorder holds |
+| `--slots` | How many blocks the recorder holds, up to 16,777,215 |
 | `--next-block` | The first block that isn't yet recorded when the replay ends |
-| `--incoming` | How many more will be recorded before the next pass. The blocks that they overwrite are *at risk* |
+| `--incoming` | How many more blocks will be recorded before the next pass |
 | `--message-bytes` | The longest message that can be sent, from 2 to 255 |
-| `--messages` | The most messages that this pass can send, from 1 to 8, and 1 by default |
 | `--capacity` | The most blocks that this pass can replay, for all its messages, good ones included |
+| `--messages` | The most messages that this pass can send, from 1 to 8, and 1 by default |
 | `--bridge` | The most good blocks in a row to resend, 16 by default |
-| `--defer-over` | A gap of more blocks than this is left for a later pass, except those at risk. It's at least `--bridge`, and by default no gap is too long |
+| `--defer-over` | A gap of more blocks than this is left for a later pass, except those at risk. It's a whole number that's at least `--bridge`, and by default no gap is too long |
 
-A message is in hex, and legacy/replay.h gives its format. Each is followed by its own `range` and
-`bitmap` lines. Send them in the order printed, which is oldest first, so that an uplink that fails
-early costs only the newest blocks. The other lines and the comparison cover the whole pass, and the
-old encoder gets as many messages.
+The first five are required. In the example, the recorder holds blocks 1500 to 2499, and those below
+1600 are at risk.
 
-A deferred gap that won't last until the next pass is marked `# at risk`. Piping the output through
-`sed -n 's/^deferred //p'` gives the gaps for that pass.
+### Reading the output
 
-`--defer-over` keeps a long outage from crowding out the short gaps. What it leaves goes on a
-`deferred` line even if there's room for it, and takes no capacity. The old encoder leaves the same
-blocks. Blocks at risk are never left, since no later pass could fetch them. They count toward their
-gap's length, and are planned as usual, so an outage that's at risk can still fill a pass.
+Each `message` line has a message to send, in hex, and legacy/replay.h gives its format. The `range`
+and `bitmap` lines after it are its entries. Send the messages in the order printed, which is oldest
+first, so that an uplink that fails early costs only the newest blocks. With nothing to request,
+there's one message that has just a header.
+
+The next lines say what becomes of the blocks, over the whole pass.
+- `requested` blocks are missing, and a message asks for them.
+- `resent` blocks are good, but will be sent again because a range bridges them.
+- `deferred` blocks are missing and still on the recorder, but no message asks for them. They're
+  marked `# at risk` if they won't last until the next pass. Piping the output through
+  `sed -n 's/^deferred //p'` gives the gaps for that pass.
+- `overwritten` blocks are missing, and already gone from the recorder.
+
+The comparison at the end has a row for this program, `new`, and one for the C encoder, `old`. The
+old one gets as many messages, and takes gaps from the lowest slot up, whatever their age. Each row
+covers the whole pass, as the old decoder reads it.
+- `bytes` adds up the messages that request something, headers included, or is 2 if none does.
+- `resent` counts the good blocks that are sent again.
+- `requested` counts the missing blocks that are asked for, out of all those still on the recorder.
+- `at risk` does the same for just the missing blocks at risk.
+- Each `coverage` is the fraction before it as a percentage, rounded down, or `-` for 0/0.
+
+So in the example, this program gets 122 of the 132 blocks that can still be had, including all 13
+at risk, at the cost of resending 2. The old encoder gets 71, and loses all 13.
+
+The program exits with 1 for a bad line, 2 for a bad option or an unreadable file, and 3 if output
+was lost. It exits with 4 if the old decoder misreads any message, and then prints none of them.
+Deferring blocks isn't an error.
+
+### Leaving long gaps for later
+
+`--defer-over` keeps a very long gap, or *outage*, from crowding out the short ones. What it leaves
+goes on an ordinary `deferred` line even if there's room for it, takes no capacity, and counts
+against coverage. The old encoder leaves the same blocks. Blocks at risk are never left, since no
+later pass could fetch them. They count toward their gap's length, and are planned as usual, so an
+outage that's at risk can still fill a pass.
 
 **Leaving `--defer-over` on can lose data.** It leaves an outage until its blocks are at risk, and by
 then there may be more of them than a pass can carry. The program can't know what later passes will
@@ -66,12 +117,11 @@ For example, with `--slots 100000 --next-block 110000 --incoming 25000 --capacit
 fetch all of `60000-109999`. With `--defer-over 1000`, the first two request nothing, and 10,000
 blocks are lost.
 
-It exits with 1 for a bad line, 2 for a bad option or an unreadable file, 3 if output was lost, and 4
-if the old decoder misreads any message, and then none is printed. Deferring blocks isn't an error.
+### How long it takes
 
 A real pass has up to 5,000 gaps. The slowest such passes that were tried took about 7 seconds with
-several messages, and 4 with one. A slower machine may take five times as long. Larger passes take
-longer in proportion.
+several messages, and 4 with one. A slower machine may take five times as long. There's no limit on
+the number of gaps, but larger passes take longer in proportion.
 
 ## How sure it is
 
@@ -108,14 +158,8 @@ command prints the whole of that plan is only tested.
 
 **Only tested**
 - That the plan is a good one, since the proofs would also allow one that requested nothing. On
-  passes of up to ten gaps, the planner is compared with trying every plan, by the whole ranking in
-  NOTES.md. On larger ones, it does at least as well as resending nothing, defers nothing while
-  there's room for another range, and spends no entry on blocks that can wait while one at risk is
-  deferred, except to keep the messages in order. On 24 passes of 1,000 gaps, it comes within 2% of
-  the best plan that has only ranges, and on 16 with eight short messages, within 5%. On lists of
-  evenly spaced gaps and longer dropouts, it comes within 2% of a range for each dropout and one over
-  as many of the rest as fit. On lists of short gaps whose older ones are at risk, and then outages, it
-  saves every block at risk and comes within 2% of the simple plan in NOTES.md, if that plan fits.
+  small passes it's compared with trying every plan. On large ones it's held to the rules in NOTES.md
+  on spare room, and on how near the best a plan has to be.
 - The new encoder saves at least as many at-risk blocks as the old does with as many messages, and if
   they tie on those, at least as many in all.
 - With `--defer-over`, the messages are those for a list without what's left, unless a range could
@@ -124,3 +168,14 @@ command prints the whole of that plan is only tested.
   is compared with a model that works block by block.
 - The C code, reading the options and gaps, refusing a list that's cut short, the exit codes, and
   that nothing outside planning and encoding panics.
+
+## Where things are
+
+- SPEC.md is the owner's brief, and NOTES.md has the rules that neither it nor this page gives.
+- src/main.stet is the command, and src/command/ has examples of what it prints and refuses.
+- src/planner.stet has `plan` and what's proved of it. The search is in src/planner/, where
+  steps.stet lists its steps in order.
+- legacy/ has the old C encoder and decoder.
+- test/ has scripts that run the built program on large passes.
+
+Check a change with `stet prove --thorough`, and then `stet test --thorough --scripts`.
