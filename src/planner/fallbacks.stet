@@ -13,12 +13,12 @@ fn complete_drafts(gaps: [Gap], limits: Limits) -> List<Draft> {
     if ground.has_gaps(gaps, from: 0) { are_ready(result, ground, limits, end_of(gaps, from: 0)) }
   }
 
-  proof gaps_fit_the_ring(gaps, from: 0)
   if blocks_in(gaps) > limits.capacity { return [] }
 
   one_band = Bands { width: max(limits.capacity, 1), price: 0.0 }
   var drafts: List<Draft> = [Draft {}], missing = 0
   for at, gap in gaps {
+    // Every draft has requested all of the gaps so far.
     invariant missing == gaps[..at].sum(earlier => earlier.span.size())
     invariant every draft in drafts { draft.requested.missing == missing }
     invariant all_fit(drafts, limits, end_of(gaps[..at], from: 0))

@@ -13,6 +13,7 @@ pub data Stage {
   beyond: Size,  // how many more blocks may follow these gaps, none of them at risk
 }
 
+// Its bands are wide enough for this capacity and this many gaps.
 pub spec fn Stage.suits(self, limits: Limits) -> Bool {
   limits.capacity <= @bands.width * default_effort
     and is_affordable(@bands.width, @gaps.size, limits)
