@@ -58,6 +58,7 @@ test "a pass of 1,000 gaps gets within 2% of the best ranges, not counting an ou
 
 // With so few ranges the price is a rougher guide, as it is for one short message.
 test "eight short messages, whose odd bytes no range can use, get within 5% of the best ranges" {
+  set_time_limit(120s)
   var rng = random.new(u64(each(0..8)))
   gaps = thousand_gaps(edit rng)
   end = gaps[gaps.size - 1].end
